@@ -1,0 +1,68 @@
+// A number at every spot of a rectangle, kept at the corners of square cells.
+import parallel
+import ./geometry { Vec, at, mix, whole }
+
+pub data Frame { origin: Vec, cell: F64, columns: Size, rows: Size }
+  where columns >= 2 and rows >= 2
+
+// The least frame that starts at `low` and reaches `high`.
+pub fn Frame.covering(low: Vec, high: Vec, cell: F64) -> Frame {
+  span = (high - low) / cell
+  Frame { origin: low, cell, columns: whole(span.x.ceil()) + 1, rows: whole(span.y.ceil()) + 1 }
+}
+
+pub fn Frame.spot(self, column: Int, row: Int) -> Vec {
+  @origin + at(F64(column), F64(row)) * @cell
+}
+
+pub data Grid { frame: Frame, values: List<F32> }
+
+pub fn Grid.of(frame: Frame, value_at: pure fn(Vec) -> F64) -> Grid {
+  values = parallel.filled_by(
+    frame.columns * frame.rows,
+    i => F32(value_at(frame.spot(i % frame.columns, i / frame.columns))),
+  )
+  Grid { frame, values }
+}
+
+pub fn Grid.corner(self, column: Int, row: Int) -> F64 { @values[row * @frame.columns + column] }
+
+// Blends the four corners around a spot. Beyond the frame, the values at its edge go on.
+pub fn Grid.sample(self, spot: Vec) -> F64 {
+  place = (spot - @frame.origin) / @frame.cell
+  column = place.x.to_int_clamped(0, @frame.columns - 2)
+  row = place.y.to_int_clamped(0, @frame.rows - 2)
+  across = (place.x - F64(column)).clamp(0.0, 1.0)
+  down = (place.y - F64(row)).clamp(0.0, 1.0)
+  mix(
+    mix(@corner(column, row), @corner(column + 1, row), across),
+    mix(@corner(column, row + 1), @corner(column + 1, row + 1), across),
+    down,
+  )
+}
+
+// Replaces each value between the spots `low` and `high`, given its spot and what it was.
+pub fn Grid.rework(edit self, low: Vec, high: Vec, change: fn(Vec, F64) -> F64) {
+  frame = @frame
+  first = (low - frame.origin) / frame.cell
+  last = (high - frame.origin) / frame.cell
+  for row in max(whole(first.y.ceil()), 0)..min(whole(last.y) + 1, frame.rows) {
+    for column in max(whole(first.x.ceil()), 0)..min(whole(last.x) + 1, frame.columns) {
+      edit value = @values[row * frame.columns + column]
+      value = F32(change(frame.spot(column, row), value))
+    }
+  }
+}
+
+fn ramp() -> Grid {
+  Grid.of(Frame.covering(at(1.0, 1.0), at(5.0, 3.0), 0.5), p => p.x + 2.0 * p.y)
+}
+
+expect ramp().sample(at(2.25, 1.125)) == 4.5
+expect ramp().sample(at(90.0, -4.0)) == 7.0
+
+test "reworking changes the values in a box, which may hang over the edge" {
+  var grid = ramp()
+  grid.rework(at(-9.0, 1.2), at(2.0, 9.0), (_, _) => 0.0)
+  expect grid.values.count(value => value == 0.0) == 3 * 4
+}
