@@ -60,3 +60,34 @@ pub fn simplified(curve: [Vec], tolerance: F64) -> Curve {
 
   kept
 }
+
+// A cubic Bézier curve, without its first point, so that it can be added to a curve that ends
+// there.
+pub fn bend(from: Vec, first: Vec, second: Vec, to: Vec, steps: Size) -> Curve {
+  List.filled_by(steps, i => {
+    t = F64(i + 1) / F64(steps)
+    middle = first.mix(second, t)
+    from.mix(first, t).mix(middle, t).mix(middle.mix(second.mix(to, t), t), t)
+  })
+}
+
+// The same curve in equal steps, each about `step` long.
+pub fn resampled(curve: [Vec], step: F64) -> Curve {
+  require curve.size >= 2
+
+  total = length(curve)
+  steps = max(whole(total / step + 0.5), 1)
+  var even: Curve = [curve[0]], passed = 0.0
+  for i in 1..curve.size {
+    size = (curve[i] - curve[i - 1]).length()
+    while even.size < steps {
+      next = total * F64(even.size) / F64(steps)
+      if next >= passed + size { break }
+      even.push(curve[i - 1].mix(curve[i], (next - passed) / size))
+    }
+
+    passed += size
+  }
+
+  even + [curve[curve.size - 1]]
+}

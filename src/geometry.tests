@@ -10,3 +10,8 @@ test "a simplified curve keeps its ends, and stays near every point" (steps: Lis
     expect any i in 1..kept.size { distance_to_step(point, kept[i - 1], kept[i]) <= 20.0 }
   }
 }
+
+test "resampling spaces the points evenly around a corner" {
+  expect resampled([at(0.0, 0.0), at(3.0, 0.0), at(3.0, 3.0)], 2.0)
+    == [at(0.0, 0.0), at(2.0, 0.0), at(3.0, 1.0), at(3.0, 3.0)]
+}

@@ -1,0 +1,128 @@
+// The river's course: its two banks, and the boundary between the inks, which swings from side to
+// side in one lobe for each boast. Black has the left bank, and brown the right.
+//
+// Lobes are laid out in level rows. The `Swell` then lifts and drops them, lettering and all.
+import math { pi, tau }
+import random { Rng }
+import ./eddy { Eddy }
+import ./geometry { Curve, Vec, at, bend, ease, mix, resampled }
+import ./plot { Ink }
+
+pub const sheet_size =
+  at(F64(plot.sheet_width / plot.units_per_mm), F64(plot.sheet_height / plot.units_per_mm))
+
+pub const middle = sheet_size.x / 2.0
+pub const source_y = 10.0
+pub const mouth_y = sheet_size.y - 10.0
+
+const arm_width = 6.2
+
+// Each lobe reaches further past the middle than the last, in a channel that widens to hold it.
+// `root` is how far the lobe's own bank is from the middle, and `narrows` is the room that it
+// leaves between its tip and the other bank.
+pub table Round | ink: Ink | tip: F64 | radius: F64 | root: F64 | narrows: F64 {
+  first         | :black   | 80.0     | 20.0        | 116.0     | 44.0
+  second        | :brown   | 89.0     | 21.5        | 118.0     | 39.0
+  third         | :black   | 98.0     | 23.0        | 121.0     | 34.0
+  fourth        | :brown   | 106.0    | 24.5        | 124.0     | 29.0
+  fifth         | :black   | 113.0    | 26.0        | 127.0     | 24.0
+  sixth         | :brown   | 119.0    | 27.5        | 130.0     | 20.0
+}
+
+// The way that an ink shoves: 1 for right, and -1 for left.
+pub fn push(ink: Ink) -> F64 {
+  if ink == :black { 1.0 } else { -1.0 }
+}
+
+pub data Lobe { round: Round, top: F64, bottom: F64 }
+
+// Black curls down from its upper edge and brown curls up from its lower one, so all turn
+// clockwise.
+pub fn Lobe.eddy(self) -> Eddy {
+  way = push(@round.ink)
+  radius = @round.radius
+  edge = if @round.ink == :black { @top } else { @bottom }
+  Eddy {
+    centre: at(middle + way * (@round.tip - radius + arm_width / 2.0), edge + way * radius),
+    radius,
+    arm_width,
+    mouth: -way * pi / 2.0,
+  }
+}
+
+// The boundary around a lobe's tip, from its upper edge to its lower one.
+fn Lobe.curl(self) -> Curve {
+  var curve = @eddy().boundary()
+  way = push(@round.ink)
+  exit = curve[curve.size - 1]
+  outward = (exit - curve[curve.size - 2]).normalize_or_zero()
+  landing = at(exit.x - way * 16.0, if @round.ink == :black { @bottom } else { @top })
+  drop = (landing.y - exit.y).abs()
+  curve += bend(exit, exit + outward * (0.6 * drop), landing + at(way * 14.0, 0.0), landing, 30)
+  if @round.ink == :black { curve } else { curve.reversed() }
+}
+
+pub data Swell { height: F64, wavelength: F64, phase: F64, drift: F64 }
+
+pub fn Swell.choose(edit rng: Rng) -> Swell {
+  Swell {
+    height: mix(4.0, 6.5, rng.float()),
+    wavelength: mix(170.0, 250.0, rng.float()),
+    phase: tau * rng.float(),
+    drift: mix(0.008, 0.016, rng.float()) * if rng.chance(0.5) { 1.0 } else { -1.0 },
+  }
+}
+
+// How far a spot moves down the sheet. The swell dies away toward the source and the mouth.
+pub fn Swell.drop(self, spot: Vec) -> F64 {
+  strength = ease(source_y, source_y + 70.0, spot.y) * ease(mouth_y, mouth_y - 90.0, spot.y)
+  strength * @height * (tau * spot.x / @wavelength + @phase + @drift * spot.y).sin()
+}
+
+pub fn Swell.carry(self, curve: [Vec]) -> Curve { curve.map(spot => spot + at(0.0, @drop(spot))) }
+
+pub data Course { lobes: List<Lobe>, swell: Swell, boundary: Curve }
+
+// Adds a smooth step to `to`. The directions are how the curve leaves and arrives.
+fn join(edit curve: Curve, leaving: Vec, arriving: Vec, to: Vec) {
+  from = curve[curve.size - 1]
+  span = to - from
+  first = from + leaving * (0.55 * span.dot(leaving).abs())
+  curve += bend(from, first, to - arriving * (0.55 * span.dot(arriving).abs()), to, 60)
+}
+
+pub fn Course.of(take lobes: List<Lobe>, swell: Swell) -> Course {
+  down = at(0.0, 1.0)
+  var curve: Curve = [at(middle, source_y)], leaving = down
+  for lobe in lobes {
+    curl = lobe.curl()
+    arriving = at(push(lobe.round.ink), 0.0)
+    join(edit curve, leaving, arriving, curl[0])
+    curve += curl[1..]
+    leaving = -arriving
+  }
+
+  join(edit curve, leaving, down, at(middle, mouth_y))
+  Course { lobes, swell, boundary: swell.carry(resampled(curve, 0.4)) }
+}
+
+// How far an ink's own bank is from the middle. It bites in behind each of that ink's lobes, and
+// bulges out around each of its rival's.
+pub fn Course.half_width(self, ink: Ink, y: F64) -> F64 {
+  var width = 126.0, last_y = source_y
+  for lobe in @lobes {
+    round = lobe.round
+    (next, next_y) = if round.ink == ink {
+      (round.root, (lobe.top + lobe.bottom) / 2.0)
+    } else {
+      (round.tip + round.narrows, lobe.eddy().centre.y)
+    }
+
+    width = mix(width, next, ease(last_y, next_y, y))
+    last_y = next_y
+  }
+
+  mix(width, 138.0, ease(last_y, last_y + 50.0, y))
+}
+
+pub fn Course.bank(self, ink: Ink, y: F64) -> F64 { middle - push(ink) * @half_width(ink, y) }

@@ -1,0 +1,140 @@
+// The water, as a stream function: a height at each spot, whose contours are the current lines.
+// It's 0 on the boundary, and grows toward each bank, positive in black water and negative in
+// brown. So the same lines run the whole way down, and bunch wherever their river is squeezed.
+import math { tau }
+import random { Rng }
+import ./course { Course, mouth_y, push, sheet_size, source_y }
+import ./geometry { Curve, Vec, at, distance_to_step, ease, mix, resampled, whole }
+import ./grid { Frame, Grid }
+import ./plot { Ink }
+
+pub const line_count = 34  // in each river
+
+// Lines this far apart leave just a hair of paper between them, and so look solid.
+pub const tight_spacing = 0.42
+
+// Each river's first line keeps this far from the boundary, whatever else happens.
+const shore_gap = 0.5
+
+// The first lines hug the boundary in a tight band, which ends at this height.
+pub const shore_height = 2.5
+pub const shore_width = shore_gap + (shore_height - 1.0) * tight_spacing
+
+// The exact distance to the boundary is only needed, and only known, this far out.
+const near = 7.0
+
+fn water_frame(cell: F64) -> Frame {
+  Frame.covering(at(0.0, source_y), at(sheet_size.x, mouth_y), cell)
+}
+
+// The distance to the nearest of some curves, up to `near`.
+fn distances(curves: [Curve]) -> Grid {
+  var grid = Grid.of(water_frame(0.4), _ => near)
+  for curve in curves {
+    for i in 1..curve.size {
+      (from, to) = (curve[i - 1], curve[i])
+      grid.rework(
+        from.min(to) - near,
+        from.max(to) + near,
+        (spot, least) => min(least, distance_to_step(spot, from, to)),
+      )
+    }
+  }
+
+  grid
+}
+
+// The same for the boundary, but negative in brown water: past an odd number of crossings.
+fn signed_distances(boundary: Curve) -> Grid {
+  var grid = distances([boundary])
+  frame = grid.frame
+  for row in 0..frame.rows {
+    y = frame.spot(0, row).y.clamp(source_y + 1e-6, mouth_y - 1e-6)
+    for i in 1..boundary.size {
+      (from, to) = (boundary[i - 1], boundary[i])
+      if (from.y <= y) == (to.y <= y) { continue }
+      x = mix(from.x, to.x, (y - from.y) / (to.y - from.y))
+      for column in whole(x / frame.cell) + 1..frame.columns {
+        grid.values[row * frame.columns + column] *= -1.0
+      }
+    }
+  }
+
+  grid
+}
+
+// About the distance to a curve, but without the creases that a true distance has halfway between
+// two stretches of it, which would put kinks in the currents.
+fn soft_distances(curve: Curve) -> Grid {
+  step = 2.0
+  spots = resampled(curve, step)
+  Grid.of(water_frame(1.25), spot => {
+    var pull = 0.0
+    for other in spots {
+      pull += step / ((spot - other).length_squared() + 0.5).powi(2)
+    }
+
+    // A straight line pulls with a quarter of tau over its distance cubed.
+    (tau / 4.0 / pull).cbrt()
+  })
+}
+
+data Ripple { wave: Vec, phase: F64 }
+
+fn choose_ripples(edit rng: Rng) -> List<Ripple> {
+  List.filled_by(7, _ => Ripple {
+    wave: geometry.heading(tau * rng.float()) * (tau / mix(24.0, 60.0, rng.float())),
+    phase: tau * rng.float(),
+  })
+}
+
+// Lines crowd toward the boundary and the bank, and leave slack water between for the lettering.
+fn share_of_flow(from_shore: F64, from_bank: F64) -> F64 {
+  inner = from_shore / (1.0 + from_shore / 90.0)
+  outer = from_bank / (1.0 + from_bank / 28.0)
+  inner / (inner + outer)
+}
+
+pub data Water {
+  // The distance to the boundary, negative in brown water.
+  offshore: Grid,
+  // How much the stream function has grown since the shore's band.
+  flow: Grid,
+}
+
+pub fn Water.of(river: Course, edit rng: Rng) -> Water {
+  offshore = signed_distances(river.boundary)
+  soft = soft_distances(river.boundary)
+  ripples = choose_ripples(edit rng)
+  flow = Grid.of(water_frame(0.4), spot => {
+    signed = offshore.sample(spot)
+    ink: Ink = if signed > 0.0 { :black } else { :brown }
+    distance = mix(signed.abs(), soft.sample(spot), ease(2.0, near, signed.abs()))
+    from_bank = (spot.x - river.bank(ink, spot.y)) * push(ink)
+    share = share_of_flow(max(distance - shore_width, 0.0), max(from_bank, 0.0))
+    chop = ripples.sum(ripple => (ripple.wave.dot(spot) + ripple.phase).sin())
+    calm = ease(2.0, 22.0, min(distance, from_bank))
+
+    // The bank is half a line beyond the last, so that no line wanders over the flat land.
+    share * (F64(line_count) + 0.5 - shore_height) + 0.09 * chop * calm
+  })
+
+  Water { offshore, flow }
+}
+
+// The stream function, finely enough to trace, with `relief` added to its height.
+pub fn Water.surface(self, relief: pure fn(Vec) -> F64) -> Grid {
+  Grid.of(water_frame(0.125), spot => {
+    signed = @offshore.sample(spot)
+    distance = signed.abs()
+    height = if distance < shore_gap {
+      distance / shore_gap
+    } else if distance < shore_width {
+      1.0 + (distance - shore_gap) / tight_spacing
+    } else {
+      shore_height + @flow.sample(spot) + relief(spot)
+    }
+
+    height.copysign(signed)
+  })
+}

@@ -1,0 +1,41 @@
+// Puts a whole drawing together.
+import random
+import ./contour { contours }
+import ./course { Course, Lobe, Round, Swell }
+import ./currents { Water }
+import ./geometry { Vec, simplified, whole }
+import ./plot { Plot, Point, Stroke }
+
+// No stroke strays further than this from the curve that it stands for.
+const tolerance = 0.02
+
+// A shorter stroke would only leave a blot.
+const shortest_stroke = 0.5
+
+fn point(spot: Vec) -> Point {
+  scaled = spot * F64(plot.units_per_mm) + 0.5
+  Point { x: whole(scaled.x), y: whole(scaled.y) }
+}
+
+fn stroke(curve: [Vec]) -> Stroke { simplified(curve, tolerance).map(point) }
+
+pub fn draw(seed: Int) -> Plot {
+  var rng = random.new(seed), lobes = List<Lobe>(), top = 40.0
+  for round in Round.all {
+    lobes.push(Lobe { round, top, bottom: top + 2.0 * round.radius + 2.0 })
+    top += 2.0 * round.radius + 2.0
+  }
+
+  river = Course.of(lobes, Swell.choose(edit rng))
+  surface = Water.of(river, edit rng).surface(_ => 0.0)
+  var black = List<Stroke>(), brown = List<Stroke>()
+  for line in contours(surface) {
+    if geometry.length(line.curve) < shortest_stroke { continue }
+
+    // Level 0 is the boundary itself, which is left as bare paper.
+    if line.level > 0 { black.push(stroke(line.curve)) }
+    if line.level < 0 { brown.push(stroke(line.curve)) }
+  }
+
+  Plot.of(black, brown) else panic("the inks come too close")
+}
