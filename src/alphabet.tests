@@ -1,0 +1,27 @@
+const repertoire = "ABCDEFGHIJKLMNOPQRSTUVWXYZ0123456789&!?.,:'-+/%*"
+
+test "every character has a skeleton of its own, which stays near its line" {
+  all = glyphs(repertoire)
+  expect all.size == repertoire.size
+  for glyph in all {
+    expect all.count(other => other == glyph) == 1
+    expect glyph.lines.all(line => line.curve.all(spot => -21.0 <= spot.y <= 100.0))
+  }
+}
+
+test "small letters, curly apostrophes and spare spaces are tidied" {
+  expect Wording.of("  pike’s   Straße ").words == Wording.of("PIKE'S STRASSE").words
+  expect Wording.of(" fresh\tfish ").text == "FRESH FISH"
+}
+
+test "an accent is painted on its letter" (word: u8) {
+  accented = ["à", "é", "ô", "ñ", "ü", "å", "ç"][Int(word) % 7]
+  plain = ["a", "e", "o", "n", "u", "a", "c"][Int(word) % 7]
+  expect glyphs(accented).size == 1
+  expect glyphs(accented)[0].lines.size > glyphs(plain)[0].lines.size
+}
+
+test "a character with no skeleton is refused, and not dropped" {
+  expect Wording.of("fish 魚") fails Unpaintable { character: '魚' }
+  expect Wording.of("\u{301}") fails Unpaintable { .. }
+}
