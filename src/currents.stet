@@ -8,16 +8,16 @@ import ./geometry { Curve, Vec, at, distance_to_step, ease, mix, resampled, whol
 import ./grid { Frame, Grid }
 import ./plot { Ink }
 
-pub const line_count = 34  // in each river
+pub const line_count = 32  // in each river
 
 // Lines this far apart leave just a hair of paper between them, and so look solid.
-pub const tight_spacing = 0.42
+pub const tight_spacing = 0.33
 
 // Each river's first line keeps this far from the boundary, whatever else happens.
 const shore_gap = 0.5
 
 // The first lines hug the boundary in a tight band, which ends at this height.
-pub const shore_height = 2.5
+pub const shore_height = 3.5
 pub const shore_width = shore_gap + (shore_height - 1.0) * tight_spacing
 
 // The exact distance to the boundary is only needed, and only known, this far out.
@@ -90,7 +90,7 @@ fn choose_ripples(edit rng: Rng) -> List<Ripple> {
 
 // Lines crowd toward the boundary and the bank, and leave slack water between for the lettering.
 fn share_of_flow(from_shore: F64, from_bank: F64) -> F64 {
-  inner = from_shore / (1.0 + from_shore / 90.0)
+  inner = from_shore / (1.0 + from_shore / 60.0)
   outer = from_bank / (1.0 + from_bank / 28.0)
   inner / (inner + outer)
 }

@@ -1,5 +1,7 @@
 // Puts a whole drawing together.
 import random
+import ./alphabet { Wording }
+import ./sign { Sign }
 import ./contour { contours }
 import ./course { Course, Lobe, Round, Swell }
 import ./currents { Water }
@@ -27,7 +29,17 @@ pub fn draw(seed: Int) -> Plot {
   }
 
   river = Course.of(lobes, Swell.choose(edit rng))
-  surface = Water.of(river, edit rng).surface(_ => 0.0)
+  opening = Sign {
+    ink: :black,
+    lines: [Wording.of("FRESH FISH").words],
+    cap_height: 12.0,
+    left: 45.0,
+    right: 185.0,
+    middle_y: 61.0,
+  }
+
+  reliefs = [opening.relief(river.swell)]
+  surface = Water.of(river, edit rng).surface(spot => reliefs.sum(relief => relief.height(spot)))
   var black = List<Stroke>(), brown = List<Stroke>()
   for line in contours(surface) {
     if geometry.length(line.curve) < shortest_stroke { continue }

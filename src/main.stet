@@ -17,7 +17,8 @@ Options is cli.Cli { layer as "--layer", out as "-o --out FILE" }
 fn main() -> u8 {
   options = cli.read<Options>("two-rivers") catch e { return cli.report(e) }
   inks: List<Ink> = if options.layer is some(ink) { [ink] } else { [:black, :brown] }
-  page = svg.document(drawing.draw(options.seed), inks, "Two Rivers, Rival Signs")
+  drawn = drawing.draw(options.seed) catch _ { return io.report(2, "two-rivers: no such letter") }
+  page = svg.document(drawn, inks, "Two Rivers, Rival Signs")
   io.save_or_print(options.out?.path(), add => add(page)) catch e {
     return io.report(3, "two-rivers: {e}")
   }

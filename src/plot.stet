@@ -5,9 +5,9 @@
 pub const units_per_mm = 100
 pub const sheet_width = 29_700  // A3, upright
 pub const sheet_height = 42_000
-pub const pen_width = 30
+pub const pen_width = 25
 
-// The least distance between the middles of a black line and a brown one. It leaves 0.25 mm of
+// The least distance between the middles of a black line and a brown one. It leaves 0.3 mm of
 // bare paper, for ink that bleeds and for pens that don't quite line up.
 pub const clearance = 55
 

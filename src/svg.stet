@@ -5,7 +5,7 @@ import ./plot { Ink, Plot, Stroke }
 
 table colour(ink: Ink) -> Str {
   :black => "#17151a"
-  :brown => "#9c4f1c"
+  :brown => "#964715"
 }
 
 fn path(stroke: Stroke) -> Html {

@@ -1,0 +1,147 @@
+// Fleshes out the skeletons with a sign painter's brush. Nothing is inked here. The result is a
+// grid of depths: how far inside the paint each spot lies, or if it's negative, how far outside.
+import ./alphabet { Glyph, Line, Serif, Weight }
+import ./geometry { Vec, at, mix, nearest_share }
+import ./grid { Grid }
+import ./plot { Ink }
+
+// Black letters in an upright Egyptian with square slabs, and brown in a soft, leaning script.
+pub data Face { slant: F64, roundness: F64, bracket: F64 }
+
+pub table face(ink: Ink) -> Face {
+  :black => Face { slant: 0.0, roundness: 0.1, bracket: 7.0 }
+  :brown => Face { slant: 0.2, roundness: 1.0, bracket: 13.0 }
+}
+
+// These are in the alphabet's units, and each is half of a width.
+const fat = 13.5
+const hairline = 4.8
+const ball = 12.0
+const slab_height = 7.5
+const beak = at(7.0, 17.0)
+
+// Depths are only kept this far outside the paint, in millimetres.
+pub const reach = 1.5
+
+fn line_radius(line: Line, i: Int) -> F64 {
+  step = line.curve[min(i + 1, line.curve.size - 1)] - line.curve[max(i - 1, 0)]
+  match line.weight {
+    :thin => hairline
+    :heavy => 0.9 * fat
+    :shaded => mix(hairline, fat, step.normalize_or_zero().y.abs().pow(1.6))
+  }
+}
+
+// The middle of a serif's box, and how far it reaches from there.
+fn serif_box(serif: Serif) -> (Vec, Vec) {
+  (x, y) = (serif.spot.x, serif.spot.y)
+  inset = slab_height - hairline
+  match serif.ending {
+    :slab => (
+      at(x, mix(inset, 100.0 - inset, y / 100.0)),
+      at(if serif.weight == :thin { 16.5 } else { fat + 9.0 }, slab_height),
+    )
+    :beak_up => (at(x, y + beak.y - hairline), beak)
+    :beak_down => (at(x, y - beak.y + hairline), beak)
+    :beak_both => (serif.spot, at(5.0, 14.0))
+    :dot => (serif.spot, at(ball, ball))
+    :ball_left => (at(x - ball + hairline, y), at(ball, ball))
+    :ball_right => (at(x + ball - hairline, y), at(ball, ball))
+  }
+}
+
+// How far left and right the paint goes.
+pub fn painted_span(glyph: Glyph) -> (F64, F64) {
+  var (left, right) = glyph.span()
+  for line in glyph.lines {
+    for i, spot in line.curve {
+      (left, right) =
+        (min(left, spot.x - line_radius(line, i)), max(right, spot.x + line_radius(line, i)))
+    }
+  }
+
+  for serif in glyph.serifs {
+    (centre, half) = serif_box(serif)
+    (left, right) = (min(left, centre.x - half.x), max(right, centre.x + half.x))
+  }
+
+  (left, right)
+}
+
+// Where a glyph goes on the sheet. `origin` is on the baseline, and `stretch` widens the letters.
+pub data Setting { origin: Vec, cap_height: F64, stretch: F64, face: Face }
+
+// A skeleton runs along the middle of its hairlines, so it's a little shorter than the letter.
+fn Setting.place(self, spot: Vec) -> Vec {
+  rise = mix(hairline, 100.0 - hairline, spot.y / 100.0)
+  @origin + at(spot.x * @stretch + (rise - 50.0) * @face.slant, -rise) * (@cap_height / 100.0)
+}
+
+// One touch of a round brush that swells or thins as it goes, cut off above `top` and below
+// `bottom`.
+pub data Dab {
+  from: Vec,
+  to: Vec,
+  from_radius: F64,
+  to_radius: F64,
+  top: F64 = -F64.infinity(),
+  bottom: F64 = F64.infinity(),
+}
+
+pub fn Dab.paint(self, edit depths: Grid) {
+  margin = at(1.0, 1.0) * (max(@from_radius, @to_radius) + reach)
+  depths.rework(@from.min(@to) - margin, @from.max(@to) + margin, (spot, depth) => {
+    share = nearest_share(spot, @from, @to)
+    inside = mix(@from_radius, @to_radius, share) - (spot - @from.mix(@to, share)).length()
+    max(depth, min(inside, min(spot.y - @top, @bottom - spot.y)))
+  })
+}
+
+fn paint_line(edit depths: Grid, line: Line, setting: Setting) {
+  unit = setting.cap_height / 100.0
+  radius = List.filled_by(line.curve.size, i => {
+    unit * (hairline + (line_radius(line, i) - hairline) * mix(1.0, setting.stretch, 1.4))
+  })
+
+  for i in 1..line.curve.size {
+    (from, to) = (setting.place(line.curve[i - 1]), setting.place(line.curve[i]))
+    var dab = Dab { from, to, from_radius: radius[i - 1], to_radius: radius[i] }
+
+    // A stem is cut off level, or its round end would stick out of its serif.
+    if line.curve.size == 2 and line.weight == :shaded {
+      dab.top = min(from.y, to.y) - hairline * unit
+      dab.bottom = max(from.y, to.y) + hairline * unit
+    }
+
+    dab.paint(edit depths)
+  }
+}
+
+// The greater of two depths, with a fillet of about `size` in the corner between them.
+fn bracketed(a: F64, b: F64, size: F64) -> F64 {
+  overlap = max(size - (a - b).abs(), 0.0)
+  max(a, b) + overlap * overlap / (4.0 * size)
+}
+
+fn paint_serif(edit depths: Grid, serif: Serif, setting: Setting) {
+  unit = setting.cap_height / 100.0
+  (middle, size) = serif_box(serif)
+  centre = setting.place(middle)
+  half = at(size.x * setting.stretch, size.y) * unit
+  is_ball = serif.ending is :dot | :ball_left | :ball_right
+  corner = min(half.x, half.y) * if is_ball { 1.0 } else { setting.face.roundness }
+  fillet = min(setting.face.bracket * unit, reach)
+  margin = half + at(reach, reach)
+  depths.rework(centre - margin, centre + margin, (spot, depth) => {
+    offset = spot - centre
+    past = at(offset.x + offset.y * setting.face.slant, offset.y).abs() - half + at(corner, corner)
+    inside = corner - past.max(at(0.0, 0.0)).length() - min(max(past.x, past.y), 0.0)
+    within_line = min(spot.y - setting.origin.y + setting.cap_height, setting.origin.y - spot.y)
+    max(depth, min(bracketed(depth, inside, fillet), max(inside, within_line)))
+  })
+}
+
+pub fn paint_glyph(edit depths: Grid, glyph: Glyph, setting: Setting) {
+  for line in glyph.lines { paint_line(edit depths, line, setting) }
+  for serif in glyph.serifs { paint_serif(edit depths, serif, setting) }
+}

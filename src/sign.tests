@@ -1,0 +1,41 @@
+import ./alphabet { Wording }
+import ./contour { contours }
+
+const still = Swell { height: 0.0, wavelength: 1.0, phase: 0.0, drift: 0.0 }
+
+fn sample(text: Str, ink: Ink) -> Sign {
+  lines: List<List<Word>> = [Wording.of(text).words]
+  Sign { ink, lines, cap_height: 20.0, left: 0.0, right: 60.0, middle_y: 0.0 }
+}
+
+// How many runs of paint a level line passes through.
+fn runs(paint: Grid, y: F64) -> Int {
+  is_painted = List.filled_by(700, i => paint.sample(at(F64(i) / 10.0 - 5.0, y)) > 0.0)
+  List.filled_by(699, i => is_painted[i + 1] and not is_painted[i]).count(starts => starts)
+}
+
+test "squeezed letters keep their counters open and stay apart" {
+  paint = Sign { ..sample("HOH", each(Ink.all)), left: 8.0, right: 52.0 }.depths()
+  expect runs(paint, 4.0) == 6
+  expect runs(paint, -10.5) == 0 and runs(paint, 10.5) == 0
+}
+
+test "a serif is much wider than its stem" {
+  paint = sample("I", :black).depths()
+  expect paint.sample(at(34.5, 9.0)) > 0.0 and paint.sample(at(34.5, 0.0)) < 0.0
+}
+
+test "the shadow falls down and to the left" {
+  relief = sample("I", :black).relief(still)
+  expect relief.height(at(30.0, 10.5)) > 0.0 and relief.height(at(30.0, -10.5)) == 0.0
+  expect relief.height(at(26.0, 0.0)) > 0.0 and relief.height(at(34.0, 0.0)) == 0.0
+}
+
+test "currents that meet a letter swerve up it, and come out on the far side" {
+  relief = sample("I", :black).relief(still)
+  frame = Frame.covering(at(0.0, -60.0), at(60.0, 20.0), 0.125)
+  lines = contours(Grid.of(frame, spot => spot.y / 2.0 + 0.25 + relief.height(spot)))
+  current = lines.first_where(line => line.level == 4) else panic("there's a line at every level")
+  expect (current.curve[0].x - current.curve[current.curve.size - 1].x).abs() == 60.0
+  expect current.curve[0].y == 7.5 and current.curve.any(spot => spot.y < -7.5)
+}
