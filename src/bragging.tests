@@ -1,0 +1,31 @@
+import ./alphabet { Wording }
+
+fn quarrel(seed: Int, black: Wish, brown: Wish) -> Quarrel {
+  var rng = random.new(seed)
+  Quarrel.choose(edit rng, black, brown)
+}
+
+test "fishmongers open as the spec says, whatever the seed" (seed: Int) {
+  expect quarrel(seed, Wish { goods: "fish" }, Wish {}).boasts[..3]
+    == ["FRESH FISH", "FRESHER FISH", "STILL SWIMMING"]
+}
+
+test "each shop boasts of its own goods, under its own name" (seed: Int) {
+  chosen =
+    quarrel(seed, Wish { name: "Al's", goods: "tyres" }, Wish { name: " Bo ", goods: "fish" })
+  expect chosen.black.name == "AL'S" and chosen.brown.name == "BO"
+  expect chosen.boasts[0].ends_with(" TYRES") and chosen.boasts[1].ends_with(" FISH")
+  expect not chosen.boasts.has("STILL SWIMMING")
+}
+
+test "a shop whose goods aren't given sells the same as its rival" (seed: Int) {
+  expect quarrel(seed, Wish {}, Wish { goods: "kites" }).black.goods == "KITES"
+}
+
+test "the seed alone makes two different shops, and eight boasts that can be painted" (seed: Int) {
+  chosen = quarrel(seed, Wish {}, Wish {})
+  expect chosen.black.name != chosen.brown.name and chosen.boasts.size == 8
+  for text in chosen.boasts + [chosen.black.name, chosen.brown.name] {
+    expect not Wording.of(text).words.is_empty()
+  }
+}
