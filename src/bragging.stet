@@ -65,7 +65,7 @@ const last_cries: List<Exchange> = [
   ("MINE", "OURS"),
   ("OURS", "MINE"),
   ("OURS", "OURS"),
-  ("US", "NO, US"),
+  ("TOPS", "BEST"),
 ]
 
 const surnames: List<Text> = [

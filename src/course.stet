@@ -5,7 +5,7 @@
 import math { pi, tau }
 import random { Rng }
 import ./eddy { Eddy }
-import ./geometry { Curve, Vec, at, bend, ease, mix, resampled }
+import ./geometry { Curve, Vec, at, bend, ease, mix, resampled, whole }
 import ./plot { Ink }
 
 pub const sheet_size =
@@ -14,6 +14,9 @@ pub const sheet_size =
 pub const middle = sheet_size.x / 2.0
 pub const source_y = 10.0
 pub const mouth_y = sheet_size.y - 10.0
+pub const first_lobe_top = 36.0
+pub const last_lobe_bottom = 337.0
+pub const cries_y = 376.0
 
 const arm_width = 6.2
 
@@ -34,7 +37,15 @@ pub fn push(ink: Ink) -> F64 {
   if ink == :black { 1.0 } else { -1.0 }
 }
 
+// How far past the middle the open water of a lobe ends.
+pub fn Round.eddy_start(self) -> F64 { @tip - 2.0 * @radius + arm_width }
+
+// A lobe needs this much height for the boundary to turn as it leaves the eddy.
+pub fn Round.least_height(self) -> F64 { 1.35 * @radius + 7.0 }
+
 pub data Lobe { round: Round, top: F64, bottom: F64 }
+
+pub fn Lobe.middle_y(self) -> F64 { (@top + @bottom) / 2.0 }
 
 // Black curls down from its upper edge and brown curls up from its lower one, so all turn
 // clockwise.
@@ -93,7 +104,9 @@ fn join(edit curve: Curve, leaving: Vec, arriving: Vec, to: Vec) {
 
 pub fn Course.of(take lobes: List<Lobe>, swell: Swell) -> Course {
   down = at(0.0, 1.0)
-  var curve: Curve = [at(middle, source_y)], leaving = down
+  var curve: Curve = [at(middle, source_y), at(middle, first_lobe_top - 16.0)]
+  var leaving = at(1.0, 0.0)
+  join(edit curve, down, leaving, at(middle + 20.0, first_lobe_top))
   for lobe in lobes {
     curl = lobe.curl()
     arriving = at(push(lobe.round.ink), 0.0)
@@ -102,7 +115,9 @@ pub fn Course.of(take lobes: List<Lobe>, swell: Swell) -> Course {
     leaving = -arriving
   }
 
-  join(edit curve, leaving, down, at(middle, mouth_y))
+  join(edit curve, leaving, at(1.0, 0.0), at(middle - 12.0, last_lobe_bottom))
+  join(edit curve, leaving, down, at(middle, last_lobe_bottom + 10.0))
+  curve.push(at(middle, mouth_y))
   Course { lobes, swell, boundary: swell.carry(resampled(curve, 0.4)) }
 }
 
@@ -113,7 +128,7 @@ pub fn Course.half_width(self, ink: Ink, y: F64) -> F64 {
   for lobe in @lobes {
     round = lobe.round
     (next, next_y) = if round.ink == ink {
-      (round.root, (lobe.top + lobe.bottom) / 2.0)
+      (round.root, lobe.middle_y())
     } else {
       (round.tip + round.narrows, lobe.eddy().centre.y)
     }
@@ -126,3 +141,15 @@ pub fn Course.half_width(self, ink: Ink, y: F64) -> F64 {
 }
 
 pub fn Course.bank(self, ink: Ink, y: F64) -> F64 { middle - push(ink) * @half_width(ink, y) }
+
+// The area between an ink's bank and the boundary, in square millimetres.
+pub fn Course.water(self, ink: Ink) -> F64 {
+  var area = 0.0
+  for y in whole(source_y)..whole(mouth_y) { area += @half_width(ink, F64(y) + 0.5) }
+  for i in 1..@boundary.size {
+    (from, to) = (@boundary[i - 1], @boundary[i])
+    area += push(ink) * ((from.x + to.x) / 2.0 - middle) * (to.y - from.y)
+  }
+
+  area
+}

@@ -1,11 +1,11 @@
 // Puts a whole drawing together.
-import random
-import ./alphabet { Wording }
-import ./sign { Sign }
+import random { Rng }
+import ./bragging { Quarrel }
 import ./contour { contours }
-import ./course { Course, Lobe, Round, Swell }
+import ./course { Swell }
 import ./currents { Water }
 import ./geometry { Vec, simplified, whole }
+import ./layout { Layout }
 import ./plot { Plot, Point, Stroke }
 
 // No stroke strays further than this from the curve that it stands for.
@@ -21,24 +21,10 @@ fn point(spot: Vec) -> Point {
 
 fn stroke(curve: [Vec]) -> Stroke { simplified(curve, tolerance).map(point) }
 
-pub fn draw(seed: Int) -> Plot {
-  var rng = random.new(seed), lobes = List<Lobe>(), top = 40.0
-  for round in Round.all {
-    lobes.push(Lobe { round, top, bottom: top + 2.0 * round.radius + 2.0 })
-    top += 2.0 * round.radius + 2.0
-  }
-
-  river = Course.of(lobes, Swell.choose(edit rng))
-  opening = Sign {
-    ink: :black,
-    lines: [Wording.of("FRESH FISH").words],
-    cap_height: 12.0,
-    left: 45.0,
-    right: 185.0,
-    middle_y: 61.0,
-  }
-
-  reliefs = [opening.relief(river.swell)]
+pub fn draw(quarrel: Quarrel, edit rng: Rng) -> Plot {
+  laid_out = Layout.of(quarrel, Swell.choose(edit rng))
+  river = laid_out.course
+  reliefs = (laid_out.names + laid_out.boasts).map(sign => sign.relief(river.swell))
   surface = Water.of(river, edit rng).surface(spot => reliefs.sum(relief => relief.height(spot)))
   var black = List<Stroke>(), brown = List<Stroke>()
   for line in contours(surface) {

@@ -2,7 +2,9 @@ fn runs_the_whole_way(line: Stroke) -> Bool { (line[0].y - line[line.size - 1].y
 
 test "every current line of both rivers runs unbroken from the source to the mouth" {
   set_time_limit(300s)
-  drawn = draw(1)
+  var rng = random.new(1)
+  quarrel = Quarrel.choose(edit rng, bragging.Wish {}, bragging.Wish {})
+  drawn = draw(quarrel, edit rng)
   expect drawn.black.count(runs_the_whole_way) == currents.line_count
   expect drawn.brown.count(runs_the_whole_way) == currents.line_count
 }

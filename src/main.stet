@@ -1,25 +1,64 @@
 // The command: reads the options, and prints or saves the drawing.
 import cli
 import io
+import random
+import system
+import unicode
+import ./alphabet { Unpaintable }
+import ./bragging { Quarrel, Wish }
 import ./drawing
+import ./layout { Refusal }
 import ./plot { Ink }
 import ./svg
 
+type Words = Text where not unicode.trim(it).is_empty(), "can't be blank"
+
 // Draws a black river and a brown river that out-advertise each other, as SVG for a pen plotter.
 data Options {
-  seed: Int = 1,   // the same seed gives the same drawing
-  layer: Ink?,     // draw only this pen's layer
-  out: cli.File?,  // save to this file, instead of printing
+  black: Words?,        // the black river's shop
+  black_sells: Words?,  // what it sells
+  brown: Words?,        // the brown river's shop
+  brown_sells: Words?,  // what it sells
+  seed: Int = 1,        // chooses the course, the boasts, and whatever isn't given
+  layer: Ink?,          // draw only this pen's layer
+  out: cli.File?,       // save to this file, instead of printing
 }
 
-Options is cli.Cli { layer as "--layer", out as "-o --out FILE" }
+Options is cli.Cli {
+  black as "--black NAME",
+  black_sells as "--black-sells GOODS",
+  brown as "--brown NAME",
+  brown_sells as "--brown-sells GOODS",
+  layer as "--layer",
+  out as "-o --out FILE"
+}
+
+fn page(options: Options) -> Text {
+  var rng = random.new(options.seed)
+  quarrel = Quarrel.choose(
+    edit rng,
+    Wish { name: options.black, goods: options.black_sells },
+    Wish { name: options.brown, goods: options.brown_sells },
+  )
+  inks: List<Ink> = if options.layer is some(ink) { [ink] } else { [:black, :brown] }
+  title = "{quarrel.black.name} v. {quarrel.brown.name}: {quarrel.boasts.join(" / ")}"
+  svg.document(drawing.draw(quarrel, edit rng), inks, title)
+}
 
 fn main() -> u8 {
   options = cli.read<Options>("two-rivers") catch e { return cli.report(e) }
-  inks: List<Ink> = if options.layer is some(ink) { [ink] } else { [:black, :brown] }
-  drawn = drawing.draw(options.seed) catch _ { return io.report(2, "two-rivers: no such letter") }
-  page = svg.document(drawn, inks, "Two Rivers, Rival Signs")
-  io.save_or_print(options.out?.path(), add => add(page)) catch e {
+  text = page(options) catch e {
+    message = match e {
+      Unpaintable(missing) => "the sign painter has no letter for '{missing.character}' (U+{Int(missing.character).hex(4).upper_ascii()})"
+      Refusal(:name_too_long(ink)) => "the {ink.name} shop's name is too long to paint readably"
+      Refusal(:goods_too_long(ink)) =>
+        "what the {ink.name} shop sells is too long to paint readably"
+    }
+
+    return io.report(2, "two-rivers: {system.unquoted_line(message)}")
+  }
+
+  io.save_or_print(options.out?.path(), add => add(text)) catch e {
     return io.report(3, "two-rivers: {e}")
   }
 

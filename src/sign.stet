@@ -11,12 +11,12 @@ pub type Word = List<Glyph>
 
 // These are shares of a capital's height.
 const letter_gap = 0.115
-const word_gap = 0.42
+pub const word_gap = 0.42
 const line_gap = 0.3
 
 // Letters are squeezed or widened to fill their line, but only so far.
-pub const least_stretch = 0.72
-const most_stretch = 1.15
+pub const least_stretch = 0.76
+pub const most_stretch = 1.1
 
 fn advance(glyph: Glyph) -> F64 {
   (left, right) = painted_span(glyph)
@@ -37,6 +37,7 @@ pub data Sign {
   ink: Ink,
   lines: List<List<Word>>,
   cap_height: F64,
+  stretch: F64,
   left: F64,
   right: F64,
   middle_y: F64,
@@ -44,17 +45,12 @@ pub data Sign {
 
 pub fn Sign.height(self) -> F64 { block_height(@lines.size, @cap_height) }
 
-fn Sign.stretch(self, words: [Word]) -> F64 {
-  min((@right - @left) / (line_width(words) * @cap_height), most_stretch)
-}
-
 fn Sign.depths(self) -> Grid {
   margin = at(0.3 * @cap_height + 3.0, @height() / 2.0 + 0.4 * @cap_height + 3.0)
   frame = Frame.covering(at(@left, @middle_y) - margin, at(@right, @middle_y) + margin, 0.125)
   var depths = Grid.of(frame, _ => -brush.reach)
+  unit = @cap_height * @stretch
   for row, words in @lines {
-    stretch = @stretch(words)
-    unit = @cap_height * stretch
     baseline = @middle_y - @height() / 2.0 + block_height(row + 1, @cap_height)
     var x = (@left + @right - line_width(words) * unit) / 2.0
     for word in words {
@@ -63,7 +59,7 @@ fn Sign.depths(self) -> Grid {
         paint_glyph(edit depths, glyph, Setting {
           origin,
           cap_height: @cap_height,
-          stretch,
+          stretch: @stretch,
           face: face(@ink),
         })
 

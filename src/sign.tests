@@ -5,7 +5,7 @@ const still = Swell { height: 0.0, wavelength: 1.0, phase: 0.0, drift: 0.0 }
 
 fn sample(text: Str, ink: Ink) -> Sign {
   lines: List<List<Word>> = [Wording.of(text).words]
-  Sign { ink, lines, cap_height: 20.0, left: 0.0, right: 60.0, middle_y: 0.0 }
+  Sign { ink, lines, cap_height: 20.0, stretch: 1.1, left: 0.0, right: 60.0, middle_y: 0.0 }
 }
 
 // How many runs of paint a level line passes through.
@@ -15,7 +15,7 @@ fn runs(paint: Grid, y: F64) -> Int {
 }
 
 test "squeezed letters keep their counters open and stay apart" {
-  paint = Sign { ..sample("HOH", each(Ink.all)), left: 8.0, right: 52.0 }.depths()
+  paint = Sign { ..sample("HOH", each(Ink.all)), stretch: least_stretch }.depths()
   expect runs(paint, 4.0) == 6
   expect runs(paint, -10.5) == 0 and runs(paint, 10.5) == 0
 }

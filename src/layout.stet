@@ -1,0 +1,178 @@
+// Fits a quarrel to the sheet: breaks and sizes the boasts, and shares out the room that's left
+// between the lobes so that each river has half the water.
+import ./alphabet { Wording }
+import ./bragging { Quarrel }
+import ./course { Course, Lobe, Round, Swell, first_lobe_top, last_lobe_bottom, middle, push }
+import ./crescendo { Height }
+import ./geometry { mix, whole }
+import ./plot { Ink }
+import ./sign { Sign, Word, block_height, least_stretch, line_width, most_stretch }
+
+// What each boast's capitals would be, in millimetres, if the words were short.
+const wished_heights = [12.0, 14.5, 17.0, 20.0, 23.5, 27.5, 31.0, 35.0]
+
+// The water that a lobe needs above and below its lettering, together.
+const lobe_padding = 21.0
+
+const name_height = 8.5
+const least_name_height = 5.0
+
+pub type Refusal = name_too_long(Ink) | goods_too_long(Ink)
+
+pub data Layout { course: Course, names: List<Sign>, boasts: List<Sign> }
+
+// Where a sign may go: from `back` to `front`, as distances past the middle in the way that it
+// shoves.
+data Slot { ink: Ink, back: F64, front: F64 }
+
+fn boast_slot(index: Int) -> Slot {
+  if Round.all.get(index) is some(round) {
+    return Slot { ink: round.ink, back: 13.0 - round.root, front: round.eddy_start() - 10.0 }
+  }
+
+  Slot { ink: Ink.all[index % 2], back: -127.0, front: -24.0 }
+}
+
+// Words that have been broken into lines, and the tallest capitals with which those fit their slot.
+data Block { slot: Slot, lines: List<List<Word>>, tallest: F64 }
+
+fn Block.of(slot: Slot, take lines: List<List<Word>>) -> Block {
+  widest = lines.map(words => line_width(words)).max() else panic("a block has lines")
+  Block { slot, lines, tallest: (slot.front - slot.back) / (widest * least_stretch) }
+}
+
+// The words on one line, and if there are several, on two that are as even as can be.
+fn blocks(slot: Slot, words: [Word]) -> List<Block> {
+  var found: List<Block> = [Block.of(slot, [copy words])]
+  if words.size >= 2 {
+    half = line_width(words) / 2.0
+    var split = 1, width = line_width(words[..1])
+    while split + 1 < words.size {
+      next = line_width(words[split..split + 1]) + sign.word_gap
+      if width + next / 2.0 > half { break }
+      (split, width) = (split + 1, width + next)
+    }
+
+    found.push(Block.of(slot, [copy words[..split], copy words[split..]]))
+  }
+
+  found
+}
+
+fn Block.sign(self, cap_height: F64, middle_y: F64) -> Sign {
+  back = middle + push(@slot.ink) * @slot.back
+  front = middle + push(@slot.ink) * @slot.front
+  Sign {
+    ink: @slot.ink,
+    lines: @lines,
+    cap_height,
+    stretch: min(least_stretch * @tallest / cap_height, most_stretch),
+    left: min(back, front),
+    right: max(back, front),
+    middle_y,
+  }
+}
+
+fn name_sign(ink: Ink, name: Str) -> Sign {
+  options = blocks(Slot { ink, back: -116.0, front: -12.0 }, Wording.of(name).words)
+  block = options.first_where(option => option.tallest >= 0.85 * name_height)
+    else options[options.size - 1]
+  cap_height =
+    min(block.tallest, name_height / (0.75 + 0.25 * F64(block.lines.size)).sqrt().powi(3))
+  if cap_height < least_name_height { fail Refusal.name_too_long(ink) }
+  block.sign(cap_height, course.source_y + 12.5)
+}
+
+// One way to set all the boasts. Each takes the block at its index in `choices`.
+data Draft { choices: List<Int>, cap_heights: List<F64>, lobe_heights: List<F64> }
+
+fn Draft.spare(self) -> F64 { last_lobe_bottom - first_lobe_top - @lobe_heights.sum() }
+
+fn Draft.of(options: [List<Block>], choices: [Int], scale: F64) -> Draft? {
+  limits: List<Height> = List.filled_by(options.size, i => {
+    whole(10.0 * min(options[i][choices[i]].tallest, scale * wished_heights[i]))
+  })
+
+  cap_heights = (try crescendo.heights(limits)).map(height => F64(height) / 10.0)
+  lobe_heights = Round.all.map(round => {
+    i = Int(round)
+    lettering = block_height(options[i][choices[i]].lines.size, cap_heights[i])
+    max(lettering + lobe_padding, round.least_height())
+  })
+
+  draft = Draft { choices, cap_heights, lobe_heights }
+  if draft.spare() >= 0.0 { draft } else { none }
+}
+
+// Every draft that fits the sheet, with the boldest lettering first.
+fn drafts(options: [List<Block>]) -> List<Draft> {
+  var combinations: List<List<Int>> = [[]]
+  for choices in options {
+    combinations = combinations.flat_map(start => List.filled_by(choices.size, i => start + [i]))
+  }
+
+  var found = List<Draft>()
+  for percent in 50..=110 by 2 {
+    found += combinations.filter_map(choices => Draft.of(options, choices, F64(percent) / 100.0))
+  }
+
+  found.sorted_by(draft => -draft.cap_heights.sum(height => height.ln()))
+}
+
+// The course in which black's lobes get `share` of the spare room, and brown's the rest.
+fn Draft.course(self, swell: Swell, share: F64) -> Course {
+  var lobes = List<Lobe>(), top = first_lobe_top
+  for round in Round.all {
+    extra = @spare() * (if round.ink == :black { share } else { 1.0 - share }) / 3.0
+    bottom = top + @lobe_heights[Int(round)] + extra
+    lobes.push(Lobe { round, top, bottom })
+    top = bottom
+  }
+
+  Course.of(lobes, swell)
+}
+
+fn black_surplus(river: Course) -> F64 { river.water(:black) - river.water(:brown) }
+
+// Returns none if there's too little spare room to even things out.
+fn Draft.fair_course(self, swell: Swell) -> Course? {
+  if black_surplus(@course(swell, 0.0)) > 0.0 or black_surplus(@course(swell, 1.0)) < 0.0 {
+    return none
+  }
+
+  var low = 0.0, high = 1.0
+  for _ in 0..20 {
+    share = mix(low, high, 0.5)
+    if black_surplus(@course(swell, share)) < 0.0 { low = share } else { high = share }
+  }
+
+  @course(swell, low)
+}
+
+pub fn Layout.of(quarrel: Quarrel, swell: Swell) -> Layout {
+  names = Ink.all.map(ink => name_sign(ink, quarrel.shop(ink).name))
+  options = List.filled_by(quarrel.boasts.size, i => {
+    found = blocks(boast_slot(i), Wording.of(quarrel.boasts[i]).words)
+    if i < Round.all.size { found } else { [found[0]] }  // The cries have room for just one line.
+  })
+
+  for draft in drafts(options) {
+    river = draft.fair_course(swell) else continue
+    var boasts = List.filled_by(options.size, i => {
+      middle_y = if river.lobes.get(i) is some(lobe) { lobe.middle_y() } else { course.cries_y }
+      options[i][draft.choices[i]].sign(draft.cap_heights[i], middle_y)
+    })
+
+    // A boast wouldn't look bigger if the one before it had wider letters.
+    for i in reverse 1..boasts.size {
+      limit = boasts[i].stretch * boasts[i].cap_height / boasts[i - 1].cap_height / 1.03
+      boasts[i - 1].stretch = min(boasts[i - 1].stretch, limit)
+    }
+
+    return Layout { course: river, names, boasts }
+  }
+
+  // Only the first two boasts have the user's words in them.
+  room = List.filled_by(2, i => options[i][options[i].size - 1].tallest / 1.1.powi(i))
+  fail Refusal.goods_too_long(if room[0] <= room[1] { :black } else { :brown })
+}

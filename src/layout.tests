@@ -1,0 +1,121 @@
+import random
+import ./bragging { Wish }
+import ./geometry { Vec, at }
+
+fn lay_out(seed: Int, black: Wish, brown: Wish) -> Layout {
+  var rng = random.new(seed)
+  quarrel = Quarrel.choose(edit rng, black, brown)
+  Layout.of(quarrel, Swell.choose(edit rng))
+}
+
+// How far a spot on the sheet is outside the box around a sign's lettering.
+fn distance_outside(shown: Sign, swell: Swell, spot: Vec) -> F64 {
+  widest = shown.lines.map(words => line_width(words)).max() else panic("a sign has lines")
+  half = at(widest * shown.cap_height * shown.stretch, shown.height()) / 2.0
+  centre =
+    at((shown.left + shown.right) / 2.0, shown.middle_y + swell.drop(at(spot.x, shown.middle_y)))
+  ((spot - centre).abs() - half).max(at(0.0, 0.0)).length()
+}
+
+// Counts square millimetres by walking along each row from the left bank, changing ink at each
+// crossing of the boundary.
+fn counted_water(river: Course) -> (Int, Int) {
+  var black = 0, brown = 0
+  for row in 10..410 {
+    y = F64(row) + 0.51
+    var crossings = List<F64>()
+    for i in 1..river.boundary.size {
+      if (river.boundary[i - 1].y < y) != (river.boundary[i].y < y) {
+        crossings.push(river.boundary[i].x)
+      }
+    }
+
+    for x in whole(river.bank(:black, y) + 0.5)..whole(river.bank(:brown, y) + 0.5) {
+      if crossings.count(crossing => crossing < F64(x) + 0.5) % 2 == 0 {
+        black += 1
+      } else {
+        brown += 1
+      }
+    }
+  }
+
+  (black, brown)
+}
+
+fn expect_rules(laid_out: Layout) {
+  river = laid_out.course
+  boasts = laid_out.boasts
+  expect boasts.map(boast => boast.ink) == List.filled_by(8, i => Ink.all[i % 2])
+  expect boasts.all(boast => boast.cap_height >= 6.5 and boast.stretch >= 0.759)
+  for i in 1..boasts.size {
+    expect boasts[i].cap_height > 1.099 * boasts[i - 1].cap_height
+    expect boasts[i].cap_height * boasts[i].stretch
+      > boasts[i - 1].cap_height * boasts[i - 1].stretch
+  }
+
+  // No lettering is cut by the boundary or runs aground.
+  for shown in laid_out.names + boasts {
+    expect river.boundary.all(spot => distance_outside(shown, river.swell, spot) > 4.0)
+    for y in 10..410 {
+      expect Ink.all.all(
+        ink => distance_outside(shown, river.swell, at(river.bank(ink, F64(y)), F64(y))) > 4.0
+      )
+    }
+  }
+
+  // Each lobe leaves its rival less room than the last did.
+  narrows = river.lobes.map(lobe => {
+    ink = lobe.round.ink
+    curl = river.boundary.filter(spot => (spot.y - lobe.eddy().centre.y).abs() < 8.0)
+    tip = curl.max_by(spot => push(ink) * spot.x) else panic("the boundary passes every row")
+    (river.bank(ink.rival(), tip.y) - tip.x).abs()
+  })
+
+  expect every i in 1..narrows.size { narrows[i] < narrows[i - 1] }
+
+  (black, brown) = counted_water(river)
+  expect (black - brown).abs() * 500 < black + brown
+}
+
+test "any seed's quarrel is laid out by the rules" (seed: Int) {
+  set_time_limit(120s)
+  expect_rules(lay_out(seed, Wish {}, Wish {}))
+}
+
+test "any words are laid out by the rules, or are refused only when they're long" (
+  seed: Int,
+  sizes: [u8; 4],
+  letter: u8,
+) {
+  set_time_limit(120s)
+  word = ["W", "I", "WM ", "I ", "QUEUE "][Int(letter) % 5].repeat(70)
+  texts = sizes.map(size => word[..1 + Int(size) % 70])
+  laid_out = lay_out(
+    seed,
+    Wish { name: texts[0], goods: texts[1] },
+    Wish { name: texts[2], goods: texts[3] },
+  ) catch Refusal(refusal) {
+    blamed = match refusal {
+      :name_too_long(ink) => texts[2 * Int(ink)]
+      :goods_too_long(ink) => texts[2 * Int(ink) + 1]
+    }
+
+    expect blamed.size > 14
+    return
+  }
+
+  expect_rules(laid_out)
+}
+
+test "long names and goods take two lines" {
+  laid_out = lay_out(
+    1,
+    Wish {
+      name: "The Worshipful Company of Wheelwrights",
+      goods: "second-hand penny farthing bicycles",
+    },
+    Wish { name: "X", goods: "x" },
+  )
+  expect laid_out.names[0].lines.size == 2 and laid_out.boasts[0].lines.size == 2
+  expect_rules(laid_out)
+}
