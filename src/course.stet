@@ -18,7 +18,7 @@ pub const first_lobe_top = 36.0
 pub const last_lobe_bottom = 337.0
 pub const cries_y = 376.0
 
-const arm_width = 6.2
+const arm_width = 6.5
 
 // Each lobe reaches further past the middle than the last, in a channel that widens to hold it.
 // `root` is how far the lobe's own bank is from the middle, and `narrows` is the room that it
@@ -57,7 +57,7 @@ pub fn Lobe.eddy(self) -> Eddy {
     centre: at(middle + way * (@round.tip - radius + arm_width / 2.0), edge + way * radius),
     radius,
     arm_width,
-    mouth: -way * pi / 2.0,
+    mouth: -way * pi / 2.0 - arm_width / (pi * radius),  // where the spiral runs level
   }
 }
 

@@ -7,6 +7,7 @@ import ./course { Course, mouth_y, push, sheet_size, source_y }
 import ./geometry { Curve, Vec, at, distance_to_step, ease, mix, resampled, whole }
 import ./grid { Frame, Grid }
 import ./plot { Ink }
+import ./small_print { Print }
 
 pub const line_count = 32  // in each river
 
@@ -102,16 +103,21 @@ pub data Water {
   flow: Grid,
 }
 
-pub fn Water.of(river: Course, edit rng: Rng) -> Water {
+// The currents turn back before they reach any small print.
+pub fn Water.of(river: Course, prints: [Print], edit rng: Rng) -> Water {
   offshore = signed_distances(river.boundary)
   soft = soft_distances(river.boundary)
+  from_print = Ink.all.map(
+    ink => distances(prints.filter(print => print.ink == ink).map(print => print.track))
+  )
   ripples = choose_ripples(edit rng)
   flow = Grid.of(water_frame(0.4), spot => {
     signed = offshore.sample(spot)
     ink: Ink = if signed > 0.0 { :black } else { :brown }
     distance = mix(signed.abs(), soft.sample(spot), ease(2.0, near, signed.abs()))
     from_bank = (spot.x - river.bank(ink, spot.y)) * push(ink)
-    share = share_of_flow(max(distance - shore_width, 0.0), max(from_bank, 0.0))
+    openness = ease(2.2, near, from_print[Int(ink)].sample(spot))
+    share = share_of_flow(openness * max(distance - shore_width, 0.0), max(from_bank, 0.0))
     chop = ripples.sum(ripple => (ripple.wave.dot(spot) + ripple.phase).sin())
     calm = ease(2.0, 22.0, min(distance, from_bank))
 

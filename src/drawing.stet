@@ -7,6 +7,7 @@ import ./currents { Water }
 import ./geometry { Vec, simplified, whole }
 import ./layout { Layout }
 import ./plot { Plot, Point, Stroke }
+import ./small_print { small_print }
 
 // No stroke strays further than this from the curve that it stands for.
 const tolerance = 0.02
@@ -25,7 +26,9 @@ pub fn draw(quarrel: Quarrel, edit rng: Rng) -> Plot {
   laid_out = Layout.of(quarrel, Swell.choose(edit rng))
   river = laid_out.course
   reliefs = (laid_out.names + laid_out.boasts).map(sign => sign.relief(river.swell))
-  surface = Water.of(river, edit rng).surface(spot => reliefs.sum(relief => relief.height(spot)))
+  prints = small_print(quarrel, river, edit rng)
+  surface =
+    Water.of(river, prints, edit rng).surface(spot => reliefs.sum(relief => relief.height(spot)))
   var black = List<Stroke>(), brown = List<Stroke>()
   for line in contours(surface) {
     if geometry.length(line.curve) < shortest_stroke { continue }
@@ -33,6 +36,11 @@ pub fn draw(quarrel: Quarrel, edit rng: Rng) -> Plot {
     // Level 0 is the boundary itself, which is left as bare paper.
     if line.level > 0 { black.push(stroke(line.curve)) }
     if line.level < 0 { brown.push(stroke(line.curve)) }
+  }
+
+  for print in prints {
+    edit layer = if print.ink == :black { black } else { brown }
+    layer += print.strokes.map(curve => stroke(curve))
   }
 
   Plot.of(black, brown) else panic("the inks come too close")

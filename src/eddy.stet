@@ -1,7 +1,7 @@
 // Where a lobe ends, the boundary rolls up into a double spiral. The boundary winds in along one
 // strand and out along the other, so that each river has an arm that reaches the middle.
 import math { pi }
-import ./geometry { Curve, Vec, heading, whole }
+import ./geometry { Curve, Vec, heading, mix, whole }
 
 // Angles along a strand are counted from the middle outward. The outer strand ends at `mouth`, as
 // seen from the centre, and both wind inward clockwise.
@@ -35,6 +35,25 @@ fn Eddy.strand(self, turn: F64, last: F64) -> Curve {
 pub fn Eddy.boundary(self) -> Curve {
   @strand(0.0, @last_angle()).reversed() + @strand(pi, @last_angle() - early_exit)[1..]
 }
+
+// The line along the middle of the arm that lies just inside a strand, as far in as letters can
+// turn.
+fn Eddy.arm(self, turn: F64, first: F64) -> Curve {
+  last = 0.9 * pi
+  List.filled_by(301, i => {
+    angle = mix(first, last, F64(i) / 300.0)
+    @spot(
+      angle,
+      @radius_at(angle) - @arm_width / 2.0 - 0.12 * @arm_width * (pi / angle).powi(3),
+      turn,
+    )
+  })
+}
+
+// The arm of the river that comes in at the mouth.
+pub fn Eddy.outer_arm(self) -> Curve { @arm(0.0, @last_angle() + 0.15) }
+
+pub fn Eddy.inner_arm(self) -> Curve { @arm(pi, @last_angle() - early_exit) }
 
 test "the boundary comes in at the mouth, and stays within the radius" {
   eddy = Eddy { centre: geometry.at(50.0, 50.0), radius: 20.0, arm_width: 6.0, mouth: -pi / 2.0 }

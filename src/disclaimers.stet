@@ -1,0 +1,150 @@
+// What the small print says. In each eddy, the shop that boasted takes it back, and its rival
+// heckles.
+import random { Rng }
+import ./bragging { Quarrel }
+import ./plot { Ink }
+
+pub table footnote(boast: Str) -> Str? {
+  "STILL SWIMMING"  => "IN BUTTER"
+  "NOT YET CAUGHT"  => "BRING A NET"
+  "STILL RISING"    => "THE PRICE, THAT IS"
+  "STILL WHEAT"     => "SOME ASSEMBLY REQUIRED"
+  "LAID TODAY"      => "ON THE SHELF"
+  "LAID TOMORROW"   => "HEN PERMITTING"
+  "STILL BUBBLING"  => "CAUSE UNKNOWN"
+  "ON FIRE"         => "PLEASE SEND HELP"
+  "IT CAN WALK"     => "LEAD SOLD SEPARATELY"
+  "OURS VOTES"      => "IT IS NOW MAYOR"
+  "WAKES THE DEAD"  => "THEY ASK FOR TEA"
+  "THEY DANCE"      => "OR AT LEAST TWITCH"
+  "SNOW ON TOP"     => "MAY BE DUST"
+  "IN ORBIT"        => "IT WAS A WINDY DAY"
+  "LIKE A CLOUD"    => "GREY AND DAMP"
+  "REAL CLOUDS"     => "MAY LEAK"
+  "PENGUIN TESTED"  => "AND SENT BACK"
+  "PENGUIN RUN"     => "EXACT CHANGE IN FISH"
+  "NEVER LATE"      => "RIGHT TWICE A DAY"
+  "ALWAYS EARLY"    => "BY ELEVEN HOURS"
+  "LAST A LIFETIME" => "OF A MAYFLY"
+  "LAST TWO"        => "BOTH LEFT FEET"
+  "SPLITS HAIRS"    => "BUT NOT BREAD"
+  "SPLITS ATOMS"    => "STAND WELL BACK"
+  "STILL BUZZING"   => "OPEN JAR OUTDOORS"
+  "STILL FLOWERS"   => "BEES NOT INCLUDED"
+  "ONLY COPY"       => "THAT WE EVER SOLD"
+  "NEVER WRITTEN"   => "MAY BE A NOTEBOOK"
+  "LIFTS STAINS"    => "AND MOVES THEM"
+  "LIFTS CURSES"    => "RINSE AND REPEAT"
+  "YOU WILL WEEP"   => "AT THE BILL"
+  "WE WEEP TOO"     => "HENCE THE BRINE"
+  "OPEN ALL NIGHT"  => "THE LOCK IS BROKEN"
+  "WE HAVE NO DOOR" => "REWARD OFFERED"
+  "HALF PRICE"      => "FOR HALF OF ONE"
+  "WE PAY YOU"      => "A COMPLIMENT"
+  "PRIZE WINNING"   => "IT WAS A RAFFLE"
+  "WORLD FAMOUS"    => "LOCALLY"
+  "GALACTIC"        => "DELIVERY EXTRA"
+  "SINCE 1066"      => "SAME STOCK"
+  "SINCE NOAH"      => "SOME WATER DAMAGE"
+  "FIT FOR KINGS"   => "NO KING HAS COMPLAINED"
+  "FIT FOR GODS"    => "MINOR ONES"
+  "BEST IN TOWN"    => "TOWN NOT SPECIFIED"
+  "BEST EVER"       => "RECORDS BEGAN ON MONDAY"
+  "A LIVING LEGEND" => "PARTS MAY BE MYTH"
+  "IMMORTAL"        => "SO FAR"
+  "100% PERFECT"    => "ROUNDED UP"
+  "101%"            => "WE COUNTED TWICE"
+  "TEN OUT OF TEN"  => "RELATIVES AGREE"
+  "ELEVEN"          => "IT IS ONE MORE"
+  "BESTER"          => "IT IS A WORD NOW"
+  "BEYOND BELIEF"   => "NOBODY BELIEVES IT"
+  "LASTER"          => "NO RETURNS"
+  else              => none
+}
+
+fn excuses(quarrel: Quarrel, ink: Ink) -> List<Text> {
+  [
+    "{quarrel.shop(ink).goods} MAY VARY",
+    "NO RELATION TO {quarrel.shop(ink.rival()).name}",
+    "TERMS APPLY",
+    "NO REFUNDS",
+    "WHILE TIDES LAST",
+    "VOID WHEN WET",
+    "NOT LEGALLY BINDING",
+    "OFFER ENDS AT THE SEA",
+    "SUBJECT TO CURRENT PRICES",
+    "DEPOSITS HELD AT THE BANK",
+    "ONE PER CUSTOMER",
+    "NOT VALID UPSTREAM",
+    "MAY CONTAIN SILT",
+    "CASH ONLY",
+    "SOLD AS SEEN",
+    "ALL SALES SINK",
+    "ASK FOR DETAILS",
+    "DO NOT ASK",
+    "CLOSED IN DROUGHTS",
+    "ROUGHLY",
+    "OUR SOURCES ARE PRIVATE",
+    "ASSETS ARE LIQUID",
+    "T&C",
+    "ISH",
+  ]
+}
+
+fn heckles(quarrel: Quarrel, ink: Ink) -> List<Text> {
+  rival = quarrel.shop(ink.rival())
+  [
+    "CALL THAT {rival.goods}?",
+    "{rival.name} OWES US MONEY",
+    "SAYS WHO?",
+    "PROVE IT",
+    "LIES",
+    "WE TAUGHT THEM THAT",
+    "THEY WATER IT DOWN",
+    "SHALLOW",
+    "ALL MOUTH",
+    "WET BEHIND THE WEIRS",
+    "WE SAID IT FIRST",
+    "STOP PUSHING",
+    "THAT IS OUR SIDE",
+    "SEE YOU IN COURT",
+    "A MERE TRICKLE",
+    "THEIR MOTHER SHOPS HERE",
+    "OUT OF THEIR DEPTH",
+    "DRIVEL",
+    "HA",
+    "BILGE",
+    "OH, DRY UP",
+    "WE HAVE SEEN THE BACK ROOM",
+    "A LIKELY STORY",
+    "PAH",
+  ]
+}
+
+// What each river has left to say, in the order that it would like to.
+pub data Stock { black: List<Text>, brown: List<Text> }
+
+pub fn Stock.of(edit self, ink: Ink) -> edit List<Text> {
+  if ink == :black { @black } else { @brown }
+}
+
+// No stock phrase is in both rivers' lists, so none is said twice on a sheet.
+fn deal(edit rng: Rng, phrases: fn(Ink) -> List<Text>) -> Stock {
+  var stock = Stock { black: [], brown: [] }
+  var order = List.filled_by(phrases(:black).size, i => i)
+  rng.shuffle(edit order)
+  for turn, index in order {
+    ink = Ink.all[turn % 2]
+    stock.of(ink).push(phrases(ink)[index])
+  }
+
+  stock
+}
+
+pub fn deal_excuses(edit rng: Rng, quarrel: Quarrel) -> Stock {
+  deal(edit rng, ink => excuses(quarrel, ink))
+}
+
+pub fn deal_heckles(edit rng: Rng, quarrel: Quarrel) -> Stock {
+  deal(edit rng, ink => heckles(quarrel, ink))
+}

@@ -1,0 +1,136 @@
+// Writes the small print along the arms of the eddies, in single strokes.
+import random { Rng }
+import ./alphabet { Glyph, Wording }
+import ./bragging { Quarrel }
+import ./course { Course }
+import ./disclaimers { deal_excuses, deal_heckles, footnote }
+import ./geometry { Curve, Vec, at, length, resampled, whole }
+import ./plot { Ink }
+
+const cap_height = 2.5
+const letter_gap = 0.7
+const word_gap = 1.1
+
+// `track` is the line that the middles of the letters follow.
+pub data Print { ink: Ink, text: Text, track: Curve, strokes: List<Curve> }
+
+fn width(glyph: Glyph) -> F64 {
+  (left, right) = glyph.span()
+  (right - left) * cap_height / 100.0
+}
+
+fn text_width(text: Str) -> F64 {
+  Wording.of(text).words.sum(word => word.sum(glyph => width(glyph) + letter_gap) + word_gap)
+    - word_gap
+}
+
+// The indexes of phrases that leave the least of `room` empty. Each phrase is tried as the first,
+// followed by any later ones that fit.
+fn fullest(widths: [F64], room: F64) -> List<Int> {
+  var best = List<Int>(), least_left = room
+  for first in 0..widths.size {
+    var chosen = List<Int>(), left = room
+    for i in first..widths.size {
+      if widths[i] <= left {
+        chosen.push(i)
+        left -= widths[i]
+      }
+    }
+
+    if left < least_left { (best, least_left) = (chosen, left) }
+  }
+
+  best
+}
+
+// Follows the opening with phrases that it takes from the stock, and pads the rest with diamonds.
+fn fill(opening: Str?, edit stock: List<Text>, room: F64) -> Text {
+  var phrases: List<Text> = if opening is some(text) { [text] } else { [] }
+  gap = text_width("*") + 2.0 * word_gap
+  left = room + gap - phrases.sum(phrase => text_width(phrase) + gap)
+  for i in reverse fullest(stock.map(phrase => text_width(phrase) + gap), left) {
+    phrases.push(stock.remove(i))
+  }
+
+  var text = phrases.join(" * ")
+  while text_width(text + " *") <= room { text += " *" }
+  text
+}
+
+// A glyph's strokes, in its own units. Lines that meet end to end are drawn without lifting the
+// pen.
+fn skeleton(glyph: Glyph) -> List<Curve> {
+  var strokes = List<Curve>()
+  for line in glyph.lines {
+    if edit strokes.last() is some(stroke) and stroke.last() == line.curve.first() {
+      stroke += line.curve[1..]
+    } else {
+      strokes.push(line.curve)
+    }
+  }
+
+  for serif in glyph.serifs {
+    if serif.ending == :dot {
+      strokes.push(
+        [at(-3.0, 0.0), at(0.0, 3.0), at(3.0, 0.0), at(0.0, -3.0), at(-3.0, 0.0)].map(
+          step => serif.spot + step
+        )
+      )
+    }
+  }
+
+  strokes
+}
+
+fn Print.along(ink: Ink, track: Curve, text: Text) -> Print {
+  // Letters are spaced along their feet, on the inside of the curl, so that they fan out and don't
+  // collide.
+  feet = resampled(baseline(track), 0.05)
+  spread = length(feet) / text_width(text)
+  var strokes = List<Curve>(), passed = 0.0
+  for word in Wording.of(text).words {
+    for glyph in word {
+      advance = width(glyph) + letter_gap
+      index = whole((passed + advance / 2.0) * spread / length(feet) * F64(feet.size - 1))
+      forward = (feet[index + 1] - feet[index - 1]).normalize_or_zero()
+      centre = (glyph.span().0 + glyph.span().1) / 2.0
+      for stroke in skeleton(glyph) {
+        strokes.push(
+          stroke.map(
+            spot => feet[index]
+              + at(spot.x - centre, -spot.y).rotate(forward) * (cap_height / 100.0)
+          )
+        )
+      }
+
+      passed += advance
+    }
+
+    passed += word_gap
+  }
+
+  Print { ink, text, track, strokes }
+}
+
+fn baseline(track: [Vec]) -> Curve {
+  List.filled_by(track.size - 1, i => {
+    track[i] + (track[i + 1] - track[i]).normalize_or_zero().perpendicular() * (cap_height / 2.0)
+  })
+}
+
+pub fn small_print(quarrel: Quarrel, river: Course, edit rng: Rng) -> List<Print> {
+  var excuses = deal_excuses(edit rng, quarrel), heckles = deal_heckles(edit rng, quarrel)
+  var prints = List<Print>()
+  for i, lobe in river.lobes {
+    ink = lobe.round.ink
+    own = river.swell.carry(lobe.eddy().outer_arm())
+    excuse = fill(footnote(quarrel.boasts[i]), edit excuses.of(ink), length(baseline(own)))
+    prints.push(Print.along(ink, own, excuse))
+
+    rivals = river.swell.carry(lobe.eddy().inner_arm())
+    heckle = fill(none, edit heckles.of(ink.rival()), length(baseline(rivals)))
+    prints.push(Print.along(ink.rival(), rivals, heckle))
+  }
+
+  prints
+}

@@ -1,0 +1,34 @@
+import ./bragging { Wish }
+import ./course { Swell }
+import ./layout { Layout }
+
+fn printed(seed: Int, black: Wish) -> (Course, List<Print>) {
+  var rng = random.new(seed)
+  quarrel = Quarrel.choose(edit rng, black, Wish {})
+  river = Layout.of(quarrel, Swell.choose(edit rng)).course
+  (river, small_print(quarrel, river, edit rng))
+}
+
+expect fullest([6.0, 5.0, 7.0, 4.5], 10.0) == [1, 3]
+expect fullest([11.0], 10.0).is_empty()
+
+test "a boast's footnote opens its own arm of its eddy" {
+  prints = printed(1, Wish { goods: "fish" }).1
+  expect prints[4].ink == :black and prints[4].text.starts_with("IN BUTTER")
+}
+
+test "both arms of every eddy have words that fit, clear of the shore, and none twice" (seed: Int) {
+  set_time_limit(120s)
+  (river, prints) = printed(seed, Wish {})
+  expect prints.size == 12
+  for print in prints {
+    expect print.text.bytes.any(byte => byte.is_letter())
+    expect text_width(print.text) <= length(baseline(print.track))
+    shore =
+      river.boundary.filter(spot => (spot - print.track[print.track.size - 1]).length() < 40.0)
+    for stroke in print.strokes { expect shore.all(spot => (spot - stroke[0]).length() > 0.9) }
+  }
+
+  phrases = prints.flat_map(print => print.text.split('*').map(phrase => "{phrase.trim()}"))
+  expect phrases.all(phrase => phrase.is_empty() or phrases.count(other => other == phrase) == 1)
+}
