@@ -88,13 +88,20 @@ pub data Dab {
   bottom: F64 = F64.infinity(),
 }
 
+pub fn Dab.depth(self, spot: Vec) -> F64 {
+  // Where the brush swells, the touch that covers a spot best is a little way toward the wide end.
+  step = @to - @from
+  swelling = (@to_radius - @from_radius) / max(step.length_squared(), 1e-9)
+  aside = (spot - @from.mix(@to, nearest_share(spot, @from, @to))).length()
+  share = nearest_share(spot + step * (swelling * aside), @from, @to)
+  inside = mix(@from_radius, @to_radius, share) - (spot - @from.mix(@to, share)).length()
+  min(inside, min(spot.y - @top, @bottom - spot.y))
+}
+
 pub fn Dab.paint(self, edit depths: Grid) {
   margin = at(1.0, 1.0) * (max(@from_radius, @to_radius) + reach)
-  depths.rework(@from.min(@to) - margin, @from.max(@to) + margin, (spot, depth) => {
-    share = nearest_share(spot, @from, @to)
-    inside = mix(@from_radius, @to_radius, share) - (spot - @from.mix(@to, share)).length()
-    max(depth, min(inside, min(spot.y - @top, @bottom - spot.y)))
-  })
+  low = @from.min(@to) - margin
+  depths.rework(low, @from.max(@to) + margin, (spot, depth) => max(depth, @depth(spot)))
 }
 
 fn paint_line(edit depths: Grid, line: Line, setting: Setting) {

@@ -6,6 +6,7 @@ import math { pi, tau }
 import random { Rng }
 import ./eddy { Eddy }
 import ./geometry { Curve, Vec, at, bend, ease, mix, resampled, whole }
+import ./last_mark
 import ./plot { Ink }
 
 pub const sheet_size =
@@ -15,8 +16,8 @@ pub const middle = sheet_size.x / 2.0
 pub const source_y = 10.0
 pub const mouth_y = sheet_size.y - 10.0
 pub const first_lobe_top = 36.0
-pub const last_lobe_bottom = 337.0
-pub const cries_y = 376.0
+pub const last_lobe_bottom = last_mark.top - 10.0
+pub const cries_y = 366.0
 
 const arm_width = 6.5
 
@@ -84,10 +85,13 @@ pub fn Swell.choose(edit rng: Rng) -> Swell {
   }
 }
 
-// How far a spot moves down the sheet. The swell dies away toward the source and the mouth.
+// How far a spot moves down the sheet. The swell dies away toward the source and the mouth, and
+// leaves the last mark standing straight.
 pub fn Swell.drop(self, spot: Vec) -> F64 {
   strength = ease(source_y, source_y + 70.0, spot.y) * ease(mouth_y, mouth_y - 90.0, spot.y)
-  strength * @height * (tau * spot.x / @wavelength + @phase + @drift * spot.y).sin()
+  beside_mark = ease(250.0, last_lobe_bottom, spot.y) * ease(90.0, 16.0, (spot.x - middle).abs())
+  (1.0 - beside_mark) * strength * @height
+    * (tau * spot.x / @wavelength + @phase + @drift * spot.y).sin()
 }
 
 pub fn Swell.carry(self, curve: [Vec]) -> Curve { curve.map(spot => spot + at(0.0, @drop(spot))) }
@@ -116,9 +120,10 @@ pub fn Course.of(take lobes: List<Lobe>, swell: Swell) -> Course {
   }
 
   join(edit curve, leaving, at(1.0, 0.0), at(middle - 12.0, last_lobe_bottom))
-  join(edit curve, leaving, down, at(middle, last_lobe_bottom + 10.0))
+  join(edit curve, leaving, down, at(middle, last_mark.top - 1.0))
+  curve += last_mark.boundary()
   curve.push(at(middle, mouth_y))
-  Course { lobes, swell, boundary: swell.carry(resampled(curve, 0.4)) }
+  Course { lobes, swell, boundary: swell.carry(resampled(curve, 0.3)) }
 }
 
 // How far an ink's own bank is from the middle. It bites in behind each of that ink's lobes, and

@@ -6,6 +6,7 @@ import random { Rng }
 import ./course { Course, mouth_y, push, sheet_size, source_y }
 import ./geometry { Curve, Vec, at, distance_to_step, ease, mix, resampled, whole }
 import ./grid { Frame, Grid }
+import ./last_mark
 import ./plot { Ink }
 import ./small_print { Print }
 
@@ -103,7 +104,7 @@ pub data Water {
   flow: Grid,
 }
 
-// The currents turn back before they reach any small print.
+// The currents turn back before they reach any small print, and part around the last mark.
 pub fn Water.of(river: Course, prints: [Print], edit rng: Rng) -> Water {
   offshore = signed_distances(river.boundary)
   soft = soft_distances(river.boundary)
@@ -117,15 +118,22 @@ pub fn Water.of(river: Course, prints: [Print], edit rng: Rng) -> Water {
     distance = mix(signed.abs(), soft.sample(spot), ease(2.0, near, signed.abs()))
     from_bank = (spot.x - river.bank(ink, spot.y)) * push(ink)
     openness = ease(2.2, near, from_print[Int(ink)].sample(spot))
+      * ease(2.5, 13.0, -last_mark.depth(spot - at(-1.0, 1.0)))
     share = share_of_flow(openness * max(distance - shore_width, 0.0), max(from_bank, 0.0))
     chop = ripples.sum(ripple => (ripple.wave.dot(spot) + ripple.phase).sin())
     calm = ease(2.0, 22.0, min(distance, from_bank))
 
     // The bank is half a line beyond the last, so that no line wanders over the flat land.
-    share * (F64(line_count) + 0.5 - shore_height) + 0.09 * chop * calm
+    share * (F64(line_count) + 0.5 - shore_height) + 0.09 * chop * calm * openness
   })
 
   Water { offshore, flow }
+}
+
+// How high relief that touches the boundary may be, so that it rises no faster than the shore's
+// band.
+pub fn Water.headroom(self, spot: Vec) -> F64 {
+  (@offshore.sample(spot).abs() - shore_width) / tight_spacing
 }
 
 // The stream function, finely enough to trace, with `relief` added to its height.

@@ -5,8 +5,10 @@ import ./contour { contours }
 import ./course { Swell }
 import ./currents { Water }
 import ./geometry { Vec, simplified, whole }
+import ./last_mark
 import ./layout { Layout }
 import ./plot { Plot, Point, Stroke }
+import ./sign { Relief }
 import ./small_print { small_print }
 
 // No stroke strays further than this from the curve that it stands for.
@@ -25,10 +27,20 @@ fn stroke(curve: [Vec]) -> Stroke { simplified(curve, tolerance).map(point) }
 pub fn draw(quarrel: Quarrel, edit rng: Rng) -> Plot {
   laid_out = Layout.of(quarrel, Swell.choose(edit rng))
   river = laid_out.course
-  reliefs = (laid_out.names + laid_out.boasts).map(sign => sign.relief(river.swell))
+  reliefs = (laid_out.names + laid_out.boasts).map(shown => shown.relief(river.swell))
+  mark = Relief {
+    paint: last_mark.paint(),
+    terraces: 3,
+    swell: river.swell,
+    middle_y: last_mark.centre.y,
+  }
+
   prints = small_print(quarrel, river, edit rng)
-  surface =
-    Water.of(river, prints, edit rng).surface(spot => reliefs.sum(relief => relief.height(spot)))
+  water = Water.of(river, prints, edit rng)
+  surface = water.surface(spot => {
+    reliefs.sum(relief => relief.height(spot)) + min(mark.height(spot), water.headroom(spot))
+  })
+
   var black = List<Stroke>(), brown = List<Stroke>()
   for line in contours(surface) {
     if geometry.length(line.curve) < shortest_stroke { continue }
