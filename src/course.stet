@@ -17,7 +17,7 @@ pub const source_y = 10.0
 pub const mouth_y = sheet_size.y - 10.0
 pub const first_lobe_top = 36.0
 pub const last_lobe_bottom = last_mark.top - 10.0
-pub const cries_y = 366.0
+pub const cries_y = 373.0
 
 const arm_width = 6.5
 

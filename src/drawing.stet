@@ -27,7 +27,10 @@ fn stroke(curve: [Vec]) -> Stroke { simplified(curve, tolerance).map(point) }
 pub fn draw(quarrel: Quarrel, edit rng: Rng) -> Plot {
   laid_out = Layout.of(quarrel, Swell.choose(edit rng))
   river = laid_out.course
-  reliefs = (laid_out.names + laid_out.boasts).map(shown => shown.relief(river.swell))
+  reliefs = (laid_out.names + laid_out.boasts).flat_map(shown => [
+    shown.relief(river.swell),
+    shown.ornament(river.swell),
+  ])
   mark = Relief {
     paint: last_mark.paint(),
     terraces: 3,

@@ -14,6 +14,11 @@ const wished_heights = [12.0, 14.5, 17.0, 20.0, 23.5, 27.5, 31.0, 35.0]
 // The water that a lobe needs above and below its lettering, together.
 const lobe_padding = 21.0
 
+// Flourishes may come nearer to the boundary than that.
+const flourish_margin = 7.0
+
+const cries_room = 56.0
+
 const name_height = 8.5
 const least_name_height = 5.0
 
@@ -59,7 +64,7 @@ fn blocks(slot: Slot, words: [Word]) -> List<Block> {
   found
 }
 
-fn Block.sign(self, cap_height: F64, middle_y: F64) -> Sign {
+fn Block.sign(self, cap_height: F64, middle_y: F64, room: F64) -> Sign {
   back = middle + push(@slot.ink) * @slot.back
   front = middle + push(@slot.ink) * @slot.front
   Sign {
@@ -70,6 +75,7 @@ fn Block.sign(self, cap_height: F64, middle_y: F64) -> Sign {
     left: min(back, front),
     right: max(back, front),
     middle_y,
+    headroom: max(room - block_height(@lines.size, cap_height), 0.0),
   }
 }
 
@@ -80,7 +86,7 @@ fn name_sign(ink: Ink, name: Str) -> Sign {
   cap_height =
     min(block.tallest, name_height / (0.75 + 0.25 * F64(block.lines.size)).sqrt().powi(3))
   if cap_height < least_name_height { fail Refusal.name_too_long(ink) }
-  block.sign(cap_height, course.source_y + 12.5)
+  block.sign(cap_height, course.source_y + 12.5, 0.0)
 }
 
 // One way to set all the boasts. Each takes the block at its index in `choices`.
@@ -159,8 +165,13 @@ pub fn Layout.of(quarrel: Quarrel, swell: Swell) -> Layout {
   for draft in drafts(options) {
     river = draft.fair_course(swell) else continue
     var boasts = List.filled_by(options.size, i => {
-      middle_y = if river.lobes.get(i) is some(lobe) { lobe.middle_y() } else { course.cries_y }
-      options[i][draft.choices[i]].sign(draft.cap_heights[i], middle_y)
+      (middle_y, room) = if river.lobes.get(i) is some(lobe) {
+        (lobe.middle_y(), lobe.bottom - lobe.top - 2.0 * flourish_margin)
+      } else {
+        (course.cries_y, cries_room)
+      }
+
+      options[i][draft.choices[i]].sign(draft.cap_heights[i], middle_y, room)
     })
 
     // A boast wouldn't look bigger if the one before it had wider letters.

@@ -1,5 +1,6 @@
 import random
 import ./bragging { Wish }
+import ./currents
 import ./geometry { Vec, at }
 
 fn lay_out(seed: Int, black: Wish, brown: Wish) -> Layout {
@@ -12,8 +13,8 @@ fn lay_out(seed: Int, black: Wish, brown: Wish) -> Layout {
 fn distance_outside(shown: Sign, swell: Swell, spot: Vec) -> F64 {
   widest = shown.lines.map(words => line_width(words)).max() else panic("a sign has lines")
   half = at(widest * shown.cap_height * shown.stretch, shown.height()) / 2.0
-  centre =
-    at((shown.left + shown.right) / 2.0, shown.middle_y + swell.drop(at(spot.x, shown.middle_y)))
+  middle_y = shown.baseline(shown.lines.size - 1) - half.y
+  centre = at((shown.left + shown.right) / 2.0, middle_y + swell.drop(at(spot.x, shown.middle_y)))
   ((spot - centre).abs() - half).max(at(0.0, 0.0)).length()
 }
 
@@ -53,9 +54,19 @@ fn expect_rules(laid_out: Layout) {
       > boasts[i - 1].cap_height * boasts[i - 1].stretch
   }
 
-  // No lettering is cut by the boundary or runs aground.
+  // No lettering or flourish is cut by the boundary or runs aground.
   for shown in laid_out.names + boasts {
     expect river.boundary.all(spot => distance_outside(shown, river.swell, spot) > 4.0)
+    shore =
+      geometry.resampled(river.boundary, 1.0).filter(spot => (spot.y - shown.middle_y).abs() < 60.0)
+    for dab in shown.flourishes() {
+      spot = dab.to + at(0.0, river.swell.drop(at(dab.to.x, shown.middle_y)))
+      room = dab.to_radius + currents.shore_width
+      expect shore.all(other => (other - spot).length_squared() > room * room)
+      expect river.bank(:black, spot.y) + room < spot.x < river.bank(:brown, spot.y) - room
+      expect spot.y + room < course.mouth_y
+    }
+
     for y in 10..410 {
       expect Ink.all.all(
         ink => distance_outside(shown, river.swell, at(river.bank(ink, F64(y)), F64(y))) > 4.0

@@ -1,8 +1,9 @@
 // A sign is lettering that's raised out of the water. Each letter is a steep ridge in the stream
 // function, so the currents that meet it swerve along it and bunch until they look solid.
 import ./alphabet { Glyph }
-import ./brush { Setting, face, paint_glyph, painted_span }
-import ./course { Swell }
+import ./brush { Dab, Setting, face, paint_glyph, painted_span }
+import ./course { Swell, push }
+import ./flourish { spray, swash }
 import ./geometry { Vec, at, whole }
 import ./grid { Frame, Grid }
 import ./plot { Ink }
@@ -41,21 +42,67 @@ pub data Sign {
   left: F64,
   right: F64,
   middle_y: F64,
+  headroom: F64 = 0.0,  // how much more height there is, for flourishes
 }
 
 pub fn Sign.height(self) -> F64 { block_height(@lines.size, @cap_height) }
 
-fn Sign.depths(self) -> Grid {
-  margin = at(0.3 * @cap_height + 3.0, @height() / 2.0 + 0.4 * @cap_height + 3.0)
+fn Sign.line_length(self, words: [Word]) -> F64 { line_width(words) * @cap_height * @stretch }
+
+// The height of the swash under the lettering, and the gap above it. A cramped sign has neither.
+fn Sign.underline(self) -> (F64, F64) {
+  gap = 1.2 + 0.1 * @cap_height
+  size = min(@headroom - gap, 0.42 * @cap_height)
+  if size >= 3.6 { (size, gap) } else { (0.0, 0.0) }
+}
+
+// The lettering moves up to make room for its swash, but by less than half, since it needs the calm
+// water more.
+pub fn Sign.baseline(self, row: Int) -> F64 {
+  (size, gap) = @underline()
+  @middle_y - @height() / 2.0 - 0.36 * (size + gap) + block_height(row + 1, @cap_height)
+}
+
+pub fn Sign.flourishes(self) -> List<Dab> {
+  var dabs = List<Dab>()
+  centre = (@left + @right) / 2.0
+  for row, words in @lines {
+    start = @line_length(words) / 2.0 + 0.3 * @cap_height
+    width = min((@right - @left) / 2.0 - start, 1.5 * @cap_height)
+    if width < 0.75 * @cap_height { continue }
+    for way in [-1.0, 1.0] {
+      origin = at(centre + way * start, @baseline(row) - @cap_height / 2.0)
+      dabs += spray(origin, width, @cap_height, way)
+    }
+  }
+
+  (size, gap) = @underline()
+  if size > 0.0 {
+    last = @lines.size - 1
+    width = max(0.86 * @line_length(@lines[last]), 0.4 * (@right - @left))
+    dabs += swash(at(centre, @baseline(last) + gap + size / 2.0), width, size, push(@ink))
+  }
+
+  dabs
+}
+
+fn Sign.blank(self) -> Grid {
+  margin = at(
+    0.3 * @cap_height + 3.0,
+    @height() / 2.0 + min(@headroom, 0.3 * @cap_height) + 0.4 * @cap_height + 3.0,
+  )
   frame = Frame.covering(at(@left, @middle_y) - margin, at(@right, @middle_y) + margin, 0.125)
-  var depths = Grid.of(frame, _ => -brush.reach)
+  Grid.of(frame, _ => -brush.reach)
+}
+
+fn Sign.depths(self) -> Grid {
+  var depths = @blank()
   unit = @cap_height * @stretch
   for row, words in @lines {
-    baseline = @middle_y - @height() / 2.0 + block_height(row + 1, @cap_height)
-    var x = (@left + @right - line_width(words) * unit) / 2.0
+    var x = (@left + @right - @line_length(words)) / 2.0
     for word in words {
       for glyph in word {
-        origin = at(x - painted_span(glyph).0 / 100.0 * unit, baseline)
+        origin = at(x - painted_span(glyph).0 / 100.0 * unit, @baseline(row))
         paint_glyph(edit depths, glyph, Setting {
           origin,
           cap_height: @cap_height,
@@ -95,12 +142,23 @@ fn shadow(paint: Grid, spot: Vec, terraces: Int) -> F64 {
 // What a sign adds to the stream function.
 pub data Relief { paint: Grid, terraces: Int, swell: Swell, middle_y: F64 }
 
+// Flourishes are too fine to cast a shadow.
+pub fn Sign.ornament(self, swell: Swell) -> Relief {
+  var paint = @blank()
+  for dab in @flourishes() { dab.paint(edit paint) }
+  Relief { paint, terraces: 0, swell, middle_y: @middle_y }
+}
+
 pub fn Sign.relief(self, swell: Swell) -> Relief {
   Relief { paint: @depths(), terraces: whole(@cap_height / 12.0 + 0.6), swell, middle_y: @middle_y }
 }
 
 pub fn Relief.height(self, spot: Vec) -> F64 {
-  if (spot.y - @middle_y).abs() > 50.0 { return 0.0 }
+  // The paint's frame is centred on the sign, and the swell moves it by less than this.
+  offset = spot - @paint.frame.origin
+  if offset.x < 0.0 or (spot.y - @middle_y).abs() > @middle_y - @paint.frame.origin.y + 10.0 {
+    return 0.0
+  }
 
   // A whole column of the sign rides the swell together, so letters stay upright and keep their
   // height.
