@@ -130,6 +130,26 @@ pub fn Water.of(river: Course, prints: [Print], edit rng: Rng) -> Water {
   Water { offshore, flow }
 }
 
+// Levels the water under some lettering. Most currents then swerve around the letters, hugging
+// their outlines, and the few that still run through them leave the counters clear.
+pub fn Water.make_way(edit self, is_lettered: pure fn(Vec) -> Bool) {
+  frame = @flow.frame
+  cover = Grid.of(frame, spot => if is_lettered(spot) { 1.0 } else { 0.0 })
+  covered_flow = Grid.of(frame, spot => cover.sample(spot) * @flow.sample(spot)).blurred(16.0)
+  covered_area = cover.blurred(16.0)
+  halo = cover.blurred(5.0)
+  @flow = Grid.of(frame, spot => {
+    flow = @flow.sample(spot)
+    pull =
+      0.7 * ease(0.0, 0.5, halo.sample(spot)) * ease(shore_width, 5.0, @offshore.sample(spot).abs())
+    if pull == 0.0 {
+      flow
+    } else {
+      mix(flow, covered_flow.sample(spot) / covered_area.sample(spot), pull)
+    }
+  })
+}
+
 // How high relief that touches the boundary may be, so that it rises no faster than the shore's
 // band.
 pub fn Water.headroom(self, spot: Vec) -> F64 {

@@ -8,7 +8,7 @@ import ./geometry { Vec, simplified, whole }
 import ./last_mark
 import ./layout { Layout }
 import ./plot { Plot, Point, Stroke }
-import ./sign { Relief }
+import ./relief { Relief }
 import ./small_print { small_print }
 
 // No stroke strays further than this from the curve that it stands for.
@@ -27,21 +27,18 @@ fn stroke(curve: [Vec]) -> Stroke { simplified(curve, tolerance).map(point) }
 pub fn draw(quarrel: Quarrel, edit rng: Rng) -> Plot {
   laid_out = Layout.of(quarrel, Swell.choose(edit rng))
   river = laid_out.course
-  reliefs = (laid_out.names + laid_out.boasts).flat_map(shown => [
-    shown.relief(river.swell),
-    shown.ornament(river.swell),
-  ])
-  mark = Relief {
-    paint: last_mark.paint(),
-    terraces: 3,
-    swell: river.swell,
-    middle_y: last_mark.centre.y,
-  }
-
+  signs = laid_out.names + laid_out.boasts
+  lettering = signs.map(shown => shown.relief(river.swell))
+  ornaments = signs.map(shown => shown.ornament(river.swell))
+  mark = Relief { paint: last_mark.paint(), terraces: 3, swell: river.swell }
   prints = small_print(quarrel, river, edit rng)
-  water = Water.of(river, prints, edit rng)
+
+  var water = Water.of(river, prints, edit rng)
+  water.make_way(spot => lettering.any(letters => letters.covers(spot)))
   surface = water.surface(spot => {
-    reliefs.sum(relief => relief.height(spot)) + min(mark.height(spot), water.headroom(spot))
+    lettering.sum(letters => letters.height(spot))
+      + ornaments.sum(ornament => ornament.height(spot))
+      + min(mark.height(spot), water.headroom(spot))
   })
 
   var black = List<Stroke>(), brown = List<Stroke>()

@@ -54,6 +54,34 @@ pub fn Grid.rework(edit self, low: Vec, high: Vec, change: fn(Vec, F64) -> F64) 
   }
 }
 
+// Each value becomes the mean of those within `reach` steps of it, across or else down the grid.
+// Values beyond the frame count as 0.
+fn Grid.smeared(self, reach: Size, is_down: Bool) -> Grid {
+  (columns, rows) = (@frame.columns, @frame.rows)
+  values = parallel.filled_by(@values.size, i => {
+    (place, count, stride) = if is_down {
+      (i / columns, rows, columns)
+    } else {
+      (i % columns, columns, 1)
+    }
+
+    var total: F32 = 0.0
+    for step in max(-reach, -place)..=min(reach, count - 1 - place) {
+      total += @values[i + step * stride]
+    }
+
+    total / F32(2 * reach + 1)
+  })
+
+  Grid { frame: @frame, values }
+}
+
+// Spreads each value smoothly, out to `radius` millimetres.
+pub fn Grid.blurred(self, radius: F64) -> Grid {
+  reach = whole(radius / 2.0 / @frame.cell + 0.5)
+  @smeared(reach, false).smeared(reach, true).smeared(reach, false).smeared(reach, true)
+}
+
 fn ramp() -> Grid {
   Grid.of(Frame.covering(at(1.0, 1.0), at(5.0, 3.0), 0.5), p => p.x + 2.0 * p.y)
 }
@@ -65,4 +93,12 @@ test "reworking changes the values in a box, which may hang over the edge" {
   var grid = ramp()
   grid.rework(at(-9.0, 1.2), at(2.0, 9.0), (_, _) => 0.0)
   expect grid.values.count(value => value == 0.0) == 3 * 4
+}
+
+test "blurring spreads a value out to the radius, and loses none of it" {
+  spike =
+    Grid.of(Frame.covering(at(-6.0, -6.0), at(6.0, 6.0), 1.0), p => F64(Int(p.length() == 0.0)))
+  soft = spike.blurred(4.0)
+  expect F64(soft.values.sum()).is_near(1.0, 1e-5)
+  expect soft.sample(at(4.0, -4.0)) > 0.0 and soft.sample(at(5.0, 0.0)) == 0.0
 }

@@ -16,7 +16,7 @@ const dot_y = 395.5
 const dot_radius = 10.0
 
 pub const top = head_y - head_radius
-pub const centre = at(middle, 370.0)
+const centre = at(middle, 370.0)
 
 fn fingers() -> Curve {
   List.filled_by(401, i => {

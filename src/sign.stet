@@ -1,5 +1,4 @@
-// A sign is lettering that's raised out of the water. Each letter is a steep ridge in the stream
-// function, so the currents that meet it swerve along it and bunch until they look solid.
+// Sets the lines of a sign, with their flourishes, and paints them.
 import ./alphabet { Glyph }
 import ./brush { Dab, Setting, face, paint_glyph, painted_span }
 import ./course { Swell, push }
@@ -7,6 +6,7 @@ import ./flourish { spray, swash }
 import ./geometry { Vec, at, whole }
 import ./grid { Frame, Grid }
 import ./plot { Ink }
+import ./relief { Relief }
 
 pub type Word = List<Glyph>
 
@@ -120,48 +120,13 @@ fn Sign.depths(self) -> Grid {
   depths
 }
 
-// A cliff that's one level high, so that exactly one line runs along every part of an edge.
-fn cliff(depth: F64) -> F64 { (depth / 0.16).clamp(0.0, 1.0) }
-
-pub fn ridge(depth: F64) -> F64 { cliff(depth) + max(depth - 0.1, 0.0) / 0.3 }
-
-// A drop shadow is a flight of terraces down and to the left, where sign painters put it. The
-// currents step down them in echoes of the letter's edge. This is how far each echo is shifted.
-const terrace = 0.75
-
-fn shadow(paint: Grid, spot: Vec, terraces: Int) -> F64 {
-  var height = 0.0, deepest = -brush.reach
-  for step in 1..=4 * terraces {
-    deepest = max(deepest, paint.sample(spot + at(1.0, -1.0) * (terrace * F64(step) / 4.0)))
-    if step % 4 == 0 { height += cliff(deepest) }
-  }
-
-  height
+pub fn Sign.relief(self, swell: Swell) -> Relief {
+  Relief { paint: @depths(), terraces: whole(@cap_height / 12.0 + 0.6), swell }
 }
-
-// What a sign adds to the stream function.
-pub data Relief { paint: Grid, terraces: Int, swell: Swell, middle_y: F64 }
 
 // Flourishes are too fine to cast a shadow.
 pub fn Sign.ornament(self, swell: Swell) -> Relief {
   var paint = @blank()
   for dab in @flourishes() { dab.paint(edit paint) }
-  Relief { paint, terraces: 0, swell, middle_y: @middle_y }
-}
-
-pub fn Sign.relief(self, swell: Swell) -> Relief {
-  Relief { paint: @depths(), terraces: whole(@cap_height / 12.0 + 0.6), swell, middle_y: @middle_y }
-}
-
-pub fn Relief.height(self, spot: Vec) -> F64 {
-  // The paint's frame is centred on the sign, and the swell moves it by less than this.
-  offset = spot - @paint.frame.origin
-  if offset.x < 0.0 or (spot.y - @middle_y).abs() > @middle_y - @paint.frame.origin.y + 10.0 {
-    return 0.0
-  }
-
-  // A whole column of the sign rides the swell together, so letters stay upright and keep their
-  // height.
-  level = spot - at(0.0, @swell.drop(at(spot.x, @middle_y)))
-  ridge(@paint.sample(level)) + shadow(@paint, level, @terraces)
+  Relief { paint, terraces: 0, swell }
 }

@@ -26,15 +26,15 @@ test "a serif is much wider than its stem" {
 }
 
 test "the shadow falls down and to the left" {
-  relief = sample("I", :black).relief(still)
-  expect relief.height(at(30.0, 10.5)) > 0.0 and relief.height(at(30.0, -10.5)) == 0.0
-  expect relief.height(at(26.0, 0.0)) > 0.0 and relief.height(at(34.0, 0.0)) == 0.0
+  raised = sample("I", :black).relief(still)
+  expect raised.height(at(30.0, 10.5)) > 0.0 and raised.height(at(30.0, -10.5)) == 0.0
+  expect raised.height(at(26.0, 0.0)) > 0.0 and raised.height(at(34.0, 0.0)) == 0.0
 }
 
 test "currents that meet a letter swerve up it, and come out on the far side" {
-  relief = sample("I", :black).relief(still)
+  raised = sample("I", :black).relief(still)
   frame = Frame.covering(at(0.0, -60.0), at(60.0, 20.0), 0.125)
-  lines = contours(Grid.of(frame, spot => spot.y / 2.0 + 0.25 + relief.height(spot)))
+  lines = contours(Grid.of(frame, spot => spot.y / 2.0 + 0.25 + raised.height(spot)))
   current = lines.first_where(line => line.level == 4) else panic("there's a line at every level")
   expect (current.curve[0].x - current.curve[current.curve.size - 1].x).abs() == 60.0
   expect current.curve[0].y == 7.5 and current.curve.any(spot => spot.y < -7.5)
