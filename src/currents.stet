@@ -119,15 +119,27 @@ pub fn Water.of(river: Course, prints: [Print], edit rng: Rng) -> Water {
     from_bank = (spot.x - river.bank(ink, spot.y)) * push(ink)
     openness = ease(2.2, near, from_print[Int(ink)].sample(spot))
       * ease(2.5, 13.0, -last_mark.depth(spot - at(-1.0, 1.0)))
-    share = share_of_flow(openness * max(distance - shore_width, 0.0), max(from_bank, 0.0))
+    share = share_of_flow(openness * max(distance - shore_width, 0.0), max(from_bank, -3.0))
     chop = ripples.sum(ripple => (ripple.wave.dot(spot) + ripple.phase).sin())
     calm = ease(2.0, 22.0, min(distance, from_bank))
-
-    // The bank is half a line beyond the last, so that no line wanders over the flat land.
-    share * (F64(line_count) + 0.5 - shore_height) + 0.09 * chop * calm * openness
+    share * (F64(line_count) - shore_height) + 0.09 * chop * calm * openness
   })
 
   Water { offshore, flow }
+}
+
+// The band with which an ink draws the far side of its rival's bank. With the band along the
+// boundary, it closes the rival's silhouette.
+pub fn far_shore(river: Course, ink: Ink) -> List<Curve> {
+  bank = List.filled_by(whole(2.0 * (mouth_y - source_y)) + 1, i => {
+    y = source_y + F64(i) / 2.0
+    slope = (river.bank(ink.rival(), y + 0.01) - river.bank(ink.rival(), y - 0.01)) / 0.02
+    (at(river.bank(ink.rival(), y), y), at(1.0, -slope).normalize_or_zero() * push(ink))
+  })
+
+  List.filled_by(whole(shore_height), line => {
+    bank.map(((spot, landward)) => spot + landward * (2.0 * shore_gap + F64(line) * tight_spacing))
+  })
 }
 
 // Levels the water under some lettering. Most currents then swerve around the letters, hugging
@@ -166,7 +178,8 @@ pub fn Water.surface(self, relief: pure fn(Vec) -> F64) -> Grid {
     } else if distance < shore_width {
       1.0 + (distance - shore_gap) / tight_spacing
     } else {
-      shore_height + @flow.sample(spot) + relief(spot)
+      // The last line is the bank, and the land beyond is flat.
+      min(shore_height + @flow.sample(spot), F64(line_count) + 0.5) + relief(spot)
     }
 
     height.copysign(signed)

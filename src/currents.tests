@@ -34,3 +34,14 @@ test "most currents go around lettering, and the water further off is left alone
   expect 0.0 < after.flow.sample(left) - after.flow.sample(right) < lines_before / 1.5
   expect after.flow.sample(at(120.0, 120.0)).is_near(before.flow.sample(at(120.0, 120.0)), 1e-4)
 }
+
+test "an ink's far shore runs a millimetre outside its rival's bank" {
+  river = Course {
+    lobes: [],
+    swell: Swell { height: 0.0, wavelength: 1.0, phase: 0.0, drift: 0.0 },
+    boundary: [],
+  }
+
+  expect far_shore(river, :black)[0][400] == at(river.bank(:brown, 210.0) + 1.0, 210.0)
+  expect far_shore(river, :brown)[0][400] == at(river.bank(:black, 210.0) - 1.0, 210.0)
+}

@@ -2,12 +2,12 @@
 import random { Rng }
 import ./bragging { Quarrel }
 import ./contour { contours }
-import ./course { Swell }
-import ./currents { Water }
-import ./geometry { Vec, simplified, whole }
+import ./course { Swell, push }
+import ./currents { Water, far_shore }
+import ./geometry { Vec, length, simplified, whole }
 import ./last_mark
 import ./layout { Layout }
-import ./plot { Plot, Point, Stroke }
+import ./plot { Ink, Plot, Point, Stroke }
 import ./relief { Relief }
 import ./small_print { small_print }
 
@@ -41,19 +41,14 @@ pub fn draw(quarrel: Quarrel, edit rng: Rng) -> Plot {
       + min(mark.height(spot), water.headroom(spot))
   })
 
-  var black = List<Stroke>(), brown = List<Stroke>()
-  for line in contours(surface) {
-    if geometry.length(line.curve) < shortest_stroke { continue }
-
+  lines = contours(surface).filter(line => length(line.curve) >= shortest_stroke)
+  layers = Ink.all.map(ink => {
     // Level 0 is the boundary itself, which is left as bare paper.
-    if line.level > 0 { black.push(stroke(line.curve)) }
-    if line.level < 0 { brown.push(stroke(line.curve)) }
-  }
+    curves = lines.filter(line => F64(line.level) * push(ink) > 0.0).map(line => line.curve)
+      + prints.filter(print => print.ink == ink).flat_map(print => print.strokes)
+      + far_shore(river, ink)
+    curves.map(curve => stroke(curve))
+  })
 
-  for print in prints {
-    edit layer = if print.ink == :black { black } else { brown }
-    layer += print.strokes.map(curve => stroke(curve))
-  }
-
-  Plot.of(black, brown) else panic("the inks come too close")
+  Plot.of(layers[0], layers[1]) else panic("the inks come too close")
 }

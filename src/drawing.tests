@@ -5,6 +5,8 @@ test "every current line of both rivers runs unbroken from the source to the mou
   var rng = random.new(1)
   quarrel = Quarrel.choose(edit rng, bragging.Wish {}, bragging.Wish {})
   drawn = draw(quarrel, edit rng)
-  expect drawn.black.count(runs_the_whole_way) == currents.line_count
-  expect drawn.brown.count(runs_the_whole_way) == currents.line_count
+
+  // Each ink also draws three lines along its rival's bank.
+  expect drawn.black.count(runs_the_whole_way) == currents.line_count + 3
+  expect drawn.brown.count(runs_the_whole_way) == currents.line_count + 3
 }
