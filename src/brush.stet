@@ -50,22 +50,52 @@ fn serif_box(serif: Serif) -> (Vec, Vec) {
   }
 }
 
-// How far left and right the paint goes.
-pub fn painted_span(glyph: Glyph) -> (F64, F64) {
-  var (left, right) = glyph.span()
+// The boxes that a glyph's paint is made of, each as its middle and how far it reaches from there.
+fn patches(glyph: Glyph) -> List<(Vec, Vec)> {
+  var found = glyph.serifs.map(serif => serif_box(serif))
   for line in glyph.lines {
-    for i, spot in line.curve {
-      (left, right) =
-        (min(left, spot.x - line_radius(line, i)), max(right, spot.x + line_radius(line, i)))
+    for i in 1..line.curve.size {
+      steps = if line.curve.size == 2 { 8 } else { 1 }
+      for step in 0..=steps {
+        spot = line.curve[i - 1].mix(line.curve[i], F64(step) / F64(steps))
+        found.push((spot, at(line_radius(line, i), hairline)))
+      }
     }
   }
 
-  for serif in glyph.serifs {
-    (centre, half) = serif_box(serif)
-    (left, right) = (min(left, centre.x - half.x), max(right, centre.x + half.x))
+  found
+}
+
+const band_count = 5
+
+// How far left and right a glyph's paint goes: overall, and in each of some bands from its foot to
+// its head. In a band with no paint, left is beyond right.
+pub data Outline { left: F64, right: F64, lefts: [F64; band_count], rights: [F64; band_count] }
+
+pub fn Outline.of(glyph: Glyph) -> Outline {
+  var lefts = [F64.infinity(); band_count], rights = [-F64.infinity(); band_count]
+  for (centre, half) in patches(glyph) {
+    // The bands overlap, so that a letter also keeps clear of what's just above or below it.
+    low = ((centre.y - half.y - 8.0) / 20.0).to_int_clamped(0, band_count - 1)
+    high = ((centre.y + half.y + 8.0) / 20.0).to_int_clamped(0, band_count - 1)
+    for band in low..=high {
+      lefts[band] = min(lefts[band], centre.x - half.x)
+      rights[band] = max(rights[band], centre.x + half.x)
+    }
   }
 
-  (left, right)
+  left = lefts.min() else panic("there are bands")
+  Outline { left, right: rights.max() else panic("there are bands"), lefts, rights }
+}
+
+// How far the next letter can tuck in under or over this one, as the A does after a W.
+pub fn Outline.kern(self, next: Outline) -> F64 {
+  var room = 26.0
+  for band in 0..band_count {
+    room = min(room, @right - @rights[band] + next.lefts[band] - next.left)
+  }
+
+  0.85 * room
 }
 
 // Where a glyph goes on the sheet. `origin` is on the baseline, and `stretch` widens the letters.
@@ -146,6 +176,30 @@ fn paint_serif(edit depths: Grid, serif: Serif, setting: Setting) {
     within_line = min(spot.y - setting.origin.y + setting.cap_height, setting.origin.y - spot.y)
     max(depth, min(bracketed(depth, inside, fillet), max(inside, within_line)))
   })
+}
+
+// Overlapping dabs each know only their own depth, which is too shallow where they join, and would
+// leave pale patches there. This measures again from the edge of all the paint.
+pub fn even_out(edit depths: Grid) {
+  (columns, rows, cell) = (depths.frame.columns, depths.frame.rows, depths.frame.cell)
+  edge = F32(2.5 * cell)
+  for edit depth in depths.values {
+    if depth > edge { depth = F32.infinity() }
+  }
+
+  steps = [(1, 0), (0, 1), (1, 1), (-1, 1), (2, 1), (-2, 1), (1, 2), (-1, 2)].map(
+    ((x, y)) => (y * columns + x, F32(F64(x).hypot(F64(y)) * cell))
+  )
+  for way in [1, -1] {
+    for count in 0..columns * rows {
+      i = if way == 1 { count } else { columns * rows - 1 - count }
+      if depths.values[i] <= edge { continue }
+      for (offset, distance) in steps {
+        before = depths.values[i - way * offset]
+        depths.values[i] = min(depths.values[i], max(before + distance, edge + 0.001))
+      }
+    }
+  }
 }
 
 pub fn paint_glyph(edit depths: Grid, glyph: Glyph, setting: Setting) {

@@ -6,7 +6,7 @@ import ./geometry { Vec, at }
 import ./grid { Grid }
 
 // The spacing of the lines inside a letter, which leaves a hair of paper between them.
-const fill_spacing = 0.3
+const fill_spacing = 0.29
 
 // A drop shadow is a flight of terraces down and to the left, where sign painters put it. The
 // currents step down them in echoes of the letter's edge. This is how far each echo is shifted.

@@ -1,6 +1,6 @@
 // Sets the lines of a sign, with their flourishes, and paints them.
 import ./alphabet { Glyph }
-import ./brush { Dab, Setting, face, paint_glyph, painted_span }
+import ./brush { Dab, Outline, Setting, even_out, face, paint_glyph }
 import ./course { Swell, push }
 import ./flourish { spray, swash }
 import ./geometry { Vec, at, whole }
@@ -19,15 +19,23 @@ const line_gap = 0.3
 pub const least_stretch = 0.76
 pub const most_stretch = 1.1
 
-fn advance(glyph: Glyph) -> F64 {
-  (left, right) = painted_span(glyph)
-  (right - left) / 100.0 + letter_gap
+// Where each glyph of a line starts, and where the line ends, in capital heights.
+fn positions(words: [Word]) -> (List<F64>, F64) {
+  var starts = List<F64>(), x = -word_gap
+  for word in words {
+    outlines = word.map(glyph => Outline.of(glyph))
+    for i, outline in outlines {
+      x += if i == 0 { word_gap } else { letter_gap - outlines[i - 1].kern(outline) / 100.0 }
+      starts.push(x - outline.left / 100.0)
+      x += (outline.right - outline.left) / 100.0
+    }
+  }
+
+  (starts, x)
 }
 
 // How many times its height a line of words is, if it isn't stretched.
-pub fn line_width(words: [Word]) -> F64 {
-  words.sum(word => word.sum(advance) - letter_gap + word_gap) - word_gap
-}
+pub fn line_width(words: [Word]) -> F64 { positions(words).1 }
 
 pub fn block_height(line_count: Int, cap_height: F64) -> F64 {
   cap_height * (F64(line_count) * (1.0 + line_gap) - line_gap)
@@ -99,24 +107,20 @@ fn Sign.depths(self) -> Grid {
   var depths = @blank()
   unit = @cap_height * @stretch
   for row, words in @lines {
-    var x = (@left + @right - @line_length(words)) / 2.0
-    for word in words {
-      for glyph in word {
-        origin = at(x - painted_span(glyph).0 / 100.0 * unit, @baseline(row))
-        paint_glyph(edit depths, glyph, Setting {
-          origin,
-          cap_height: @cap_height,
-          stretch: @stretch,
-          face: face(@ink),
-        })
-
-        x += advance(glyph) * unit
-      }
-
-      x += (word_gap - letter_gap) * unit
+    left = (@left + @right - @line_length(words)) / 2.0
+    starts = positions(words).0
+    for i, glyph in words.flat_map(word => word) {
+      origin = at(left + starts[i] * unit, @baseline(row))
+      paint_glyph(edit depths, glyph, Setting {
+        origin,
+        cap_height: @cap_height,
+        stretch: @stretch,
+        face: face(@ink),
+      })
     }
   }
 
+  even_out(edit depths)
   depths
 }
 

@@ -39,3 +39,26 @@ test "currents that meet a letter swerve up it, and come out on the far side" {
   expect (current.curve[0].x - current.curve[current.curve.size - 1].x).abs() == 60.0
   expect current.curve[0].y == 7.5 and current.curve.any(spot => spot.y < -7.5)
 }
+
+test "letters tuck in where their shapes allow, but never touch" {
+  expect line_width(Wording.of("WA").words)
+    < line_width(Wording.of("W").words) + line_width(Wording.of("A").words)
+  pair = each("WA", "LY", "LT", "AV", "TA", "F.", "L'", "RS", "P,", "YO", "A-")
+  shown = Sign { ..sample(pair, each(Ink.all)), stretch: least_stretch }
+  words = shown.lines[0]
+  starts = positions(words).0
+  paints = List.filled_by(2, i => {
+    var paint = shown.blank()
+    origin = at(10.0 + starts[i] * 20.0 * least_stretch, 10.0)
+    setting = Setting { origin, cap_height: 20.0, stretch: least_stretch, face: face(shown.ink) }
+    paint_glyph(edit paint, words[0][i], setting)
+    paint.values
+  })
+
+  expect every i in 0..paints[0].size { min(paints[0][i], paints[1][i]) < -0.3 }
+}
+
+test "paint is as deep where strokes join as the nearest edge is far" {
+  // The serif alone is 1.5 mm deep here, and the stem is cut off 2 mm below.
+  expect sample("I", :black).depths().sample(at(30.0, 8.0)).is_near(2.0, 0.1)
+}
