@@ -30,7 +30,7 @@ pub fn draw(quarrel: Quarrel, edit rng: Rng) -> Plot {
   signs = laid_out.names + laid_out.boasts
   lettering = signs.map(shown => shown.relief(river.swell))
   ornaments = signs.map(shown => shown.ornament(river.swell))
-  mark = Relief { paint: last_mark.paint(), terraces: 3, swell: river.swell }
+  mark = Relief { paint: last_mark.paint(), shadow_length: 2.0, swell: river.swell }
   prints = small_print(quarrel, river, edit rng)
 
   var water = Water.of(river, prints, edit rng)

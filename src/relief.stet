@@ -2,18 +2,18 @@
 // currents that meet it swerve along it, and bunch until they look solid.
 import ./brush
 import ./course { Swell }
-import ./geometry { Vec, at }
+import ./geometry { Vec, at, whole }
 import ./grid { Grid }
 
 // The spacing of the lines inside a letter, which leaves a hair of paper between them.
 const fill_spacing = 0.29
 
-// A drop shadow is a flight of terraces down and to the left, where sign painters put it. The
-// currents step down them in echoes of the letter's edge. This is how far each echo is shifted.
-const terrace = 0.75
+// A drop shadow is a gentler slope down and to the left, where sign painters put it. The currents
+// run along it in echoes of the letter's edge, this far apart.
+const shadow_spacing = 0.65
 
 // The paint's depths must be negative all around the edge of its frame.
-pub data Relief { paint: Grid, terraces: Int, swell: Swell }
+pub data Relief { paint: Grid, shadow_length: F64, swell: Swell }
 
 // Where a spot of the sheet was before the swell moved it, or none if it's far from the paint. Each
 // column of the paint rides the swell as one, so letters stay upright and keep their height.
@@ -33,13 +33,19 @@ pub fn Relief.covers(self, spot: Vec) -> Bool {
 fn cliff(depth: F64) -> F64 { (depth / 0.16).clamp(0.0, 1.0) }
 
 fn Relief.shadow(self, rest: Vec) -> F64 {
-  var height = 0.0, deepest = -brush.reach
-  for step in 1..=4 * @terraces {
-    deepest = max(deepest, @paint.sample(rest + at(1.0, -1.0) * (terrace * F64(step) / 4.0)))
-    if step % 4 == 0 { height += cliff(deepest) }
+  steps = whole(@shadow_length / 0.15)
+  if steps == 0 { return 0.0 }
+
+  // Looks toward the light. The sooner that it meets paint, the higher up the slope it is.
+  var share = 0.0, deepest = -brush.reach
+  for step in 1..=steps {
+    deepest =
+      max(deepest, @paint.sample(rest + at(1.0, -1.0) * (@shadow_length * F64(step) / F64(steps))))
+    share += (deepest / 0.25).clamp(0.0, 1.0) / F64(steps)
   }
 
-  height
+  // The cliff outlines the shadow. One that's too short for more lines has just that.
+  cliff(deepest) + share * max(@shadow_length / shadow_spacing - 1.0, 0.0)
 }
 
 // What this adds to the stream function.

@@ -3,7 +3,7 @@ import ./alphabet { Glyph }
 import ./brush { Dab, Outline, Setting, even_out, face, paint_glyph }
 import ./course { Swell, push }
 import ./flourish { spray, swash }
-import ./geometry { Vec, at, whole }
+import ./geometry { at }
 import ./grid { Frame, Grid }
 import ./plot { Ink }
 import ./relief { Relief }
@@ -125,12 +125,12 @@ fn Sign.depths(self) -> Grid {
 }
 
 pub fn Sign.relief(self, swell: Swell) -> Relief {
-  Relief { paint: @depths(), terraces: whole(@cap_height / 12.0 + 0.6), swell }
+  Relief { paint: @depths(), shadow_length: 0.2 + 0.065 * @cap_height, swell }
 }
 
 // Flourishes are too fine to cast a shadow.
 pub fn Sign.ornament(self, swell: Swell) -> Relief {
   var paint = @blank()
   for dab in @flourishes() { dab.paint(edit paint) }
-  Relief { paint, terraces: 0, swell }
+  Relief { paint, shadow_length: 0.0, swell }
 }
