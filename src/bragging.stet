@@ -65,7 +65,6 @@ const last_cries: List<Exchange> = [
   ("MINE", "OURS"),
   ("OURS", "MINE"),
   ("OURS", "OURS"),
-  ("TOPS", "BEST"),
 ]
 
 const surnames: List<Text> = [
@@ -102,8 +101,8 @@ fn pick<T: Copy>(edit rng: Rng, choices: [T]) -> T {
 
 fn tidy(text: Str) -> Text { unicode.upper(unicode.words(text).join(" ")) }
 
-fn choose_shop(edit rng: Rng, wish: Wish, surname: Str, usual_goods: Str) -> Shop {
-  (before, after) = pick(edit rng, shop_forms)
+fn choose_shop(wish: Wish, form: (Text, Text), surname: Str, usual_goods: Str) -> Shop {
+  (before, after) = form
   Shop {
     name: tidy(wish.name else "{before}{surname}{after}"),
     goods: tidy(wish.goods else usual_goods),
@@ -113,8 +112,9 @@ fn choose_shop(edit rng: Rng, wish: Wish, surname: Str, usual_goods: Str) -> Sho
 pub fn Quarrel.choose(edit rng: Rng, black_wish: Wish, brown_wish: Wish) -> Quarrel {
   usual_goods = pick(edit rng, Trade.all).goods
   owners = rng.sample(surnames, 2)
-  black = choose_shop(edit rng, black_wish, owners[0], brown_wish.goods else usual_goods)
-  brown = choose_shop(edit rng, brown_wish, owners[1], black.goods)
+  forms = rng.sample(shop_forms, 2)
+  black = choose_shop(black_wish, forms[0], owners[0], brown_wish.goods else usual_goods)
+  brown = choose_shop(brown_wish, forms[1], owners[1], black.goods)
 
   var opening = pick(edit rng, openings), comeback = pick(edit rng, comebacks)
   if black.goods == brown.goods

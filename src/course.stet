@@ -42,7 +42,7 @@ pub fn push(ink: Ink) -> F64 {
 pub fn Round.eddy_start(self) -> F64 { @tip - 2.0 * @radius + arm_width }
 
 // A lobe needs this much height for the boundary to turn as it leaves the eddy.
-pub fn Round.least_height(self) -> F64 { 1.35 * @radius + 7.0 }
+pub fn Round.least_height(self) -> F64 { 1.4 * @radius + 8.5 }
 
 pub data Lobe { round: Round, top: F64, bottom: F64 }
 
@@ -68,20 +68,31 @@ fn Lobe.curl(self) -> Curve {
   way = push(@round.ink)
   exit = curve[curve.size - 1]
   outward = (exit - curve[curve.size - 2]).normalize_or_zero()
-  landing = at(exit.x - way * 16.0, if @round.ink == :black { @bottom } else { @top })
-  drop = (landing.y - exit.y).abs()
-  curve += bend(exit, exit + outward * (0.6 * drop), landing + at(way * 14.0, 0.0), landing, 30)
+  edge = if @round.ink == :black { @bottom } else { @top }
+  drop = (edge - exit.y).abs()
+  run = 6.0 + 0.4 * drop
+  landing = at(exit.x - way * run, edge)
+  curve += bend(
+    exit,
+    exit + outward * (0.7 * drop),
+    landing + at(way * 0.85 * run, 0.0),
+    landing,
+    30,
+  )
   if @round.ink == :black { curve } else { curve.reversed() }
 }
 
-pub data Swell { height: F64, wavelength: F64, phase: F64, drift: F64 }
+pub data Swell { height: F64, wavelength: F64, phase: F64, drift: F64, tilt: F64 }
+
+pub const still_water = Swell { height: 0.0, wavelength: 1.0, phase: 0.0, drift: 0.0, tilt: 0.0 }
 
 pub fn Swell.choose(edit rng: Rng) -> Swell {
   Swell {
-    height: mix(4.0, 6.5, rng.float()),
-    wavelength: mix(170.0, 250.0, rng.float()),
+    height: mix(3.5, 7.5, rng.float()),
+    wavelength: mix(165.0, 270.0, rng.float()),
     phase: tau * rng.float(),
     drift: mix(0.008, 0.016, rng.float()) * if rng.chance(0.5) { 1.0 } else { -1.0 },
+    tilt: mix(-0.07, 0.07, rng.float()),
   }
 }
 
@@ -90,9 +101,11 @@ pub fn Swell.choose(edit rng: Rng) -> Swell {
 pub fn Swell.drop(self, spot: Vec) -> F64 {
   strength = ease(source_y, source_y + 70.0, spot.y) * ease(mouth_y, mouth_y - 90.0, spot.y)
   beside_mark = ease(250.0, last_lobe_bottom, spot.y) * ease(90.0, 16.0, (spot.x - middle).abs())
-  (1.0 - beside_mark) * strength * @height
-    * (tau * spot.x / @wavelength + @phase + @drift * spot.y).sin()
+  wave = @height * (tau * spot.x / @wavelength + @phase + @drift * spot.y).sin()
+  (1.0 - beside_mark) * strength * (wave + @tilt * (spot.x - middle))
 }
+
+pub fn Swell.greatest_drop(self) -> F64 { @height + @tilt.abs() * middle }
 
 pub fn Swell.carry(self, curve: [Vec]) -> Curve { curve.map(spot => spot + at(0.0, @drop(spot))) }
 

@@ -36,11 +36,7 @@ test "most currents go around lettering, and the water further off is left alone
 }
 
 test "an ink's far shore runs a millimetre outside its rival's bank" {
-  river = Course {
-    lobes: [],
-    swell: Swell { height: 0.0, wavelength: 1.0, phase: 0.0, drift: 0.0 },
-    boundary: [],
-  }
+  river = Course { lobes: [], swell: course.still_water, boundary: [] }
 
   expect far_shore(river, :black)[0][400] == at(river.bank(:brown, 210.0) + 1.0, 210.0)
   expect far_shore(river, :brown)[0][400] == at(river.bank(:black, 210.0) - 1.0, 210.0)

@@ -11,7 +11,7 @@ pub data Eddy { centre: Vec, radius: F64, arm_width: F64, mouth: F64 }
 const bulb = 1.1
 
 // How much sooner than the outer strand the inner one leaves the spiral.
-const early_exit = 1.15
+const early_exit = 1.35
 
 fn Eddy.radius_at(self, angle: F64) -> F64 {
   @arm_width / pi * (angle * (angle + 2.0 * bulb)).sqrt()

@@ -21,7 +21,7 @@ fn Relief.at_rest(self, spot: Vec) -> Vec? {
   frame = @paint.frame
   centre = frame.origin.mix(frame.spot(frame.columns - 1, frame.rows - 1), 0.5)
   past = (spot - centre).abs() - (centre - frame.origin)
-  if past.x > 0.0 or past.y > @swell.height { return none }
+  if past.x > 0.0 or past.y > @swell.greatest_drop() { return none }
   spot - at(0.0, @swell.drop(at(spot.x, centre.y)))
 }
 

@@ -1,8 +1,6 @@
 import ./alphabet { Wording }
 import ./contour { contours }
 
-const still = Swell { height: 0.0, wavelength: 1.0, phase: 0.0, drift: 0.0 }
-
 fn sample(text: Str, ink: Ink) -> Sign {
   lines: List<List<Word>> = [Wording.of(text).words]
   Sign { ink, lines, cap_height: 20.0, stretch: 1.1, left: 0.0, right: 60.0, middle_y: 0.0 }
@@ -26,13 +24,13 @@ test "a serif is much wider than its stem" {
 }
 
 test "the shadow falls down and to the left" {
-  raised = sample("I", :black).relief(still)
+  raised = sample("I", :black).relief(course.still_water)
   expect raised.height(at(30.0, 10.5)) > 0.0 and raised.height(at(30.0, -10.5)) == 0.0
   expect raised.height(at(26.0, 0.0)) > 0.0 and raised.height(at(34.0, 0.0)) == 0.0
 }
 
 test "currents that meet a letter swerve up it, and come out on the far side" {
-  raised = sample("I", :black).relief(still)
+  raised = sample("I", :black).relief(course.still_water)
   frame = Frame.covering(at(0.0, -60.0), at(60.0, 20.0), 0.125)
   lines = contours(Grid.of(frame, spot => spot.y / 2.0 + 0.25 + raised.height(spot)))
   current = lines.first_where(line => line.level == 4) else panic("there's a line at every level")
