@@ -74,6 +74,8 @@ table recipe(letter: Char) -> Str? {
   '+'  => "thin 0,50 48,50 | thin 24,24 24,76"
   '/'  => "thin 0,0 36,100"
   '%'  => "thin 8,0 52,100 | 2,82 o | 58,18 o"
+  '$'  => "thin 52,70 < v26,90 shaded h2,69 heavy c2,50,48,52,48,31 shaded v24,10 thin h-6,30 > | thin 25,-4 25,100"
+  '£'  => "thin 64,76 < v38,100 shaded h14,66 14,0 | -8,0 58,0 U | -8,48 40,48"
   '*'  => "thin 0,50 16,68 32,50 16,32 0,50"
   else => none
 }
@@ -140,13 +142,16 @@ pub type Unpaintable { pub character: Char }
 
 // A word's letters, as capitals.
 pub fn glyphs(word: Str) -> List<Glyph> {
-  var found = List<Glyph>()
+  var found = List<Glyph>(), has_room_for_accent = false
   for character in unicode.nfd(unicode.upper(word)).replace("’", "'").chars {
     if recipe(character) is some(steps) {
       var glyph = Glyph { lines: [], serifs: [] }
       glyph.follow(steps, at(0.0, 0.0))
       found.push(glyph)
-    } else if accent_recipe(character) is some(steps) and edit found.last() is some(letter) {
+      has_room_for_accent = true
+    } else if accent_recipe(character) is some(steps) and has_room_for_accent {
+      has_room_for_accent = false
+      edit letter = found[found.size - 1]
       (left, right) = letter.span()
       letter.follow(steps, at((left + right) / 2.0, 0.0))
     } else {

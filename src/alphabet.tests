@@ -1,8 +1,8 @@
-const repertoire = "ABCDEFGHIJKLMNOPQRSTUVWXYZ0123456789&!?.,:'-+/%*"
+const repertoire = "ABCDEFGHIJKLMNOPQRSTUVWXYZ0123456789&!?.,:'-+/%$£*"
 
 test "every character has a skeleton of its own, which stays near its line" {
   all = glyphs(repertoire)
-  expect all.size == repertoire.size
+  expect all.size == repertoire.char_count()
   for glyph in all {
     expect all.count(other => other == glyph) == 1
     expect glyph.lines.all(line => line.curve.all(spot => -21.0 <= spot.y <= 100.0))
@@ -24,4 +24,7 @@ test "an accent is painted on its letter" (word: u8) {
 test "a character with no skeleton is refused, and not dropped" {
   expect Wording.of("fish 魚") fails Unpaintable { character: '魚' }
   expect Wording.of("\u{301}") fails Unpaintable { .. }
+
+  // Its two accents would be painted on each other.
+  expect Wording.of("ế") fails Unpaintable { .. }
 }

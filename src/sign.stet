@@ -125,7 +125,9 @@ fn Sign.depths(self) -> Grid {
 }
 
 pub fn Sign.relief(self, swell: Swell) -> Relief {
-  Relief { paint: @depths(), shadow_length: 0.2 + 0.065 * @cap_height, swell }
+  // A shadow would clog the smallest letters.
+  shadow_length = if @cap_height < 8.0 { 0.0 } else { 0.2 + 0.065 * @cap_height }
+  Relief { paint: @depths(), shadow_length, swell }
 }
 
 // Flourishes are too fine to cast a shadow.
