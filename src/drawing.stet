@@ -7,6 +7,7 @@ import ./currents { Water, far_shore }
 import ./geometry { Vec, length, simplified, whole }
 import ./last_mark
 import ./layout { Layout }
+import ./pen_order { ordered }
 import ./plot { Ink, Plot, Point, Stroke }
 import ./relief { Relief }
 import ./small_print { small_print }
@@ -47,7 +48,7 @@ pub fn draw(quarrel: Quarrel, edit rng: Rng) -> Plot {
     curves = lines.filter(line => F64(line.level) * push(ink) > 0.0).map(line => line.curve)
       + prints.filter(print => print.ink == ink).flat_map(print => print.strokes)
       + far_shore(river, ink)
-    curves.map(curve => stroke(curve))
+    ordered(curves.map(curve => stroke(curve)))
   })
 
   Plot.of(layers[0], layers[1]) else panic("the inks come too close")
