@@ -1,7 +1,37 @@
 #!/bin/sh
-# Tests the output and exit codes of the built program, $PROGRAM. It runs in an empty folder.
+# Tests the options and exit codes of the built program, $PROGRAM. It runs in an empty folder.
 set -eu
 
-"$PROGRAM" > printed.svg
-"$PROGRAM" --out saved.svg
+# Runs the program, saves what it prints in the files out and err, and checks its exit code.
+expect_exit() {
+  expected=$1
+  shift
+  code=0
+  "$PROGRAM" "$@" > out 2> err || code=$?
+  [ "$code" = "$expected" ] || { echo "expected exit code $expected, got $code: $(cat err)"; exit 1; }
+}
+
+# The same options give the same drawing, printed or saved, and another seed gives another.
+"$PROGRAM" --seed 3 --black-sells fish > printed.svg
+"$PROGRAM" --seed 3 --black-sells fish --out saved.svg
 cmp printed.svg saved.svg
+grep -q 'FRESH FISH / FRESHER FISH / STILL SWIMMING' saved.svg
+"$PROGRAM" --seed 4 --black-sells fish | grep '<path' > other.paths
+grep '<path' saved.svg > both.paths
+if cmp -s both.paths other.paths; then echo "the seed changed nothing"; exit 1; fi
+
+# The two layers, drawn one at a time, are exactly the whole drawing.
+for ink in black brown; do
+  "$PROGRAM" --seed 3 --black-sells fish --layer $ink | grep '<path'
+done > layers.paths
+cmp both.paths layers.paths
+
+# About the longest argument that a system will pass is refused, and leaves the saved drawing alone.
+long=$(yes 'fish' | head -n 25000 | tr '\n' ' ')
+expect_exit 2 --black-sells "$long" --out saved.svg
+grep -q 'too long' err
+cmp printed.svg saved.svg
+
+expect_exit 3 --out missing/river.svg
+expect_exit 0 --help
+grep -q usage out
