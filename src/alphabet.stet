@@ -138,10 +138,11 @@ pub fn Glyph.span(self) -> (F64, F64) {
   (xs.min() else panic("a glyph is blank"), xs.max() else panic("a glyph is blank"))
 }
 
+pub type Word = List<Glyph>
 pub type Unpaintable { pub character: Char }
 
 // A word's letters, as capitals.
-pub fn glyphs(word: Str) -> List<Glyph> {
+fn glyphs(word: Str) -> Word {
   var found = List<Glyph>(), has_room_for_accent = false
   for character in unicode.nfd(unicode.upper(word)).replace("’", "'").chars {
     if recipe(character) is some(steps) {
@@ -162,10 +163,4 @@ pub fn glyphs(word: Str) -> List<Glyph> {
   found
 }
 
-// Text that has a glyph for every character but its spaces.
-pub type Wording { pub readonly text: Text, pub readonly words: List<List<Glyph>> }
-
-pub fn Wording.of(text: Str) -> Wording {
-  words = unicode.words(text)
-  Wording { text: unicode.upper(words.join(" ")), words: words.map(word => glyphs(word)) }
-}
+pub fn spell(text: Str) -> List<Word> { unicode.words(text).map(word => glyphs(word)) }

@@ -10,8 +10,8 @@ test "every character has a skeleton of its own, which stays near its line" {
 }
 
 test "small letters, curly apostrophes and spare spaces are tidied" {
-  expect Wording.of("  pike’s   Straße ").words == Wording.of("PIKE'S STRASSE").words
-  expect Wording.of(" fresh\tfish ").text == "FRESH FISH"
+  expect spell("  pike’s   Straße ") == spell("PIKE'S STRASSE")
+  expect spell(" fresh\tfish ") == spell("FRESH FISH")
 }
 
 test "an accent is painted on its letter" (word: u8) {
@@ -22,9 +22,9 @@ test "an accent is painted on its letter" (word: u8) {
 }
 
 test "a character with no skeleton is refused, and not dropped" {
-  expect Wording.of("fish 魚") fails Unpaintable { character: '魚' }
-  expect Wording.of("\u{301}") fails Unpaintable { .. }
+  expect spell("fish 魚") fails Unpaintable { character: '魚' }
+  expect spell("\u{301}") fails Unpaintable { .. }
 
   // Its two accents would be painted on each other.
-  expect Wording.of("ế") fails Unpaintable { .. }
+  expect spell("ế") fails Unpaintable { .. }
 }

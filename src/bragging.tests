@@ -1,4 +1,4 @@
-import ./alphabet { Wording }
+import ./alphabet { spell }
 
 fn quarrel(seed: Int, black: Wish, brown: Wish) -> Quarrel {
   var rng = random.new(seed)
@@ -26,6 +26,6 @@ test "the seed alone makes two different shops, and eight boasts that can be pai
   chosen = quarrel(seed, Wish {}, Wish {})
   expect chosen.black.name != chosen.brown.name and chosen.boasts.size == 8
   for text in chosen.boasts + [chosen.black.name, chosen.brown.name] {
-    expect not Wording.of(text).words.is_empty()
+    expect not spell(text).is_empty()
   }
 }

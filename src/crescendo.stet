@@ -17,6 +17,12 @@ pub fn heights(limits: [Height]) -> List<Height>? {
       })
   }
 
+  // Limits that already make a readable crescendo are never cut or refused.
+  claim if limits.all(limit => limit >= least_readable)
+      and (every i in 1..limits.size { 10 * limits[i] >= 11 * limits[i - 1] }) {
+    result is some(chosen) and chosen == limits
+  }
+
   var chosen = copy limits
   for i in reverse 1..chosen.size { chosen[i - 1] = min(chosen[i - 1], chosen[i] * 10 / 11) }
   if chosen.any(height => height < least_readable) { return none }

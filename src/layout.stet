@@ -1,12 +1,12 @@
 // Fits a quarrel to the sheet: breaks and sizes the boasts, and shares out the room that's left
 // between the lobes so that each river has half the water.
-import ./alphabet { Wording }
+import ./alphabet { Word, spell }
 import ./bragging { Quarrel }
 import ./course { Course, Lobe, Round, Swell, first_lobe_top, last_lobe_bottom, middle, push }
 import ./crescendo { Height }
 import ./geometry { mix, whole }
 import ./plot { Ink }
-import ./sign { Sign, Word, block_height, least_stretch, line_width, most_stretch }
+import ./sign { Sign, block_height, least_stretch, line_width, most_stretch }
 
 // What each boast's capitals would be, in millimetres, if the words were short.
 const wished_heights = [12.0, 14.5, 17.0, 20.0, 23.5, 27.5, 31.0, 35.0]
@@ -80,7 +80,7 @@ fn Block.sign(self, cap_height: F64, middle_y: F64, room: F64) -> Sign {
 }
 
 fn name_sign(ink: Ink, name: Str) -> Sign {
-  options = blocks(Slot { ink, back: -116.0, front: -12.0 }, Wording.of(name).words)
+  options = blocks(Slot { ink, back: -116.0, front: -12.0 }, spell(name))
   block = options.first_where(option => option.tallest >= 0.85 * name_height)
     else options[options.size - 1]
   cap_height =
@@ -158,7 +158,7 @@ fn Draft.fair_course(self, swell: Swell) -> Course? {
 pub fn Layout.of(quarrel: Quarrel, swell: Swell) -> Layout {
   names = Ink.all.map(ink => name_sign(ink, quarrel.shop(ink).name))
   options = List.filled_by(quarrel.boasts.size, i => {
-    found = blocks(boast_slot(i), Wording.of(quarrel.boasts[i]).words)
+    found = blocks(boast_slot(i), spell(quarrel.boasts[i]))
     if i < Round.all.size { found } else { [found[0]] }  // The cries have room for just one line.
   })
 

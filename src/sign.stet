@@ -1,5 +1,5 @@
 // Sets the lines of a sign, with their flourishes, and paints them.
-import ./alphabet { Glyph }
+import ./alphabet { Word }
 import ./brush { Dab, Outline, Setting, even_out, face, paint_glyph }
 import ./course { Swell, push }
 import ./flourish { spray, swash }
@@ -7,8 +7,6 @@ import ./geometry { at }
 import ./grid { Frame, Grid }
 import ./plot { Ink }
 import ./relief { Relief }
-
-pub type Word = List<Glyph>
 
 // These are shares of a capital's height.
 const letter_gap = 0.115

@@ -1,8 +1,8 @@
-import ./alphabet { Wording }
+import ./alphabet { spell }
 import ./contour { contours }
 
 fn sample(text: Str, ink: Ink) -> Sign {
-  lines: List<List<Word>> = [Wording.of(text).words]
+  lines: List<List<Word>> = [spell(text)]
   Sign { ink, lines, cap_height: 20.0, stretch: 1.1, left: 0.0, right: 60.0, middle_y: 0.0 }
 }
 
@@ -39,8 +39,7 @@ test "currents that meet a letter swerve up it, and come out on the far side" {
 }
 
 test "letters tuck in where their shapes allow, but never touch" {
-  expect line_width(Wording.of("WA").words)
-    < line_width(Wording.of("W").words) + line_width(Wording.of("A").words)
+  expect line_width(spell("WA")) < line_width(spell("W")) + line_width(spell("A"))
   pair = each("WA", "LY", "LT", "AV", "TA", "F.", "L'", "RS", "P,", "YO", "A-")
   shown = Sign { ..sample(pair, each(Ink.all)), stretch: least_stretch }
   words = shown.lines[0]

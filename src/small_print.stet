@@ -1,6 +1,6 @@
 // Writes the small print along the arms of the eddies, in single strokes.
 import random { Rng }
-import ./alphabet { Glyph, Wording }
+import ./alphabet { Glyph, spell }
 import ./bragging { Quarrel }
 import ./course { Course }
 import ./disclaimers { deal_excuses, deal_heckles, footnote }
@@ -20,8 +20,7 @@ fn width(glyph: Glyph) -> F64 {
 }
 
 fn text_width(text: Str) -> F64 {
-  Wording.of(text).words.sum(word => word.sum(glyph => width(glyph) + letter_gap) + word_gap)
-    - word_gap
+  spell(text).sum(word => word.sum(glyph => width(glyph) + letter_gap) + word_gap) - word_gap
 }
 
 // The indexes of phrases that leave the least of `room` empty. Each phrase is tried as the first,
@@ -88,7 +87,7 @@ fn Print.along(ink: Ink, track: Curve, text: Text) -> Print {
   feet = resampled(baseline(track), 0.05)
   spread = length(feet) / text_width(text)
   var strokes = List<Curve>(), passed = 0.0
-  for word in Wording.of(text).words {
+  for word in spell(text) {
     for glyph in word {
       advance = width(glyph) + letter_gap
       index = whole((passed + advance / 2.0) * spread / length(feet) * F64(feet.size - 1))
