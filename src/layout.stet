@@ -20,6 +20,7 @@ const flourish_margin = 7.0
 const cries_room = 56.0
 
 const name_height = 8.5
+const two_line_name_height = 6.0
 const least_name_height = 5.0
 
 pub type Refusal = name_too_long(Ink) | goods_too_long(Ink)
@@ -84,7 +85,7 @@ fn name_sign(ink: Ink, name: Str) -> Sign {
   block = options.first_where(option => option.tallest >= 0.85 * name_height)
     else options[options.size - 1]
   cap_height =
-    min(block.tallest, name_height / (0.75 + 0.25 * F64(block.lines.size)).sqrt().powi(3))
+    min(block.tallest, if block.lines.size == 1 { name_height } else { two_line_name_height })
   if cap_height < least_name_height { fail Refusal.name_too_long(ink) }
   block.sign(cap_height, course.source_y + 12.5, 0.0)
 }
