@@ -17,7 +17,7 @@ pub const source_y = 10.0
 pub const mouth_y = sheet_size.y - 10.0
 pub const first_lobe_top = 36.0
 pub const last_lobe_bottom = last_mark.top - 10.0
-pub const cries_y = 373.0
+pub const cries_y = 369.0
 
 const arm_width = 6.5
 
@@ -91,16 +91,17 @@ pub fn Swell.choose(edit rng: Rng) -> Swell {
     height: mix(3.5, 7.5, rng.float()),
     wavelength: mix(165.0, 270.0, rng.float()),
     phase: tau * rng.float(),
-    drift: mix(0.008, 0.016, rng.float()) * if rng.chance(0.5) { 1.0 } else { -1.0 },
+    drift: mix(0.005, 0.011, rng.float()) * if rng.chance(0.5) { 1.0 } else { -1.0 },
     tilt: mix(-0.07, 0.07, rng.float()),
   }
 }
 
 // How far a spot moves down the sheet. The swell dies away toward the source and the mouth, and
-// leaves the last mark standing straight.
+// leaves the last mark standing straight. It has to change slowly down the sheet, or a lobe's edges
+// would close in on its lettering.
 pub fn Swell.drop(self, spot: Vec) -> F64 {
-  strength = ease(source_y, source_y + 70.0, spot.y) * ease(mouth_y, mouth_y - 90.0, spot.y)
-  beside_mark = ease(250.0, last_lobe_bottom, spot.y) * ease(90.0, 16.0, (spot.x - middle).abs())
+  strength = ease(source_y, source_y + 110.0, spot.y) * ease(mouth_y, mouth_y - 90.0, spot.y)
+  beside_mark = ease(150.0, last_lobe_bottom, spot.y) * ease(90.0, 16.0, (spot.x - middle).abs())
   wave = @height * (tau * spot.x / @wavelength + @phase + @drift * spot.y).sin()
   (1.0 - beside_mark) * strength * (wave + @tilt * (spot.x - middle))
 }

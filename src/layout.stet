@@ -81,7 +81,7 @@ fn Block.sign(self, cap_height: F64, middle_y: F64, room: F64) -> Sign {
 }
 
 fn name_sign(ink: Ink, name: Str) -> Sign {
-  options = blocks(Slot { ink, back: -116.0, front: -12.0 }, spell(name))
+  options = blocks(Slot { ink, back: -114.0, front: -14.0 }, spell(name))
   block = options.first_where(option => option.tallest >= 0.85 * name_height)
     else options[options.size - 1]
   cap_height =

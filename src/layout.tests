@@ -9,38 +9,38 @@ fn lay_out(seed: Int, black: Wish, brown: Wish) -> Layout {
   Layout.of(quarrel, Swell.choose(edit rng))
 }
 
-// How far a spot on the sheet is outside the box around a sign's lettering.
-fn distance_outside(shown: Sign, swell: Swell, spot: Vec) -> F64 {
+// How near some spots on the sheet come to the box around a sign's lettering.
+fn clearance(shown: Sign, swell: Swell, spots: [Vec]) -> F64 {
   widest = shown.lines.map(words => line_width(words)).max() else panic("a sign has lines")
   half = at(widest * shown.cap_height * shown.stretch, shown.height()) / 2.0
-  middle_y = shown.baseline(shown.lines.size - 1) - half.y
-  centre = at((shown.left + shown.right) / 2.0, middle_y + swell.drop(at(spot.x, shown.middle_y)))
-  ((spot - centre).abs() - half).max(at(0.0, 0.0)).length()
+  centre = at((shown.left + shown.right) / 2.0, shown.baseline(shown.lines.size - 1) - half.y)
+  distances = spots.map(spot => {
+    offset = spot - centre - at(0.0, swell.drop(at(spot.x, shown.middle_y)))
+    (offset.abs() - half).max(at(0.0, 0.0)).length()
+  })
+
+  distances.min() else panic("there are spots")
 }
 
-// Counts square millimetres by walking along each row from the left bank, changing ink at each
-// crossing of the boundary.
-fn counted_water(river: Course) -> (Int, Int) {
-  var black = 0, brown = 0
-  for row in 10..410 {
-    y = F64(row) + 0.51
-    var crossings = List<F64>()
-    for i in 1..river.boundary.size {
-      if (river.boundary[i - 1].y < y) != (river.boundary[i].y < y) {
-        crossings.push(river.boundary[i].x)
-      }
-    }
-
-    for x in whole(river.bank(:black, y) + 0.5)..whole(river.bank(:brown, y) + 0.5) {
-      if crossings.count(crossing => crossing < F64(x) + 0.5) % 2 == 0 {
-        black += 1
-      } else {
-        brown += 1
-      }
+// Measures each ink's water by walking along rows from the left bank, changing ink at each crossing
+// of the boundary. The rows are close, since the boundary can run almost level for a long way.
+fn counted_water(river: Course) -> (F64, F64) {
+  var rows = List.filled_by(4100, _ => List<F64>())
+  for i in 1..river.boundary.size {
+    (from, to) = (river.boundary[i - 1], river.boundary[i])
+    for row in whole(10.0 * min(from.y, to.y) + 0.5)..whole(10.0 * max(from.y, to.y) + 0.5) {
+      rows[row].push(from.x)
     }
   }
 
-  (black, brown)
+  var water = [0.0, 0.0]
+  for row in 100..4100 {
+    y = (F64(row) + 0.5) / 10.0
+    xs = [river.bank(:black, y)] + rows[row].sorted_by(x => x) + [river.bank(:brown, y)]
+    for i in 1..xs.size { water[(i - 1) % 2] += (xs[i] - xs[i - 1]) / 10.0 }
+  }
+
+  (water[0], water[1])
 }
 
 fn expect_rules(laid_out: Layout) {
@@ -55,8 +55,10 @@ fn expect_rules(laid_out: Layout) {
   }
 
   // No lettering or flourish is cut by the boundary or runs aground.
+  banks =
+    Ink.all.flat_map(ink => List.filled_by(400, i => at(river.bank(ink, F64(i + 10)), F64(i + 10))))
   for shown in laid_out.names + boasts {
-    expect river.boundary.all(spot => distance_outside(shown, river.swell, spot) > 4.0)
+    expect clearance(shown, river.swell, river.boundary + banks) > 4.0
     shore =
       geometry.resampled(river.boundary, 1.0).filter(spot => (spot.y - shown.middle_y).abs() < 60.0)
     for dab in shown.flourishes() {
@@ -65,12 +67,6 @@ fn expect_rules(laid_out: Layout) {
       expect shore.all(other => (other - spot).length_squared() > room * room)
       expect river.bank(:black, spot.y) + room < spot.x < river.bank(:brown, spot.y) - room
       expect spot.y + room < course.mouth_y
-    }
-
-    for y in 10..410 {
-      expect Ink.all.all(
-        ink => distance_outside(shown, river.swell, at(river.bank(ink, F64(y)), F64(y))) > 4.0
-      )
     }
   }
 
@@ -85,7 +81,7 @@ fn expect_rules(laid_out: Layout) {
   expect every i in 1..narrows.size { narrows[i] < narrows[i - 1] }
 
   (black, brown) = counted_water(river)
-  expect (black - brown).abs() * 500 < black + brown
+  expect (black - brown).abs() * 1000.0 < black + brown
 }
 
 test "any seed's quarrel is laid out by the rules" (seed: Int) {
@@ -129,4 +125,8 @@ test "long names and goods take two lines" {
   )
   expect laid_out.names[0].lines.size == 2 and laid_out.boasts[0].lines.size == 2
   expect_rules(laid_out)
+}
+
+test "seeds whose swell once pushed lettering toward the boundary, or a swash off the mouth" {
+  expect_rules(lay_out(each(246, 496, 1166, 1642, 2008, 2884, 3052, 3576, 3882), Wish {}, Wish {}))
 }

@@ -66,7 +66,7 @@ fn Sign.underline(self) -> (F64, F64) {
 // water more.
 pub fn Sign.baseline(self, row: Int) -> F64 {
   (size, gap) = @underline()
-  @middle_y - @height() / 2.0 - 0.36 * (size + gap) + block_height(row + 1, @cap_height)
+  @middle_y - @height() / 2.0 - 0.32 * (size + gap) + block_height(row + 1, @cap_height)
 }
 
 pub fn Sign.flourishes(self) -> List<Dab> {
