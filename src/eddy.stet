@@ -39,7 +39,7 @@ pub fn Eddy.boundary(self) -> Curve {
 // The line along the middle of the arm that lies just inside a strand, as far in as letters can
 // turn.
 fn Eddy.arm(self, turn: F64, first: F64) -> Curve {
-  last = 0.9 * pi
+  last = 1.2 * pi
   List.filled_by(301, i => {
     angle = mix(first, last, F64(i) / 300.0)
     @spot(

@@ -4,11 +4,11 @@ import ./alphabet { Glyph, spell }
 import ./bragging { Quarrel }
 import ./course { Course }
 import ./disclaimers { deal_excuses, deal_heckles, footnote }
-import ./geometry { Curve, Vec, at, length, resampled, whole }
+import ./geometry { Curve, Vec, at, length, mix, resampled, whole }
 import ./plot { Ink }
 
-const cap_height = 2.5
-const letter_gap = 0.7
+const cap_height = 2.35
+const letter_gap = 0.65
 const word_gap = 1.1
 
 // `track` is the line that the middles of the letters follow.
@@ -81,6 +81,9 @@ fn skeleton(glyph: Glyph) -> List<Curve> {
   strokes
 }
 
+// Tails and accents are drawn short, since an arm has little room above and below its letters.
+fn tucked(y: F64) -> F64 { mix(y.clamp(0.0, 100.0), y, 0.65) }
+
 fn Print.along(ink: Ink, track: Curve, text: Text) -> Print {
   // Letters are spaced along their feet, on the inside of the curl, so that they fan out and don't
   // collide.
@@ -97,7 +100,7 @@ fn Print.along(ink: Ink, track: Curve, text: Text) -> Print {
         strokes.push(
           stroke.map(
             spot => feet[index]
-              + at(spot.x - centre, -spot.y).rotate(forward) * (cap_height / 100.0)
+              + at(spot.x - centre, -tucked(spot.y)).rotate(forward) * (cap_height / 100.0)
           )
         )
       }
