@@ -2,6 +2,8 @@
 
 ## Open questions
 - The spec doesn't say what "half the water" measures. Here it's the area between a river's bank and the boundary, and not the ink that it uses.
+- Nor does it say what makes a boast "bigger". Here its letters are taller and wider, so a short boast may cover less paper than the long one before it.
+- The "exact silhouette" can't be exact if the inks never touch. Each layer's outline runs a steady 1 mm outside its rival's, and is open at the top and bottom, where the water flows in and out.
 
 ## Rules that must always hold
 1. The two inks never touch or cross, even in the tightest curl.
@@ -11,3 +13,12 @@
 5. Each river ends up with half the water.
 6. Every mark is a stroke that a real pen can draw, and it's on the sheet.
 7. The same seed and shops give me the same drawing.
+
+## Other rules
+- Black has the left bank and boasts first. Each shop's name is painted at its source.
+- If only one shop's goods are given, the other sells the same.
+- The two cries at the mouth count as boasts, and are the biggest. They don't shove the boundary, which runs down through the exclamation mark and leaves the sheet in the middle.
+- Long goods make the first two boasts smaller. A name is never under 5 mm tall, and a blank one is refused.
+- Letters under 8 mm have no drop shadow, and a sign has flourishes only where there's room.
+- In each eddy, the boaster's arm holds its excuses and the rival's arm holds heckles. No phrase appears twice on a sheet.
+- The SVG's title lists the shops and the boasts. Its cream background is only a style, and isn't plotted.
