@@ -20,5 +20,5 @@
 - The two cries at the mouth count as boasts, and are the biggest. They don't shove the boundary, which runs down through the exclamation mark and leaves the sheet in the middle.
 - Long goods make the first two boasts smaller. A name is never under 5 mm tall, and a blank one is refused.
 - Letters under 8 mm have no drop shadow, and a sign has flourishes only where there's room.
-- In each eddy, the boaster's arm holds its excuses and the rival's arm holds heckles. No phrase appears twice on a sheet.
+- In each eddy, the boaster's arm holds its excuses and the rival's arm holds heckles. No phrase of small print appears twice on a sheet.
 - The SVG's title lists the shops and the boasts. Its cream background is only a style, and isn't plotted.

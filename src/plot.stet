@@ -202,7 +202,6 @@ proof fn beyond_is_clear(
   stays_between_ends(dx * b.from.x + dy * b.from.y, dx * b.to.x + dy * b.to.y, b_step, steps)
   spec across = along(b.from.x, b.to.x, b_step, steps) - along(a.from.x, a.to.x, a_step, steps)
   spec down = along(b.from.y, b.to.y, b_step, steps) - along(a.from.y, a.to.y, a_step, steps)
-  prove dx * across + dy * down >= (b_start - a_end) * steps
   far_along_is_far(dx, dy, across, down, b_start - a_end, steps)
 }
 
