@@ -7,10 +7,12 @@ import subprocess
 import xml.etree.ElementTree as ElementTree
 
 SVG = "{http://www.w3.org/2000/svg}"
+INKSCAPE = "{http://www.inkscape.org/namespaces/inkscape}"
 CELL = 20  # in the file's units, which are hundredths of a millimetre
 COLUMNS, ROWS = 29700 // CELL, 42000 // CELL
 FIRST_ROW, LAST_ROW = 1000 // CELL, 41000 // CELL - 1  # where the water comes in and goes out
 PAPER, INK, VOID = 0, 1, 2
+COLOURS = {"black": "#17151a", "brown": "#964715"}
 
 CASES = [
     ["--black-sells", "fish"],
@@ -31,10 +33,19 @@ def read_layers(text):
     layers = {}
     title, *groups = ElementTree.fromstring(text)
     assert title.tag == SVG + "title"
-    for group in groups:
-        assert group.tag == SVG + "g"
-        assert group.get("fill") == "none" and group.get("stroke-width") == "25"
-        strokes = layers[group.get("id")] = []
+    for place, (group, ink) in enumerate(zip(groups, COLOURS, strict=True), 1):
+        # Any other attribute could move, hide or recolour the strokes.
+        assert group.tag == SVG + "g" and group.attrib == {
+            "id": ink,
+            INKSCAPE + "groupmode": "layer",
+            INKSCAPE + "label": f"{place} {ink}",
+            "fill": "none",
+            "stroke": COLOURS[ink],
+            "stroke-width": "25",
+            "stroke-linecap": "round",
+            "stroke-linejoin": "round",
+        }, f"the {ink} layer isn't set up for its pen"
+        strokes = layers[ink] = []
         for path in group:
             assert path.tag == SVG + "path" and list(path.attrib) == ["d"]
             assert re.fullmatch(r"M\d+ \d+l-?\d+ -?\d+( -?\d+ -?\d+)*", path.get("d"))
