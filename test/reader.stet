@@ -1,0 +1,221 @@
+// Reads lettering off the paper. It's told where a line runs and how big it should be, but not what
+// it says or where its letters are. It slides a stencil of every character along the line, and
+// keeps those that lie on the most strokes and the least bare paper.
+import unicode
+import /src/alphabet { Glyph, spell }
+import /src/brush { Face, Setting, face, paint_glyph }
+import /src/course { Swell }
+import /src/geometry { Curve, Vec, at, mix, resampled, whole }
+import /src/grid { Frame, Grid }
+import /src/sign { Sign, line_width }
+import ./paper { Paper }
+
+// The spots that a character inks, in capital heights, and how far left and right they go.
+data Stencil { character: Text, spots: List<Vec>, left: F64, right: F64 }
+
+fn Stencil.of(character: Str, take spots: List<Vec>) -> Stencil {
+  xs = spots.map(spot => spot.x).sorted_by(x => x)
+  Stencil { character, spots, left: xs[0], right: xs[xs.size - 1] }
+}
+
+// How well a stencil fits, given how far each of its spots is from a stroke. A spot that's on one
+// scores 1, and one on bare paper scores as little as -3.
+fn Stencil.fit(self, distance: pure fn(Vec) -> F64) -> F64 {
+  @spots.sum(spot => 1.0 - (distance(spot) / 0.15).powi(2))
+}
+
+// A stencil that fits, `x` capital heights along a line.
+data Find { stencil: read Stencil, x: F64, fit: F64 }
+
+fn Find.gap_to(self, next: Find) -> F64 { next.x + next.stencil.left - @x - @stencil.right }
+
+// Letters may tuck a little way under each other, but must have `least_gap` between their strokes.
+fn Find.is_clear_of(self, next: Find, least_gap: F64) -> Bool {
+  gap = @gap_to(next)
+  if gap >= least_gap { return true }
+  shift = at(next.x - @x, 0.0)
+  gap > -0.15 and @stencil.spots.all(spot => {
+    next.stencil.spots.all(near => (near + shift - spot).length() >= least_gap)
+  })
+}
+
+// A stencil moves this far at a time, in capital heights.
+const slide = 0.01
+
+// Every place where a stencil fits well, and better than just beside it, from left to right.
+// `distance` is given how far along the line a stencil is, and one of its spots.
+fn fitting(stencils: [Stencil], length: F64, distance: pure fn(F64, Vec) -> F64) -> List<Find> {
+  var finds = List<Find>()
+  for stencil in stencils {
+    // Most places are ruled out by a glance at a few of the spots.
+    count = min(stencil.spots.size, 40)
+    glance = Stencil.of(
+      stencil.character,
+      List.filled_by(count, i => stencil.spots[i * stencil.spots.size / count]),
+    )
+    fits = List.filled_by(whole(length / slide), i => {
+      x = F64(i) * slide
+      if glance.fit(spot => distance(x, spot)) < 0.0 { return 0.0 }
+      stencil.fit(spot => distance(x, spot))
+    })
+
+    for i in 1..fits.size - 1 {
+      (x, fit) = (F64(i) * slide, fits[i])
+      is_on_line = 0.0 <= x + stencil.left and x + stencil.right <= length
+      is_peak = fits[i - 1] < fit and fit >= fits[i + 1]
+      if is_on_line and is_peak and fit >= 0.55 * F64(stencil.spots.size) {
+        finds.push(Find { stencil, x, fit })
+      }
+    }
+  }
+
+  finds.sorted_by(find => find.x + find.stencil.left)
+}
+
+// The run of finds that keep clear of each other, and together fit best.
+fn best_run(finds: [Find], least_gap: F64) -> List<Find> {
+  var totals = List<F64>(), previous = List<Int?>()
+  for i, find in finds {
+    var best: Int? = none, total = 0.0
+    for before in 0..i {
+      if totals[before] > total and finds[before].is_clear_of(find, least_gap) {
+        (best, total) = (before, totals[before])
+      }
+    }
+
+    totals.push(total + find.fit)
+    previous.push(best)
+  }
+
+  var run = List<Find>(), last: Int? = totals.find_max_by(total => total)
+  while last is some(i) {
+    run.push(finds[i])
+    last = previous[i]
+  }
+
+  run.reversed()
+}
+
+fn wording(finds: [Find], word_gap: F64) -> Text {
+  var text = ""
+  for i, find in finds {
+    if i > 0 and finds[i - 1].gap_to(find) > word_gap { text.push(' ') }
+    text.add(find.stencil.character)
+  }
+
+  text
+}
+
+// The whole alphabet, and any accented letters that `text` has.
+fn characters(text: Str) -> List<Text> {
+  var found = List<Text>()
+  for character in unicode.graphemes("ABCDEFGHIJKLMNOPQRSTUVWXYZ0123456789&!?.,:'-+/%$£*{text}") {
+    if character != " " { found.push_unique(character) }
+  }
+
+  found
+}
+
+fn glyph(character: Str) -> Glyph { spell(character)[0][0] }
+
+// The distance between a fat stencil's spots, in capital heights.
+const grain = 0.02
+
+// Stencils are cut upright, and are leaned as they're placed.
+fn fat_stencil(character: Str, shown: Sign) -> Stencil {
+  size = shown.cap_height
+  frame = Frame.covering(at(-0.5, -1.39) * size, at(1.6, 0.4) * size, grain * size)
+  var paint = Grid.of(frame, _ => -brush.reach), spots = List<Vec>()
+  paint_glyph(edit paint, glyph(character), Setting {
+    origin: at(0.0, 0.0),
+    cap_height: size,
+    stretch: shown.stretch,
+    face: Face { ..face(shown.ink), slant: 0.0 },
+  })
+
+  // Big letters have to be filled in. Small ones may be hollow, and are read by their outlines.
+  is_solid = shown.cap_height >= 11.0
+  for row in 0..frame.rows {
+    // If the rows weren't staggered, a stem's weight would depend on how it fell on the grid.
+    stagger = at(F64(3 * row % 8) / 8.0 * frame.cell, 0.0)
+    for column in 0..frame.columns {
+      spot = frame.spot(column, row) + stagger
+      depth = paint.sample(spot)
+      if depth > 0.0 and (is_solid or depth < frame.cell) { spots.push(spot / size) }
+    }
+  }
+
+  Stencil.of(character, spots)
+}
+
+pub data Reading { text: Text, cap_height: F64 }
+
+// `known` has the accented letters to look for.
+pub fn read_sign(paper: Paper, shown: Sign, swell: Swell, known: Str) -> Reading {
+  stencils = characters(known).map(character => fat_stencil(character, shown))
+  drops = List.filled_by(4000, i => swell.drop(at(F64(i - 500) / 10.0, shown.middle_y)))
+  slant = face(shown.ink).slant
+  scales = List.filled_by(17, i => F64(92 + i) / 100.0)
+  var lines = List<Text>(), covered = scales.map(_ => 0.0)
+  for row, words in shown.lines {
+    length = line_width(words) * shown.stretch + 0.1
+    start = at((shown.left + shown.right - length * shown.cap_height) / 2.0, shown.baseline(row))
+    line = Line { start, size: shown.cap_height, slant, drops }
+    finds =
+      best_run(fitting(stencils, length, (x, spot) => paper.distance(line.place(x, spot))), 0.03)
+    lines.push(wording(finds, 0.3 * shown.stretch))
+
+    // The letters are as tall as the stencils that cover the most of them.
+    for i, scale in scales {
+      for find in finds {
+        fit = find.stencil.fit(spot => paper.distance(line.place(find.x, spot * at(1.0, scale))))
+        covered[i] += scale * fit
+      }
+    }
+  }
+
+  best = covered.find_max_by(area => area) else panic("there are scales")
+  stem = fat_stencil("I", shown).spots
+  stencil_height = (stem[stem.size - 1].y - stem[0].y + grain) * shown.cap_height
+  Reading { text: lines.join(" "), cap_height: scales[best] * stencil_height }
+}
+
+// A line of a sign. `drops` has the swell at every tenth of a millimetre, from 50 mm left of the
+// sheet.
+data Line { start: Vec, size: F64, slant: F64, drops: [F64] }
+
+fn Line.place(self, x: F64, spot: Vec) -> Vec {
+  level = @start + at(x + spot.x - (spot.y + 0.5) * @slant, spot.y) * @size
+  level + at(0.0, @drops[whole(10.0 * level.x + 500.5)])
+}
+
+const small_print_height = 2.35
+
+// The spots are measured from the middle of the character's foot.
+fn thin_stencil(character: Str) -> Stencil {
+  letter = glyph(character)
+  (left, right) = letter.span()
+  spots = letter.lines.flat_map(line => resampled(line.curve, 4.0))
+    + letter.serifs.filter(serif => serif.ending == :dot).map(serif => serif.spot)
+  Stencil.of(character, spots.map(spot => {
+    y = mix(spot.y.clamp(0.0, 100.0), spot.y, 0.65)  // Tails and accents are drawn short.
+    at(spot.x - (left + right) / 2.0, -y) / 100.0
+  }))
+}
+
+pub fn read_small_print(paper: Paper, track: Curve, known: Str) -> Text {
+  stencils = characters(known).map(character => thin_stencil(character))
+  feet = List.filled_by(track.size - 1, i => {
+    track[i]
+      + at(0.0, small_print_height / 2.0).rotate((track[i + 1] - track[i]).normalize_or_zero())
+  })
+
+  stops = resampled(feet, slide * small_print_height)
+  finds = fitting(stencils, F64(stops.size - 1) * slide, (x, spot) => {
+    i = whole(x / slide + 0.5)
+    forward = (stops[i + 1] - stops[i]).normalize_or_zero()
+    paper.distance(stops[i] + spot.rotate(forward) * small_print_height)
+  })
+
+  wording(best_run(finds, 0.18), 0.58)
+}

@@ -1,0 +1,103 @@
+// Reads the words off finished drawings from the built program, $PROGRAM.
+import exec
+import random
+import /src/bragging { Quarrel, Wish }
+import /src/course { Swell }
+import /src/layout { Layout }
+import /src/plot { Ink }
+import /src/small_print { small_print }
+import ./paper { Paper }
+import ./reader { read_sign, read_small_print }
+
+// The share by which the reader may misjudge a height.
+const reading_error = 0.04
+
+// The options for one drawing.
+data Order {
+  seed: Int = 1,
+  black: Text? = none,
+  black_sells: Text? = none,
+  brown: Text? = none,
+  brown_sells: Text? = none,
+}
+
+const orders: List<Order> = [
+  Order { black_sells: "fish" },  // A LIVING LEGEND takes two lines.
+  Order { seed: Int.min_value() },
+  Order { seed: 7, black: "I", black_sells: "i", brown: ".", brown_sells: "?" },
+  Order {
+    seed: 8,
+    black: "Jumbo Quick Brown Fox Amazes Wary Village Pig",
+    black_sells: "second-hand penny farthing bicycles & more",
+    brown: "Sphinx of Black Quartz, Judge My Vow 0123456789",
+    brown_sells: "jackdaws love my big sphinx of quartz: niño, ça + å",
+  },
+]
+
+fn Order.arguments(self) -> List<Text> {
+  var arguments: List<Text> = ["--seed={@seed}"]
+  if @black is some(name) { arguments.push("--black={name}") }
+  if @black_sells is some(goods) { arguments.push("--black-sells={goods}") }
+  if @brown is some(name) { arguments.push("--brown={name}") }
+  if @brown_sells is some(goods) { arguments.push("--brown-sells={goods}") }
+  arguments
+}
+
+fn misread(meant: Str, seen: Str) -> List<Text> {
+  if seen == meant { [] } else { ["\"{meant}\" reads as \"{seen}\""] }
+}
+
+// `papers` has each layer plotted alone, black's first.
+fn sign_faults(quarrel: Quarrel, plan: Layout, papers: [Paper]) -> List<Text> {
+  texts = [quarrel.black.name, quarrel.brown.name] + quarrel.boasts
+  signs = plan.names + plan.boasts
+  var faults = List<Text>(), last_height = 0.0
+  for i in 0..10 {
+    seen = read_sign(papers[i % 2], signs[i], plan.course.swell, texts[i])
+    faults += misread(texts[i], seen.text)
+
+    // Names are 5 mm or more. Boasts start at 6.5 mm, and grow by a tenth each time.
+    least = if i < 2 { 5.0 } else if i == 2 { 6.5 } else { 1.1 * last_height }
+    if seen.cap_height * (1.0 + reading_error) < least
+        or (seen.cap_height / signs[i].cap_height - 1.0).abs() > reading_error {
+      faults.push("\"{texts[i]}\" shouldn't be {seen.cap_height.to_fixed(1)} mm tall")
+    }
+
+    last_height = seen.cap_height
+  }
+
+  faults
+}
+
+// This makes the program's choices again, to know what the sheet should say and where to look.
+fn faults_in(svg: Str, order: Order) -> List<Text> {
+  var rng = random.new(order.seed)
+  quarrel = Quarrel.choose(
+    edit rng,
+    Wish { name: order.black, goods: order.black_sells },
+    Wish { name: order.brown, goods: order.brown_sells },
+  )
+  plan = Layout.of(quarrel, Swell.choose(edit rng))
+  papers = Ink.all.map(ink => Paper.of(svg, ink))
+  var faults = sign_faults(quarrel, plan, papers)
+  for print in small_print(quarrel, plan.course, edit rng) {
+    faults += misread(print.text, read_small_print(papers[Int(print.ink)], print.track, print.text))
+  }
+
+  faults
+}
+
+fn main() -> u8 {
+  program = Env.get("PROGRAM") else panic("PROGRAM isn't set")
+  var code: u8 = 0
+  for order in orders {
+    svg = exec.output(exec.any_program(program, order.arguments()), timeout: 5m)
+    faults = faults_in(svg, order) catch _ { panic("the program drew what it should refuse") }
+    for fault in faults {
+      Console.print("{order.arguments().join(" ")}: {fault}")
+      code = 1
+    }
+  }
+
+  code
+}
