@@ -39,6 +39,12 @@ fn boast_slot(index: Int) -> Slot {
   Slot { ink: Ink.all[index % 2], back: -127.0, front: -24.0 }
 }
 
+// Whether some lines, from the top down, have exactly these words in this order.
+spec fn read_as(lines: [List<Word>], words: [Word]) -> Bool {
+  (lines.size == 1 and identical(lines[0], words))
+    or (lines.size == 2 and identical(lines[0] + lines[1], words))
+}
+
 // Words that have been broken into lines, and the tallest capitals with which those fit their slot.
 data Block { slot: Slot, lines: List<List<Word>>, tallest: F64 }
 
@@ -49,6 +55,9 @@ fn Block.of(slot: Slot, take lines: List<List<Word>>) -> Block {
 
 // The words on one line, and if there are several, on two that are as even as can be.
 fn blocks(slot: Slot, words: [Word]) -> List<Block> {
+  claim result.size >= 1
+  claim every block in result { block.slot.ink == slot.ink and read_as(block.lines, words) }
+
   var found: List<Block> = [Block.of(slot, [copy words])]
   if words.size >= 2 {
     half = line_width(words) / 2.0
@@ -81,6 +90,8 @@ fn Block.sign(self, cap_height: F64, middle_y: F64, room: F64) -> Sign {
 }
 
 fn name_sign(ink: Ink, name: Str) -> Sign {
+  claim if succeeds { result.ink == ink and read_as(result.lines, spell(name)) }
+
   options = blocks(Slot { ink, back: -114.0, front: -14.0 }, spell(name))
   block = options.first_where(option => option.tallest >= 0.85 * name_height)
     else options[options.size - 1]
@@ -88,6 +99,31 @@ fn name_sign(ink: Ink, name: Str) -> Sign {
     min(block.tallest, if block.lines.size == 1 { name_height } else { two_line_name_height })
   if cap_height < least_name_height { fail Refusal.name_too_long(ink) }
   block.sign(cap_height, course.source_y + 12.5, 0.0)
+}
+
+// The ways that each boast can be broken into lines.
+fn boast_options(boasts: [Text]) -> List<List<Block>> {
+  claim if succeeds {
+    every i in 0..boasts.size { spell(boasts[i]) succeeds }
+  }
+
+  claim if succeeds {
+    result.size == boasts.size and every i, ways in result {
+      every block in ways {
+        (block.slot.ink == :black) == (i % 2 == 0) and read_as(block.lines, spell(boasts[i]))
+      }
+    }
+  }
+
+  var options = List<List<Block>>()
+  for i, boast in boasts {
+    found = blocks(boast_slot(i), spell(boast))
+
+    // The cries have room for just one line.
+    options.push(if i < Round.all.size { found } else { [found[0]] })
+  }
+
+  options
 }
 
 // One way to set all the boasts. Each takes the block at its index in `choices`.
@@ -156,32 +192,55 @@ fn Draft.fair_course(self, swell: Swell) -> Course? {
   @course(swell, low)
 }
 
-pub fn Layout.of(quarrel: Quarrel, swell: Swell) -> Layout {
-  names = Ink.all.map(ink => name_sign(ink, quarrel.shop(ink).name))
-  options = List.filled_by(quarrel.boasts.size, i => {
-    found = blocks(boast_slot(i), spell(quarrel.boasts[i]))
-    if i < Round.all.size { found } else { [found[0]] }  // The cries have room for just one line.
-  })
+fn Draft.signs(self, options: [List<Block>], river: Course) -> List<Sign> {
+  claim result.size == options.size
+  claim every i, boast in result {
+    any block in options[i] {
+      boast.ink == block.slot.ink and identical(boast.lines, block.lines)
+    }
+  }
 
-  for draft in drafts(options) {
-    river = draft.fair_course(swell) else continue
-    var boasts = List.filled_by(options.size, i => {
-      (middle_y, room) = if river.lobes.get(i) is some(lobe) {
-        (lobe.middle_y(), lobe.bottom - lobe.top - 2.0 * flourish_margin)
-      } else {
-        (course.cries_y, cries_room)
-      }
-
-      options[i][draft.choices[i]].sign(draft.cap_heights[i], middle_y, room)
-    })
-
-    // A boast wouldn't look bigger if the one before it had wider letters.
-    for i in reverse 1..boasts.size {
-      limit = boasts[i].stretch * boasts[i].cap_height / boasts[i - 1].cap_height / 1.03
-      boasts[i - 1].stretch = min(boasts[i - 1].stretch, limit)
+  var boasts = List<Sign>()
+  for i, ways in options {
+    (middle_y, room) = if river.lobes.get(i) is some(lobe) {
+      (lobe.middle_y(), lobe.bottom - lobe.top - 2.0 * flourish_margin)
+    } else {
+      (course.cries_y, cries_room)
     }
 
-    return Layout { course: river, names, boasts }
+    boasts.push(ways[@choices[i]].sign(@cap_heights[i], middle_y, room))
+  }
+
+  // A boast wouldn't look bigger if the one before it had wider letters.
+  for i in reverse 1..boasts.size {
+    limit = boasts[i].stretch * boasts[i].cap_height / boasts[i - 1].cap_height / 1.03
+    boasts[i - 1].stretch = min(boasts[i - 1].stretch, limit)
+  }
+
+  boasts
+}
+
+pub fn Layout.of(quarrel: Quarrel, swell: Swell) -> Layout {
+  // Every name and boast has a sign in its own ink, with all of its words in order.
+  claim if succeeds {
+    result.names.size == 2
+      and result.names[0].ink == :black
+      and read_as(result.names[0].lines, spell(quarrel.black.name))
+      and result.names[1].ink == :brown
+      and read_as(result.names[1].lines, spell(quarrel.brown.name))
+  }
+
+  claim if succeeds {
+    result.boasts.size == quarrel.boasts.size and every i, boast in result.boasts {
+      (boast.ink == :black) == (i % 2 == 0) and read_as(boast.lines, spell(quarrel.boasts[i]))
+    }
+  }
+
+  names = Ink.all.map(ink => name_sign(ink, quarrel.shop(ink).name))
+  options = boast_options(quarrel.boasts)
+  for draft in drafts(options) {
+    river = draft.fair_course(swell) else continue
+    return Layout { course: river, names, boasts: draft.signs(options, river) }
   }
 
   // Only the first two boasts have the user's words in them.

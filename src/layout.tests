@@ -114,6 +114,11 @@ test "any words are laid out by the rules, or are refused only when they're long
   expect_rules(laid_out)
 }
 
+test "a sign breaks where its two lines are most even" {
+  expect blocks(boast_slot(4), spell("A LIVING LEGEND")).map(block => block.lines)
+    == [[spell("A LIVING LEGEND")], [spell("A LIVING"), spell("LEGEND")]]
+}
+
 test "long names and goods take two lines" {
   laid_out = lay_out(
     1,
