@@ -126,8 +126,13 @@ fn boast_options(boasts: [Text]) -> List<List<Block>> {
   options
 }
 
+// Whether a height is a tenth more than the one before, less a little for rounding.
+spec fn outgrows(height: F64, before: F64) -> Bool { height > 1.099 * before }
+
 // One way to set all the boasts. Each takes the block at its index in `choices`.
-data Draft { choices: List<Int>, cap_heights: List<F64>, lobe_heights: List<F64> }
+type Draft { choices: List<Int>, cap_heights: List<F64>, lobe_heights: List<F64> }
+  claim every height in @cap_heights { height >= 6.5 }
+  claim every i in 1..@cap_heights.size { outgrows(@cap_heights[i], @cap_heights[i - 1]) }
 
 fn Draft.spare(self) -> F64 { last_lobe_bottom - first_lobe_top - @lobe_heights.sum() }
 
@@ -200,6 +205,10 @@ fn Draft.signs(self, options: [List<Block>], river: Course) -> List<Sign> {
     }
   }
 
+  claim every i, boast in result {
+    i < @cap_heights.size and identical(boast.cap_height, @cap_heights[i])
+  }
+
   var boasts = List<Sign>()
   for i, ways in options {
     (middle_y, room) = if river.lobes.get(i) is some(lobe) {
@@ -233,6 +242,17 @@ pub fn Layout.of(quarrel: Quarrel, swell: Swell) -> Layout {
   claim if succeeds {
     result.boasts.size == quarrel.boasts.size and every i, boast in result.boasts {
       (boast.ink == :black) == (i % 2 == 0) and read_as(boast.lines, spell(quarrel.boasts[i]))
+    }
+  }
+
+  // No boast is too small to read, and each is taller than the last.
+  claim if succeeds {
+    every boast in result.boasts { boast.cap_height >= 6.5 }
+  }
+
+  claim if succeeds {
+    every i in 1..result.boasts.size {
+      outgrows(result.boasts[i].cap_height, result.boasts[i - 1].cap_height)
     }
   }
 
