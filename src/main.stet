@@ -33,7 +33,8 @@ Options is cli.Cli {
   out as "-o --out FILE"
 }
 
-fn page(options: Options) -> Text {
+// With no ports, nothing but the options can change the drawing.
+fn page(options: Options) -> Text uses nothing {
   var rng = random.new(options.seed)
   quarrel = Quarrel.choose(
     edit rng,

@@ -3,10 +3,21 @@ import ./plot { Point, Stroke }
 
 fn hop(from: Point, to: Point) -> Int { (to.x - from.x).pow(2) + (to.y - from.y).pow(2) }
 
+// How many times some strokes draw `line`, forward or backward.
+spec fn times_drawn(strokes: [Stroke], line: [Point]) -> Int {
+  strokes.count(stroke => stroke == line or stroke.reversed() == line)
+}
+
 // From the top left corner, always goes to the nearest end of a stroke that's still to be drawn.
 pub fn ordered(take strokes: List<Stroke>) -> List<Stroke> {
+  claim every line: Stroke { times_drawn(result, line) == times_drawn(old strokes, line) }
+
   var done = List<Stroke>(), pen = Point { x: plot.pen_width, y: plot.pen_width }
   while strokes.find_min_by(s => min(hop(pen, s[0]), hop(pen, s[s.size - 1]))) is some(nearest) {
+    invariant every line: Stroke {
+      times_drawn(done, line) + times_drawn(strokes, line) == times_drawn(old strokes, line)
+    }
+
     var next = strokes.swap_remove(nearest)
     if hop(pen, next[next.size - 1]) < hop(pen, next[0]) { next.reverse() }
     pen = next[next.size - 1]
