@@ -1,5 +1,7 @@
 #!/usr/bin/env python3
 """Checks the rules on whole drawings from the built program, knowing nothing but the SVG."""
+import collections
+import itertools
 import math
 import os
 import re
@@ -13,6 +15,10 @@ COLUMNS, ROWS = 29700 // CELL, 42000 // CELL
 FIRST_ROW, LAST_ROW = 1000 // CELL, 41000 // CELL - 1  # where the water comes in and goes out
 PAPER, INK, VOID = 0, 1, 2
 COLOURS = {"black": "#17151a", "brown": "#964715"}
+
+# The row of a lobe's tip, the way that it shoves (1 is right), how far it gets past the middle, and
+# the room that it leaves before the far bank.
+Lobe = collections.namedtuple("Lobe", "row way reach room")
 
 CASES = [
     ["--black-sells", "fish"],
@@ -79,11 +85,11 @@ def offsets(radius):
 
 
 def silhouette(cells, start):
-    """Floods the bare paper from `start`. Returns the area, and the cells at its edges."""
+    """Floods the bare paper from `start`. Returns the sheet, with the flooded cells as VOID."""
     sheet = bytearray(COLUMNS * ROWS)
     for cell in cells:
         sheet[cell] = INK
-    area, edges, pending = 0, [], [start]
+    pending = [start]
     while pending:
         cell = pending.pop()
         row = cell // COLUMNS
@@ -93,12 +99,47 @@ def silhouette(cells, start):
         right = sheet.find(INK, cell, (row + 1) * COLUMNS)
         assert left > 0 and right > 0, "the silhouette leaks off the sheet"
         sheet[left:right] = bytes([VOID]) * (right - left)
-        area += right - left
-        edges += [left, right - 1]
         for shift in (-COLUMNS, COLUMNS):
             runs = re.finditer(b"\0+", sheet[left + shift : right + shift])
             pending += [left + shift + run.start() for run in runs]
-    return area, edges
+    return sheet
+
+
+def edges(sheet, cells):
+    """The cells of a silhouette that are beside, above or below the ink around it."""
+    return {cell + step for step in offsets(1) for cell in cells if sheet[cell + step] == VOID}
+
+
+def lobes(water, rival_water, way):
+    """The places where a river gets more than 60 mm past the middle."""
+
+    def reach(sheet, row):
+        find = sheet.rindex if way == 1 else sheet.index
+        return way * (find(VOID, row * COLUMNS, (row + 1) * COLUMNS) % COLUMNS - COLUMNS // 2)
+
+    found = []
+    rows = range(FIRST_ROW, LAST_ROW + 1)
+    for is_lobe, run in itertools.groupby(rows, lambda row: reach(water, row) * CELL > 6000):
+        if is_lobe:
+            tip = max(run, key=lambda row: reach(water, row))
+            room = reach(rival_water, tip) - reach(water, tip)
+            found.append(Lobe(tip, way, reach(water, tip), room))
+    return found
+
+
+def check_shoves(black_water, brown_water):
+    found = sorted(lobes(black_water, brown_water, 1) + lobes(brown_water, black_water, -1))
+    assert [lobe.way for lobe in found] == [1, -1] * 3, "the rivers don't take turns to shove"
+    for last, lobe in zip(found, found[1:]):
+        assert lobe.reach > last.reach, "a boast shoves no further than the last"
+        assert lobe.room < last.room, "a boast leaves its rival no less room than the last"
+
+    # Behind each tip the rivers are rolled up together, so a row there keeps changing hands.
+    for lobe in found:
+        row = range(lobe.row * COLUMNS, (lobe.row + 1) * COLUMNS)
+        wet = [(black_water[cell] == VOID, brown_water[cell] == VOID) for cell in row]
+        owners = [is_black for is_black, is_brown in wet if is_black != is_brown]
+        assert len(list(itertools.groupby(owners))) >= 6, "a lobe has no eddy"
 
 
 def check(arguments):
@@ -112,15 +153,18 @@ def check(arguments):
 
     # Each layer's gap must be hugged all the way round by the other ink, and hold half the water.
     top = (FIRST_ROW + 5) * COLUMNS
-    brown_water, brown_edges = silhouette(black, top + 20000 // CELL)
-    black_water, black_edges = silhouette(brown, top + 9700 // CELL)
+    brown_water = silhouette(black, top + 20000 // CELL)
+    black_water = silhouette(brown, top + 9700 // CELL)
     near = offsets(7)
-    for edges, rival in ((brown_edges, brown), (black_edges, black)):
-        for edge in edges:
+    for water, outline, rival in ((brown_water, black, brown), (black_water, brown, black)):
+        for edge in edges(water, outline):
             assert any(edge + offset in rival for offset in near), "a silhouette isn't exact"
-    share = black_water / (black_water + brown_water)
+    black_area, brown_area = black_water.count(VOID), brown_water.count(VOID)
+    share = black_area / (black_area + brown_area)
     assert abs(share - 0.5) < 0.001, f"black has {share:.2%} of the water"
-    assert black_water * CELL**2 > 0.38 * 29700 * 42000
+    assert black_area * CELL**2 > 0.38 * 29700 * 42000
+
+    check_shoves(black_water, brown_water)
 
 
 for case in CASES:
