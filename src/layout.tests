@@ -1,7 +1,6 @@
 import random
+import /test/layout_rules { check_layout }
 import ./bragging { Wish }
-import ./currents
-import ./geometry { Vec, at }
 
 fn lay_out(seed: Int, black: Wish, brown: Wish) -> Layout {
   var rng = random.new(seed)
@@ -9,80 +8,7 @@ fn lay_out(seed: Int, black: Wish, brown: Wish) -> Layout {
   Layout.of(quarrel, Swell.choose(edit rng))
 }
 
-// How near some spots on the sheet come to the box around a sign's lettering.
-fn clearance(shown: Sign, swell: Swell, spots: [Vec]) -> F64 {
-  widest = shown.lines.map(words => line_width(words)).max() else panic("a sign has lines")
-  half = at(widest * shown.cap_height * shown.stretch, shown.height()) / 2.0
-  centre = at((shown.left + shown.right) / 2.0, shown.baseline(shown.lines.size - 1) - half.y)
-  distances = spots.map(spot => {
-    offset = spot - centre - at(0.0, swell.drop(at(spot.x, shown.middle_y)))
-    (offset.abs() - half).max(at(0.0, 0.0)).length()
-  })
-
-  distances.min() else panic("there are spots")
-}
-
-// Measures each ink's water by walking along rows from the left bank, changing ink at each crossing
-// of the boundary. The rows are close, since the boundary can run almost level for a long way.
-fn counted_water(river: Course) -> (F64, F64) {
-  var rows = List.filled_by(4100, _ => List<F64>())
-  for i in 1..river.boundary.size {
-    (from, to) = (river.boundary[i - 1], river.boundary[i])
-    for row in whole(10.0 * min(from.y, to.y) + 0.5)..whole(10.0 * max(from.y, to.y) + 0.5) {
-      rows[row].push(from.x)
-    }
-  }
-
-  var water = [0.0, 0.0]
-  for row in 100..4100 {
-    y = (F64(row) + 0.5) / 10.0
-    xs = [river.bank(:black, y)] + rows[row].sorted_by(x => x) + [river.bank(:brown, y)]
-    for i in 1..xs.size { water[(i - 1) % 2] += (xs[i] - xs[i - 1]) / 10.0 }
-  }
-
-  (water[0], water[1])
-}
-
-fn expect_rules(laid_out: Layout) {
-  river = laid_out.course
-  boasts = laid_out.boasts
-  expect boasts.map(boast => boast.ink) == List.filled_by(8, i => Ink.all[i % 2])
-  expect boasts.all(boast => boast.cap_height >= 6.5 and boast.stretch >= 0.759)
-  for i in 1..boasts.size {
-    expect boasts[i].cap_height > 1.099 * boasts[i - 1].cap_height
-    expect boasts[i].cap_height * boasts[i].stretch
-      > boasts[i - 1].cap_height * boasts[i - 1].stretch
-  }
-
-  // No lettering or flourish is cut by the boundary or runs aground.
-  banks =
-    Ink.all.flat_map(ink => List.filled_by(400, i => at(river.bank(ink, F64(i + 10)), F64(i + 10))))
-  for shown in laid_out.names + boasts {
-    expect clearance(shown, river.swell, river.boundary + banks) > 4.0
-    shore =
-      geometry.resampled(river.boundary, 1.0).filter(spot => (spot.y - shown.middle_y).abs() < 60.0)
-    for dab in shown.flourishes() {
-      spot = dab.to + at(0.0, river.swell.drop(at(dab.to.x, shown.middle_y)))
-      room = dab.to_radius + currents.shore_width
-      expect shore.all(other => (other - spot).length_squared() > room * room)
-      expect river.bank(:black, spot.y) + room < spot.x < river.bank(:brown, spot.y) - room
-      expect spot.y + room < course.mouth_y
-    }
-  }
-
-  // Each lobe leaves its rival less room than the last did.
-  narrows = river.lobes.map(lobe => {
-    ink = lobe.round.ink
-    curl = river.boundary.filter(spot => (spot.y - lobe.eddy().centre.y).abs() < 8.0)
-    tip = curl.max_by(spot => push(ink) * spot.x) else panic("the boundary passes every row")
-    (river.bank(ink.rival(), tip.y) - tip.x).abs()
-  })
-
-  expect every i in 1..narrows.size { narrows[i] < narrows[i - 1] }
-
-  (black, brown) = counted_water(river)
-  expect (black - brown).abs() * 1000.0 < black + brown
-}
+fn expect_rules(laid_out: Layout) { expect check_layout(laid_out) succeeds }
 
 test "any seed's quarrel is laid out by the rules" (seed: Int) {
   set_time_limit(120s)

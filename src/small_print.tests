@@ -1,3 +1,4 @@
+import /test/layout_rules { check_small_print }
 import ./bragging { Wish }
 import ./course { Swell }
 import ./layout { Layout }
@@ -20,15 +21,6 @@ test "a boast's footnote opens its own arm of its eddy" {
 test "both arms of every eddy have words that fit, clear of the shore, and none twice" (seed: Int) {
   set_time_limit(120s)
   (river, prints) = printed(seed, Wish {})
-  expect prints.size == 12
-  for print in prints {
-    expect print.text.bytes.any(byte => byte.is_letter())
-    expect text_width(print.text) <= length(baseline(print.track))
-    shore =
-      river.boundary.filter(spot => (spot - print.track[print.track.size - 1]).length() < 40.0)
-    for stroke in print.strokes { expect shore.all(spot => (spot - stroke[0]).length() > 0.9) }
-  }
-
-  phrases = prints.flat_map(print => print.text.split('*').map(phrase => "{phrase.trim()}"))
-  expect phrases.all(phrase => phrase.is_empty() or phrases.count(other => other == phrase) == 1)
+  expect check_small_print(river, prints) succeeds
+  expect prints.all(print => text_width(print.text) <= length(baseline(print.track)))
 }

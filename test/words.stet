@@ -1,25 +1,12 @@
 // Reads the words off finished drawings from the built program, $PROGRAM.
 import exec
-import random
-import /src/bragging { Quarrel, Wish }
-import /src/course { Swell }
-import /src/layout { Layout }
 import /src/plot { Ink }
-import /src/small_print { small_print }
+import ./order { Order, Plan }
 import ./paper { Paper }
 import ./reader { read_sign, read_small_print }
 
 // The share by which the reader may misjudge a height.
 const reading_error = 0.04
-
-// The options for one drawing.
-data Order {
-  seed: Int = 1,
-  black: Text? = none,
-  black_sells: Text? = none,
-  brown: Text? = none,
-  brown_sells: Text? = none,
-}
 
 const orders: List<Order> = [
   Order { black_sells: "fish" },  // A LIVING LEGEND takes two lines.
@@ -34,26 +21,17 @@ const orders: List<Order> = [
   },
 ]
 
-fn Order.arguments(self) -> List<Text> {
-  var arguments: List<Text> = ["--seed={@seed}"]
-  if @black is some(name) { arguments.push("--black={name}") }
-  if @black_sells is some(goods) { arguments.push("--black-sells={goods}") }
-  if @brown is some(name) { arguments.push("--brown={name}") }
-  if @brown_sells is some(goods) { arguments.push("--brown-sells={goods}") }
-  arguments
-}
-
 fn misread(meant: Str, seen: Str) -> List<Text> {
   if seen == meant { [] } else { ["\"{meant}\" reads as \"{seen}\""] }
 }
 
 // `papers` has each layer plotted alone, black's first.
-fn sign_faults(quarrel: Quarrel, plan: Layout, papers: [Paper]) -> List<Text> {
-  texts = [quarrel.black.name, quarrel.brown.name] + quarrel.boasts
-  signs = plan.names + plan.boasts
+fn sign_faults(plan: Plan, papers: [Paper]) -> List<Text> {
+  texts = [plan.quarrel.black.name, plan.quarrel.brown.name] + plan.quarrel.boasts
+  signs = plan.layout.names + plan.layout.boasts
   var faults = List<Text>(), last_height = 0.0
   for i in 0..10 {
-    seen = read_sign(papers[i % 2], signs[i], plan.course.swell, texts[i])
+    seen = read_sign(papers[i % 2], signs[i], plan.layout.course.swell, texts[i])
     faults += misread(texts[i], seen.text)
 
     // Names are 5 mm or more. Boasts start at 6.5 mm, and grow by a tenth each time.
@@ -69,18 +47,10 @@ fn sign_faults(quarrel: Quarrel, plan: Layout, papers: [Paper]) -> List<Text> {
   faults
 }
 
-// This makes the program's choices again, to know what the sheet should say and where to look.
-fn faults_in(svg: Str, order: Order) -> List<Text> {
-  var rng = random.new(order.seed)
-  quarrel = Quarrel.choose(
-    edit rng,
-    Wish { name: order.black, goods: order.black_sells },
-    Wish { name: order.brown, goods: order.brown_sells },
-  )
-  plan = Layout.of(quarrel, Swell.choose(edit rng))
+fn faults_in(svg: Str, plan: Plan) -> List<Text> {
   papers = Ink.all.map(ink => Paper.of(svg, ink))
-  var faults = sign_faults(quarrel, plan, papers)
-  for print in small_print(quarrel, plan.course, edit rng) {
+  var faults = sign_faults(plan, papers)
+  for print in plan.prints {
     faults += misread(print.text, read_small_print(papers[Int(print.ink)], print.track, print.text))
   }
 
@@ -92,7 +62,10 @@ fn main() -> u8 {
   var code: u8 = 0
   for order in orders {
     svg = exec.output(exec.any_program(program, order.arguments()), timeout: 5m)
-    faults = faults_in(svg, order) catch _ { panic("the program drew what it should refuse") }
+    faults = faults_in(svg, order.plan()) catch _ {
+      panic("the program drew what it should refuse")
+    }
+
     for fault in faults {
       Console.print("{order.arguments().join(" ")}: {fault}")
       code = 1

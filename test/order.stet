@@ -1,0 +1,54 @@
+// Orders for drawings, and what the program should make of each.
+import random
+import /src/bragging { Quarrel, Wish }
+import /src/course { Swell }
+import /src/layout { Layout }
+import /src/small_print { Print, small_print }
+
+// The options for one drawing.
+pub data Order {
+  seed: Int = 1,
+  black: Text? = none,
+  black_sells: Text? = none,
+  brown: Text? = none,
+  brown_sells: Text? = none,
+}
+
+pub fn Order.arguments(self) -> List<Text> {
+  var arguments: List<Text> = ["--seed={@seed}"]
+  if @black is some(name) { arguments.push("--black={name}") }
+  if @black_sells is some(goods) { arguments.push("--black-sells={goods}") }
+  if @brown is some(name) { arguments.push("--brown={name}") }
+  if @brown_sells is some(goods) { arguments.push("--brown-sells={goods}") }
+  arguments
+}
+
+// What a sheet should say, and where.
+pub data Plan { quarrel: Quarrel, layout: Layout, prints: List<Print> }
+
+// Makes the program's random choices again, in the same order.
+pub fn Order.plan(self) -> Plan {
+  var rng = random.new(@seed)
+  quarrel = Quarrel.choose(
+    edit rng,
+    Wish { name: @black, goods: @black_sells },
+    Wish { name: @brown, goods: @brown_sells },
+  )
+  laid_out = Layout.of(quarrel, Swell.choose(edit rng))
+  Plan { quarrel, layout: laid_out, prints: small_print(quarrel, laid_out.course, edit rng) }
+}
+
+// Wide and narrow words, with tails, accents, digits and punctuation.
+const vocabulary = `I ill WWW Mammoth quay jigsaws fish pies & Co. Ltd, 24/7 £5 $9.99 100% No:1 A+ why? wow! O'Hara L'Avenue x-ray crème brûlée façade garçon Åse piñata über Élysée Zürich 368 wheelbarrows TV`
+
+// An order in which the seed also makes up names and goods, some of them too long.
+pub fn Order.invented(seed: Int) -> Order {
+  var rng = random.new(~seed)
+  words = vocabulary.words().list()
+  texts: List<Text?> = List.filled_by(4, _ => {
+    count = rng.below(9)
+    if count == 0 { none } else { rng.sample(words, count).join(" ") }
+  })
+
+  Order { seed, black: texts[0], black_sells: texts[1], brown: texts[2], brown_sells: texts[3] }
+}
