@@ -38,13 +38,12 @@ test "currents that meet a letter swerve up it, and come out on the far side" {
   expect current.curve[0].y == 7.5 and current.curve.any(spot => spot.y < -7.5)
 }
 
-test "letters tuck in where their shapes allow, but never touch" {
-  expect line_width(spell("WA")) < line_width(spell("W")) + line_width(spell("A"))
-  pair = each("WA", "LY", "LT", "AV", "TA", "F.", "L'", "RS", "P,", "YO", "A-")
-  shown = Sign { ..sample(pair, each(Ink.all)), stretch: least_stretch }
+// Whether a squeezed word's first and last letters have 0.6 mm of paper between them.
+fn are_ends_apart(word: Str, ink: Ink) -> Bool {
+  shown = Sign { ..sample(word, ink), stretch: least_stretch }
   words = shown.lines[0]
   starts = positions(words).0
-  paints = List.filled_by(2, i => {
+  paints = [0, starts.size - 1].map(i => {
     var paint = shown.blank()
     origin = at(10.0 + starts[i] * 20.0 * least_stretch, 10.0)
     setting = Setting { origin, cap_height: 20.0, stretch: least_stretch, face: face(shown.ink) }
@@ -52,7 +51,17 @@ test "letters tuck in where their shapes allow, but never touch" {
     paint.values
   })
 
-  expect every i in 0..paints[0].size { min(paints[0][i], paints[1][i]) < -0.3 }
+  List.filled_by(paints[0].size, i => min(paints[0][i], paints[1][i])).all(depth => depth < -0.3)
+}
+
+test "letters tuck in where their shapes allow, but never touch" {
+  expect line_width(spell("WA")) < line_width(spell("W")) + line_width(spell("A"))
+  pair = each("WA", "LY", "LT", "AV", "TA", "F.", "L'", "RS", "P,", "YO", "A-")
+  expect are_ends_apart(pair, each(Ink.all))
+}
+
+test "letters don't meet under an apostrophe or over a full stop" {
+  expect are_ends_apart(each("L'A", "F.Y", "V,Y", "'.'", ",'A"), each(Ink.all))
 }
 
 test "paint is as deep where strokes join as the nearest edge is far" {
