@@ -138,6 +138,18 @@ pub fn Glyph.span(self) -> (F64, F64) {
   (xs.min() else panic("a glyph is blank"), xs.max() else panic("a glyph is blank"))
 }
 
+// How far an accent rises above the capitals, and how far a tail hangs below the baseline.
+pub fn Glyph.overhang(self) -> (F64, F64) {
+  var above = 0.0, below = 0.0
+  for line in @lines {
+    for spot in line.curve {
+      (above, below) = (max(above, spot.y - 100.0), max(below, -spot.y))
+    }
+  }
+
+  (above, below)
+}
+
 pub type Word = List<Glyph>
 pub type Unpaintable { pub character: Char }
 

@@ -46,11 +46,13 @@ spec fn read_as(lines: [List<Word>], words: [Word]) -> Bool {
 }
 
 // Words that have been broken into lines, and the tallest capitals with which those fit their slot.
-data Block { slot: Slot, lines: List<List<Word>>, tallest: F64 }
+// `height` is in capital heights.
+data Block { slot: Slot, lines: List<List<Word>>, tallest: F64, height: F64 }
 
 fn Block.of(slot: Slot, take lines: List<List<Word>>) -> Block {
   widest = lines.map(words => line_width(words)).max() else panic("a block has lines")
-  Block { slot, lines, tallest: (slot.front - slot.back) / (widest * least_stretch) }
+  height = block_height(lines)
+  Block { slot, lines, tallest: (slot.front - slot.back) / (widest * least_stretch), height }
 }
 
 // The words on one line, and if there are several, on two that are as even as can be.
@@ -85,7 +87,7 @@ fn Block.sign(self, cap_height: F64, middle_y: F64, room: F64) -> Sign {
     left: min(back, front),
     right: max(back, front),
     middle_y,
-    headroom: max(room - block_height(@lines.size, cap_height), 0.0),
+    headroom: max(room - @height * cap_height, 0.0),
   }
 }
 
@@ -144,7 +146,7 @@ fn Draft.of(options: [List<Block>], choices: [Int], scale: F64) -> Draft? {
   cap_heights = (try crescendo.heights(limits)).map(height => F64(height) / 10.0)
   lobe_heights = Round.all.map(round => {
     i = Int(round)
-    lettering = block_height(options[i][choices[i]].lines.size, cap_heights[i])
+    lettering = options[i][choices[i]].height * cap_heights[i]
     max(lettering + lobe_padding, round.least_height())
   })
 

@@ -12,6 +12,7 @@ import ./relief { Relief }
 const letter_gap = 0.115
 pub const word_gap = 0.42
 const line_gap = 0.3
+const tail_gap = 0.04
 
 // Letters are squeezed or widened to fill their line, but only so far.
 pub const least_stretch = 0.76
@@ -45,8 +46,27 @@ fn positions(words: [Word]) -> (List<F64>, F64) {
 // How many times its height a line of words is, if it isn't stretched.
 pub fn line_width(words: [Word]) -> F64 { positions(words).1 }
 
-pub fn block_height(line_count: Int, cap_height: F64) -> F64 {
-  cap_height * (F64(line_count) * (1.0 + line_gap) - line_gap)
+// How far a line's accents rise above it, and its tails hang below it, in capital heights.
+fn overhang(words: [Word]) -> (F64, F64) {
+  var above = 0.0, below = 0.0
+  for word in words {
+    for (accent, tail) in word.map(glyph => glyph.overhang()) {
+      (above, below) = (max(above, accent / 100.0), max(below, tail / 100.0))
+    }
+  }
+
+  (above, below)
+}
+
+// From the top of the first line's capitals to the last baseline, in capital heights. Lines move
+// apart if one's tails could meet the next one's accents.
+pub fn block_height(lines: [List<Word>]) -> F64 {
+  var height = 1.0
+  for i in 1..lines.size {
+    height += 1.0 + max(line_gap, overhang(lines[i - 1]).1 + overhang(lines[i]).0 + tail_gap)
+  }
+
+  height
 }
 
 // The lines are centred between `left` and `right`, and together on `middle_y`.
@@ -61,13 +81,14 @@ pub data Sign {
   headroom: F64 = 0.0,  // how much more height there is, for flourishes
 }
 
-pub fn Sign.height(self) -> F64 { block_height(@lines.size, @cap_height) }
+pub fn Sign.height(self) -> F64 { block_height(@lines) * @cap_height }
 
 fn Sign.line_length(self, words: [Word]) -> F64 { line_width(words) * @cap_height * @stretch }
 
 // The height of the swash under the lettering, and the gap above it. A cramped sign has neither.
 fn Sign.underline(self) -> (F64, F64) {
-  gap = 1.2 + 0.1 * @cap_height
+  tail = overhang(@lines[@lines.size - 1]).1
+  gap = max(1.2 + 0.1 * @cap_height, (tail + tail_gap) * @cap_height)
   size = min(@headroom - gap, 0.42 * @cap_height)
   if size >= 3.6 { (size, gap) } else { (0.0, 0.0) }
 }
@@ -76,7 +97,7 @@ fn Sign.underline(self) -> (F64, F64) {
 // water more.
 pub fn Sign.baseline(self, row: Int) -> F64 {
   (size, gap) = @underline()
-  @middle_y - @height() / 2.0 - 0.32 * (size + gap) + block_height(row + 1, @cap_height)
+  @middle_y - @height() / 2.0 - 0.32 * (size + gap) + block_height(@lines[..row + 1]) * @cap_height
 }
 
 pub fn Sign.flourishes(self) -> List<Dab> {

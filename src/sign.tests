@@ -64,6 +64,24 @@ test "letters don't meet under an apostrophe or over a full stop" {
   expect are_ends_apart(each("L'A", "F.Y", "V,Y", "'.'", ",'A"), each(Ink.all))
 }
 
+test "a tail keeps clear of an accent on the line below" {
+  (upper, lower) = each(("Ç", "Å"), ("Ç", "É"), ("Q", "Ñ"), (",", "Ô"), ("E", "Å"))
+  ink = each(Ink.all)
+  both = Sign { ..sample(upper, ink), lines: [spell(upper), spell(lower)] }.depths()
+
+  // A millimetre of bare paper runs between the lines.
+  rows = List.filled_by(120, i => runs(both, F64(i - 60) / 10.0))
+  expect rows.count(count => count == 0) >= 10
+}
+
+test "a swash keeps clear of the tails above it" {
+  shown = Sign { ..sample(each("ÇÇ", "QQ", "I,"), each(Ink.all)), headroom: 20.0 }
+  paint = shown.depths()
+  dabs = shown.flourishes()
+  expect not dabs.is_empty()
+    and dabs.all(dab => paint.sample(dab.to) < -min(dab.to_radius, 1.0) - 0.3)
+}
+
 test "paint is as deep where strokes join as the nearest edge is far" {
   // The serif alone is 1.5 mm deep here, and the stem is cut off 2 mm below.
   expect sample("I", :black).depths().sample(at(30.0, 8.0)).is_near(2.0, 0.1)
