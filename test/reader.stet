@@ -10,18 +10,20 @@ import /src/grid { Frame, Grid }
 import /src/sign { Sign, line_width }
 import ./paper { Paper }
 
-// The spots that a character inks, in capital heights, and how far left and right they go.
-data Stencil { character: Text, spots: List<Vec>, left: F64, right: F64 }
+// A character's shape, in capital heights. A stroke should run through each of `spots`, which are a
+// thin letter's lines or a fat letter's outline, and near each spot of a fat letter's `filling`.
+data Stencil { character: Text, spots: List<Vec>, filling: List<Vec>, left: F64, right: F64 }
 
-fn Stencil.of(character: Str, take spots: List<Vec>) -> Stencil {
+fn Stencil.of(character: Str, take spots: List<Vec>, take filling: List<Vec> = []) -> Stencil {
   xs = spots.map(spot => spot.x).sorted_by(x => x)
-  Stencil { character, spots, left: xs[0], right: xs[xs.size - 1] }
+  Stencil { character, spots, filling, left: xs[0], right: xs[xs.size - 1] }
 }
 
-// How well a stencil fits, given how far each of its spots is from a stroke. A spot that's on one
-// scores 1, and one on bare paper scores as little as -3.
+// How well a stencil fits, given how far a spot is from a stroke. Bare paper counts against it, and
+// filling that's as open as a drop shadow counts for nothing.
 fn Stencil.fit(self, distance: pure fn(Vec) -> F64) -> F64 {
   @spots.sum(spot => 1.0 - (distance(spot) / 0.15).powi(2))
+    + @filling.sum(spot => 0.5 - (distance(spot) / 0.25).powi(2))
 }
 
 // A stencil that fits, `x` capital heights along a line.
@@ -59,13 +61,12 @@ fn fitting(stencils: [Stencil], length: F64, distance: pure fn(F64, Vec) -> F64)
       stencil.fit(spot => distance(x, spot))
     })
 
+    least_fit = 0.4 * stencil.fit(_ => 0.0)
     for i in 1..fits.size - 1 {
       (x, fit) = (F64(i) * slide, fits[i])
       is_on_line = 0.0 <= x + stencil.left and x + stencil.right <= length
       is_peak = fits[i - 1] < fit and fit >= fits[i + 1]
-      if is_on_line and is_peak and fit >= 0.55 * F64(stencil.spots.size) {
-        finds.push(Find { stencil, x, fit })
-      }
+      if is_on_line and is_peak and fit >= least_fit { finds.push(Find { stencil, x, fit }) }
     }
   }
 
@@ -125,7 +126,7 @@ const grain = 0.02
 fn fat_stencil(character: Str, shown: Sign) -> Stencil {
   size = shown.cap_height
   frame = Frame.covering(at(-0.5, -1.39) * size, at(1.6, 0.4) * size, grain * size)
-  var paint = Grid.of(frame, _ => -brush.reach), spots = List<Vec>()
+  var paint = Grid.of(frame, _ => -brush.reach), spots = List<Vec>(), filling = List<Vec>()
   paint_glyph(edit paint, glyph(character), Setting {
     origin: at(0.0, 0.0),
     cap_height: size,
@@ -133,19 +134,18 @@ fn fat_stencil(character: Str, shown: Sign) -> Stencil {
     face: Face { ..face(shown.ink), slant: 0.0 },
   })
 
-  // Big letters have to be filled in. Small ones may be hollow, and are read by their outlines.
-  is_solid = shown.cap_height >= 11.0
   for row in 0..frame.rows {
     // If the rows weren't staggered, a stem's weight would depend on how it fell on the grid.
     stagger = at(F64(3 * row % 8) / 8.0 * frame.cell, 0.0)
     for column in 0..frame.columns {
       spot = frame.spot(column, row) + stagger
       depth = paint.sample(spot)
-      if depth > 0.0 and (is_solid or depth < frame.cell) { spots.push(spot / size) }
+      if 0.0 < depth < frame.cell { spots.push(spot / size) }
+      if depth >= frame.cell { filling.push(spot / size) }
     }
   }
 
-  Stencil.of(character, spots)
+  Stencil.of(character, spots, filling)
 }
 
 pub data Reading { text: Text, cap_height: F64 }
