@@ -1,11 +1,15 @@
 #!/usr/bin/env python3
-"""Checks the rules on whole drawings from the built program, knowing nothing but the SVG."""
+"""Checks the rules on whole drawings from the built program, knowing nothing but the SVG.
+
+With the argument "-", it checks the drawing on standard input instead of its own cases.
+"""
 import collections
 import itertools
 import math
 import os
 import re
 import subprocess
+import sys
 import xml.etree.ElementTree as ElementTree
 
 SVG = "{http://www.w3.org/2000/svg}"
@@ -142,8 +146,7 @@ def check_shoves(black_water, brown_water):
         assert len(list(itertools.groupby(owners))) >= 6, "a lobe has no eddy"
 
 
-def check(arguments):
-    text = subprocess.run([os.environ["PROGRAM"], *arguments], check=True, capture_output=True).stdout
+def check(text):
     layers = read_layers(text)
     assert list(layers) == ["black", "brown"]
     black, brown = inked_cells(layers["black"]), inked_cells(layers["brown"])
@@ -167,6 +170,9 @@ def check(arguments):
     check_shoves(black_water, brown_water)
 
 
-for case in CASES:
-    print(case)
-    check(case)
+if sys.argv[1:] == ["-"]:
+    check(sys.stdin.buffer.read())
+else:
+    for case in CASES:
+        print(case)
+        check(subprocess.check_output([os.environ["PROGRAM"], *case]))

@@ -47,7 +47,7 @@ fn sign_faults(plan: Plan, papers: [Paper]) -> List<Text> {
   faults
 }
 
-fn faults_in(svg: Str, plan: Plan) -> List<Text> {
+pub fn faults_in(svg: Str, plan: Plan) -> List<Text> {
   papers = Ink.all.map(ink => Paper.of(svg, ink))
   var faults = sign_faults(plan, papers)
   for print in plan.prints {
