@@ -33,6 +33,7 @@ fn sign_faults(plan: Plan, papers: [Paper]) -> List<Text> {
   for i in 0..10 {
     seen = read_sign(papers[i % 2], signs[i], plan.layout.course.swell, texts[i])
     faults += misread(texts[i], seen.text)
+    if texts[i] == "." { continue }  // It has no capital to measure.
 
     // Names are 5 mm or more. Boasts start at 6.5 mm, and grow by a tenth each time.
     least = if i < 2 { 5.0 } else if i == 2 { 6.5 } else { 1.1 * last_height }
