@@ -11,8 +11,12 @@ const cap_height = 2.35
 const letter_gap = 0.65
 const word_gap = 1.1
 
-// `track` is the line that the middles of the letters follow.
-pub data Print { ink: Ink, text: Text, track: Curve, strokes: List<Curve> }
+// A stroke that came nearer to the boundary would touch the band of lines along it.
+const shore_clearance = 1.45
+
+// `track` is the line that the middles of the letters follow, and `squash` is the share of their
+// full height that they have.
+pub data Print { ink: Ink, text: Text, track: Curve, squash: F64, strokes: List<Curve> }
 
 fn width(glyph: Glyph) -> F64 {
   (left, right) = glyph.span()
@@ -84,7 +88,7 @@ fn skeleton(glyph: Glyph) -> List<Curve> {
 // Tails and accents are drawn short, since an arm has little room above and below its letters.
 fn tucked(y: F64) -> F64 { mix(y.clamp(0.0, 100.0), y, 0.65) }
 
-fn Print.along(ink: Ink, track: Curve, text: Text) -> Print {
+fn Print.along(ink: Ink, track: Curve, text: Text, squash: F64) -> Print {
   // Letters are spaced along their feet, on the inside of the curl, so that they fan out and don't
   // collide.
   feet = resampled(baseline(track), 0.05)
@@ -100,7 +104,8 @@ fn Print.along(ink: Ink, track: Curve, text: Text) -> Print {
         strokes.push(
           stroke.map(
             spot => feet[index]
-              + at(spot.x - centre, -tucked(spot.y)).rotate(forward) * (cap_height / 100.0)
+              + at(spot.x - centre, -mix(50.0, tucked(spot.y), squash)).rotate(forward)
+                * (cap_height / 100.0)
           )
         )
       }
@@ -111,7 +116,27 @@ fn Print.along(ink: Ink, track: Curve, text: Text) -> Print {
     passed += word_gap
   }
 
-  Print { ink, text, track, strokes }
+  Print { ink, text, track, squash, strokes }
+}
+
+fn Print.is_clear_of(self, boundary: [Vec]) -> Bool {
+  @strokes.all(stroke => {
+    reach = length(stroke) + shore_clearance
+    boundary.all(shore => {
+      (shore - stroke[0]).length_squared() > reach * reach
+        or stroke.all(spot => (shore - spot).length() >= shore_clearance)
+    })
+  })
+}
+
+// A strong swell narrows an arm, so its letters are made shorter until they fit.
+fn Print.fitted(ink: Ink, track: Curve, text: Text, river: Course) -> Print {
+  var print = Print.along(ink, track, text, 1.0)
+  while print.squash > 0.75 and not print.is_clear_of(river.boundary) {
+    print = Print.along(ink, track, text, print.squash - 0.04)
+  }
+
+  print
 }
 
 fn baseline(track: [Vec]) -> Curve {
@@ -127,11 +152,11 @@ pub fn small_print(quarrel: Quarrel, river: Course, edit rng: Rng) -> List<Print
     ink = lobe.round.ink
     own = river.swell.carry(lobe.eddy().outer_arm())
     excuse = fill(footnote(quarrel.boasts[i]), edit excuses.of(ink), length(baseline(own)))
-    prints.push(Print.along(ink, own, excuse))
+    prints.push(Print.fitted(ink, own, excuse, river))
 
     rivals = river.swell.carry(lobe.eddy().inner_arm())
     heckle = fill(none, edit heckles.of(ink.rival()), length(baseline(rivals)))
-    prints.push(Print.along(ink.rival(), rivals, heckle))
+    prints.push(Print.fitted(ink.rival(), rivals, heckle, river))
   }
 
   prints

@@ -1,4 +1,5 @@
 import /test/layout_rules { check_small_print }
+import /test/order { Order }
 import ./bragging { Wish }
 import ./course { Swell }
 import ./layout { Layout }
@@ -23,4 +24,14 @@ test "both arms of every eddy have words that fit, clear of the shore, and none 
   (river, prints) = printed(seed, Wish {})
   expect check_small_print(river, prints) succeeds
   expect prints.all(print => text_width(print.text) <= length(baseline(print.track)))
+}
+
+test "commas and last letters keep off the shore where the swell narrows an arm" {
+  (river, prints) = printed(each(146, 278, 405, 1712, 2996), Wish {})
+  expect check_small_print(river, prints) succeeds
+}
+
+test "the accents in a shop's own words keep off the shore" {
+  plan = Order.invented(each(23, 1466, 1588)).plan()
+  expect check_small_print(plan.layout.course, plan.prints) succeeds
 }

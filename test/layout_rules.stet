@@ -18,6 +18,7 @@ pub type Fault =
   | shove_too_short
   | water_uneven
   | eddy_without_words
+  | small_print_too_short
   | small_print_near_shore
   | phrase_said_twice
 
@@ -108,10 +109,14 @@ pub fn check_small_print(river: Course, prints: [Print]) {
   demand(prints.size == 12, :eddy_without_words)
   for print in prints {
     demand(print.text.bytes.any(byte => byte.is_letter()), :eddy_without_words)
+    demand(print.squash > 0.7, :small_print_too_short)
     shore =
       river.boundary.filter(spot => (spot - print.track[print.track.size - 1]).length() < 40.0)
     for stroke in print.strokes {
-      demand(shore.all(spot => (spot - stroke[0]).length() > 0.9), :small_print_near_shore)
+      // The shore's last line is 1.16 mm out, and the pen is 0.25 mm wide.
+      for spot in shore.filter(spot => (spot - stroke[0]).length() < 6.0) {
+        demand(stroke.all(point => (spot - point).length() > 1.41), :small_print_near_shore)
+      }
     }
   }
 

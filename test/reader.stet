@@ -5,9 +5,10 @@ import unicode
 import /src/alphabet { Glyph, spell }
 import /src/brush { Face, Setting, face, paint_glyph }
 import /src/course { Swell }
-import /src/geometry { Curve, Vec, at, mix, resampled, whole }
+import /src/geometry { Vec, at, mix, resampled, whole }
 import /src/grid { Frame, Grid }
 import /src/sign { Sign, line_width }
+import /src/small_print { Print }
 import ./paper { Paper }
 
 // A character's shape, in capital heights. A stroke should run through each of `spots`, which are a
@@ -192,19 +193,20 @@ fn Line.place(self, x: F64, spot: Vec) -> Vec {
 const small_print_height = 2.35
 
 // The spots are measured from the middle of the character's foot.
-fn thin_stencil(character: Str) -> Stencil {
+fn thin_stencil(character: Str, squash: F64) -> Stencil {
   letter = glyph(character)
   (left, right) = letter.span()
   spots = letter.lines.flat_map(line => resampled(line.curve, 4.0))
     + letter.serifs.filter(serif => serif.ending == :dot).map(serif => serif.spot)
   Stencil.of(character, spots.map(spot => {
     y = mix(spot.y.clamp(0.0, 100.0), spot.y, 0.65)  // Tails and accents are drawn short.
-    at(spot.x - (left + right) / 2.0, -y) / 100.0
+    at(spot.x - (left + right) / 2.0, -mix(50.0, y, squash)) / 100.0
   }))
 }
 
-pub fn read_small_print(paper: Paper, track: Curve, known: Str) -> Text {
-  stencils = characters(known).map(character => thin_stencil(character))
+pub fn read_small_print(paper: Paper, print: Print, known: Str) -> Text {
+  stencils = characters(known).map(character => thin_stencil(character, print.squash))
+  track = print.track
   feet = List.filled_by(track.size - 1, i => {
     track[i]
       + at(0.0, small_print_height / 2.0).rotate((track[i + 1] - track[i]).normalize_or_zero())
@@ -214,7 +216,9 @@ pub fn read_small_print(paper: Paper, track: Curve, known: Str) -> Text {
   finds = fitting(stencils, F64(stops.size - 1) * slide, (x, spot) => {
     i = whole(x / slide + 0.5)
     forward = (stops[i + 1] - stops[i]).normalize_or_zero()
-    paper.distance(stops[i] + spot.rotate(forward) * small_print_height)
+
+    // These strokes should be exactly in place, and a looser fit would take the shore for accents.
+    1.6 * paper.distance(stops[i] + spot.rotate(forward) * small_print_height)
   })
 
   wording(best_run(finds, 0.18), 0.58)

@@ -52,7 +52,7 @@ pub fn faults_in(svg: Str, plan: Plan) -> List<Text> {
   papers = Ink.all.map(ink => Paper.of(svg, ink))
   var faults = sign_faults(plan, papers)
   for print in plan.prints {
-    faults += misread(print.text, read_small_print(papers[Int(print.ink)], print.track, print.text))
+    faults += misread(print.text, read_small_print(papers[Int(print.ink)], print, print.text))
   }
 
   faults
