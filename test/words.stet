@@ -1,6 +1,10 @@
 // Reads the words off finished drawings from the built program, $PROGRAM.
 import exec
+import /src/course { Swell }
+import /src/geometry { at }
+import /src/last_mark
 import /src/plot { Ink }
+import /src/sign { Sign }
 import ./order { Order, Plan }
 import ./paper { Paper }
 import ./reader { read_sign, read_small_print }
@@ -11,6 +15,7 @@ const reading_error = 0.04
 const orders: List<Order> = [
   Order { black_sells: "fish" },  // A LIVING LEGEND takes two lines.
   Order { seed: Int.min_value() },
+  Order.invented(23),  // The swell narrows an arm that has accents in it.
   Order { seed: 7, black: "I", black_sells: "i", brown: ".", brown_sells: "?" },
   Order {
     seed: 8,
@@ -48,9 +53,30 @@ fn sign_faults(plan: Plan, papers: [Paper]) -> List<Text> {
   faults
 }
 
+// A scroll can be hollow in places, but most of its middle has to be near a stroke.
+fn has_flourishes(paper: Paper, shown: Sign, swell: Swell) -> Bool {
+  spots = shown.flourishes().map(dab => dab.to + at(0.0, swell.drop(at(dab.to.x, shown.middle_y))))
+  10 * spots.count(spot => paper.distance(spot) < 0.29) >= 8 * spots.size
+}
+
+// Whether an ink covers its side of the last mark, less the bare paper along the boundary.
+fn holds_last_mark(paper: Paper) -> Bool {
+  spots = List
+    .filled_by(100 * 300, i => at(133.5 + 0.3 * F64(i % 100), 320.0 + 0.3 * F64(i / 100)))
+    .filter(spot => last_mark.depth(spot) > 0.0)
+  3 * spots.count(spot => paper.distance(spot) < 0.17) > spots.size
+}
+
 pub fn faults_in(svg: Str, plan: Plan) -> List<Text> {
   papers = Ink.all.map(ink => Paper.of(svg, ink))
   var faults = sign_faults(plan, papers)
+  for shown in plan.layout.names + plan.layout.boasts {
+    if not has_flourishes(papers[Int(shown.ink)], shown, plan.layout.course.swell) {
+      faults.push("a flourish is missing {shown.middle_y.to_fixed(0)} mm down")
+    }
+  }
+
+  if not papers.all(paper => holds_last_mark(paper)) { faults.push("the last mark isn't shared") }
   for print in plan.prints {
     faults += misread(print.text, read_small_print(papers[Int(print.ink)], print, print.text))
   }
