@@ -40,13 +40,40 @@ it all together.
   a drawing that failed would stop the program. The check is proved: strokes that pass it keep the
   middles of the two pens at least 0.55 mm apart, at every spot along every move. That drawings do
   pass it, and that the SVG holds the same strokes, is only tested.
-- **Every boast is bigger than the last.** It's proved that the chosen heights of the capitals grow
-  by at least a tenth each time, and that none is under 6.5 mm. That the letters are then painted at
-  those heights is only tested.
+- **No sign loses a word.** It's proved that the layout gives each name and each boast a sign in its
+  own river's ink, whose lines have all of its words in order. The proof starts from the words as
+  `alphabet.spell` gives them, and stops at the layout. Spelling them, painting them and refusing
+  only words that are too long are tested.
+- **Every boast is bigger than the last.** It's proved that each boast's sign is set in capitals a
+  tenth taller than the last (over 1.099 times), and that none is under 6.5 mm. That they're painted
+  at those heights, and that the letters also get wider, is only tested.
+- **Putting the strokes in order for the pen loses none and repeats none.** This is proved.
 - **Every stroke is on the sheet.** This is checked on every run.
-- **Only tested:** each river has half the water, to 0.1% of the whole; either layer alone outlines
-  its rival; each boast leaves its rival less room; lettering keeps clear of the boundary and the
-  banks; the file has only pen strokes; and the same options give the same drawing. test/sheet.py
-  measures the clearance, the outlines and the water on finished SVG files.
-- Whether the lettering reads well was judged by eye, on a screen. No drawing has been put through
-  a real plotter.
+- **The same options give the same drawing.** The compiler checks that drawing uses no clock, file
+  or other outside input, and a script compares two runs.
+
+The rest is only tested:
+
+| Where | What |
+|-|-|
+| test/words.stet, on five finished sheets | The names, the boasts and the small print can be read back from their own pen's strokes, letter for letter. The signs' heights are right to 4%, and the boasts grow. The flourishes are there, and the inks share the last mark. |
+| test/sheet.py, on four finished sheets | Each layer has only pen strokes, in its own colour, and alone outlines its rival. The inks are apart. Each river has half the water, to 0.1% of the whole. The six lobes take turns, each reaches further and leaves less room than the last, and each has an eddy. |
+| test/layout_rules.stet, on generated layouts | The sizes, the shoves and the water again. Lettering, flourishes and small print keep clear of the shore. |
+| src/specimen.txt | The shape of every character, which was checked by eye. |
+
+The reader in test/reader.stet is told where each line runs and how big it is, and knows the
+program's own letter shapes. So it shows that the right letters are on the paper, and not that a
+person finds them easy to read. That was judged by eye, on a screen. No drawing has been put through
+a real plotter.
+
+## Sweeps
+
+Some faults show in only one seed of a thousand. After changing the swell, the layout or the
+lettering, run the sweeps in slow/, which are too long for the gate. Each prints the options of any
+drawing that breaks a rule, and then exits with 1. `--first` and `--count` choose other seeds.
+
+    # 10,000 seeds' layouts, each also with invented names and goods: about 3 minutes on four cores
+    stet build slow/layouts.stet -o tmp/layouts && tmp/layouts
+
+    # 200 finished sheets, read and measured as above: about half an hour
+    stet build && stet build slow/sheets.stet -o tmp/sheets && PROGRAM=$PWD/tmp/main tmp/sheets
