@@ -1,6 +1,7 @@
 // Reads lettering off the paper. It's told where a line runs and how big it should be, but not what
 // it says or where its letters are. It slides a stencil of every character along the line, and
 // keeps those that lie on the most strokes and the least bare paper.
+import parallel
 import unicode
 import /src/alphabet { Glyph, spell }
 import /src/brush { Face, Setting, face, paint_glyph }
@@ -27,6 +28,17 @@ fn Stencil.fit(self, distance: pure fn(Vec) -> F64) -> F64 {
     + @filling.sum(spot => 0.5 - (distance(spot) / 0.25).powi(2))
 }
 
+// Most places are ruled out by a glance at a few of the spots.
+fn Stencil.might_fit(self, distance: pure fn(Vec) -> F64) -> Bool {
+  var misses = 0
+  for i in 0..24 {
+    misses += Int(distance(@spots[i * @spots.size / 24]) > 0.25)
+    if misses > 5 { return false }
+  }
+
+  true
+}
+
 // A stencil that fits, `x` capital heights along a line.
 data Find { stencil: read Stencil, x: F64, fit: F64 }
 
@@ -50,15 +62,9 @@ const slide = 0.01
 fn fitting(stencils: [Stencil], length: F64, distance: pure fn(F64, Vec) -> F64) -> List<Find> {
   var finds = List<Find>()
   for stencil in stencils {
-    // Most places are ruled out by a glance at a few of the spots.
-    count = min(stencil.spots.size, 40)
-    glance = Stencil.of(
-      stencil.character,
-      List.filled_by(count, i => stencil.spots[i * stencil.spots.size / count]),
-    )
-    fits = List.filled_by(whole(length / slide), i => {
+    fits = parallel.filled_by(whole(length / slide), i => {
       x = F64(i) * slide
-      if glance.fit(spot => distance(x, spot)) < 0.0 { return 0.0 }
+      if not stencil.might_fit(spot => distance(x, spot)) { return 0.0 }
       stencil.fit(spot => distance(x, spot))
     })
 
@@ -213,12 +219,12 @@ pub fn read_small_print(paper: Paper, print: Print, known: Str) -> Text {
   })
 
   stops = resampled(feet, slide * small_print_height)
+  forward = List.filled_by(stops.size - 1, i => (stops[i + 1] - stops[i]).normalize_or_zero())
   finds = fitting(stencils, F64(stops.size - 1) * slide, (x, spot) => {
     i = whole(x / slide + 0.5)
-    forward = (stops[i + 1] - stops[i]).normalize_or_zero()
 
     // These strokes should be exactly in place, and a looser fit would take the shore for accents.
-    1.6 * paper.distance(stops[i] + spot.rotate(forward) * small_print_height)
+    1.6 * paper.distance(stops[i] + spot.rotate(forward[i]) * small_print_height)
   })
 
   wording(best_run(finds, 0.18), 0.58)
