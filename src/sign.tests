@@ -60,6 +60,11 @@ test "letters tuck in where their shapes allow, but never touch" {
   expect are_ends_apart(pair, each(Ink.all))
 }
 
+test "brown's serifs don't run into the next letter's" {
+  paint = Sign { ..sample("TT", :brown), cap_height: 12.0, stretch: least_stretch }.depths()
+  expect runs(paint, -5.0) == 2
+}
+
 test "letters don't meet under an apostrophe or over a full stop" {
   expect are_ends_apart(each("L'A", "F.Y", "V,Y", "'.'", ",'A"), each(Ink.all))
 }
