@@ -1,5 +1,5 @@
 // Sets the lines of a sign, with their flourishes, and paints them.
-import ./alphabet { Word }
+import ./alphabet { Glyph, Word }
 import ./brush { Dab, Outline, Setting, even_out, face, paint_glyph }
 import ./course { Swell, push }
 import ./flourish { spray, swash }
@@ -132,23 +132,26 @@ fn Sign.blank(self) -> Grid {
   Grid.of(frame, _ => -brush.reach)
 }
 
-fn Sign.depths(self) -> Grid {
-  var depths = @blank()
+// Each glyph, and where it goes.
+fn Sign.letters(self) -> List<(Glyph, Setting)> {
+  var letters = List<(Glyph, Setting)>()
   unit = @cap_height * @stretch
   for row, words in @lines {
     left = (@left + @right - @line_length(words)) / 2.0
     starts = positions(words).0
     for i, glyph in words.flat_map(word => word) {
       origin = at(left + starts[i] * unit, @baseline(row))
-      paint_glyph(edit depths, glyph, Setting {
-        origin,
-        cap_height: @cap_height,
-        stretch: @stretch,
-        face: face(@ink),
-      })
+      setting = Setting { origin, cap_height: @cap_height, stretch: @stretch, face: face(@ink) }
+      letters.push((glyph, setting))
     }
   }
 
+  letters
+}
+
+fn Sign.depths(self) -> Grid {
+  var depths = @blank()
+  for (glyph, setting) in @letters() { paint_glyph(edit depths, glyph, setting) }
   even_out(edit depths)
   depths
 }

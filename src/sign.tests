@@ -69,6 +69,56 @@ test "letters don't meet under an apostrophe or over a full stop" {
   expect are_ends_apart(each("L'A", "F.Y", "V,Y", "'.'", ",'A"), each(Ink.all))
 }
 
+// Whether ink could join two of a sign's letters. This spreads out over the paint from each letter
+// in turn, and jumps any gap that's no wider than the pen, which is two cells.
+fn has_touching_letters(shown: Sign) -> Bool {
+  paint = shown.depths()
+  row = paint.frame.columns
+  jumps = [1, 2, row - 1, row, row + 1, 2 * row]
+  var is_reached = List.filled(paint.values.size, false)
+  for (glyph, setting) in shown.letters() {
+    var alone = shown.blank()
+    paint_glyph(edit alone, glyph, setting)
+    var pending = List.filled_by(alone.values.size, i => i).filter(i => alone.values[i] > 0.0)
+    if pending.any(i => is_reached[i]) { return true }
+    while pending.pop() is some(i) {
+      if is_reached[i] or paint.values[i] <= 0.0 { continue }
+      is_reached[i] = true
+      for jump in jumps { pending += [i - jump, i + jump] }
+    }
+  }
+
+  false
+}
+
+// The smallest and most squeezed sign that there can be, with a line for each text.
+fn cramped(texts: [Text], ink: Ink) -> Sign {
+  lines = texts.map(text => spell(text))
+  width = 5.0 * (lines.map(words => line_width(words)).max() else panic("a sign has lines"))
+  Sign { ..sample("I", ink), lines, cap_height: 5.0, stretch: least_stretch, right: width }
+}
+
+const characters = "ABCDEFGHIJKLMNOPQRSTUVWXYZ0123456789&!?.,:'-+/%$£*ÀÉÎÏÑÜÅÇ".char_list()
+
+test "no character touches the next, whichever two they are" {
+  set_time_limit(300s)
+  ink = each(Ink.all)
+  first = each(characters)
+  expect characters.filter(next => has_touching_letters(cramped(["{first}{next}"], ink))) == []
+}
+
+test "no letters touch in any sign" (ink: Ink, picks: [[u8; 6]; 2], growth: u8, widening: u8) {
+  texts = picks.map(line => line.map(i => "{characters[Int(i) % characters.size]}").join(""))
+  smallest = cramped(texts, ink)
+  scale = 1.0 + F64(growth) / 128.0
+  expect not has_touching_letters(Sign {
+    ..smallest,
+    cap_height: scale * smallest.cap_height,
+    stretch: geometry.mix(least_stretch, most_stretch, F64(widening) / 255.0),
+    right: scale * most_stretch * smallest.right,
+  })
+}
+
 test "a tail keeps clear of an accent on the line below" {
   (upper, lower) = each(("Ç", "Å"), ("Ç", "É"), ("Q", "Ñ"), (",", "Ô"), ("E", "Å"))
   ink = each(Ink.all)
