@@ -68,6 +68,8 @@ fn patches(glyph: Glyph) -> List<(Vec, Vec)> {
 
 const band_count = 5
 
+fn band_at(y: F64) -> Int { (y / 20.0).to_int_clamped(0, band_count - 1) }
+
 // How far left and right a glyph's paint goes: overall, and in each of some bands from its foot to
 // its head. In a band with no paint, left is beyond right.
 pub data Outline { left: F64, right: F64, lefts: [F64; band_count], rights: [F64; band_count] }
@@ -76,9 +78,7 @@ pub fn Outline.of(glyph: Glyph) -> Outline {
   var lefts = [F64.infinity(); band_count], rights = [-F64.infinity(); band_count]
   for (centre, half) in patches(glyph) {
     // The bands overlap, so that a letter also keeps clear of what's just above or below it.
-    low = ((centre.y - half.y - 8.0) / 20.0).to_int_clamped(0, band_count - 1)
-    high = ((centre.y + half.y + 8.0) / 20.0).to_int_clamped(0, band_count - 1)
-    for band in low..=high {
+    for band in band_at(centre.y - half.y - 8.0)..=band_at(centre.y + half.y + 8.0) {
       lefts[band] = min(lefts[band], centre.x - half.x)
       rights[band] = max(rights[band], centre.x + half.x)
     }
@@ -160,7 +160,18 @@ fn bracketed(a: F64, b: F64, size: F64) -> F64 {
   max(a, b) + overlap * overlap / (4.0 * size)
 }
 
-fn paint_serif(edit depths: Grid, serif: Serif, setting: Setting) {
+// How far a spot is inside the room that a glyph's outline sets aside for it.
+fn Setting.depth_in(self, outline: Outline, spot: Vec) -> F64 {
+  rise = @origin.y - spot.y
+  band = band_at(100.0 * rise / @cap_height)
+  x = spot.x - @origin.x - (rise - @cap_height / 2.0) * @face.slant
+  unit = @stretch * @cap_height / 100.0
+  across = min(x - outline.lefts[band] * unit, outline.rights[band] * unit - x)
+  min(across, min(rise, @cap_height - rise))
+}
+
+// A serif's fillet stays inside the glyph's outline, since that's what letters are spaced by.
+fn paint_serif(edit depths: Grid, serif: Serif, outline: Outline, setting: Setting) {
   unit = setting.cap_height / 100.0
   (middle, size) = serif_box(serif)
   centre = setting.place(middle)
@@ -173,8 +184,8 @@ fn paint_serif(edit depths: Grid, serif: Serif, setting: Setting) {
     offset = spot - centre
     past = at(offset.x + offset.y * setting.face.slant, offset.y).abs() - half + at(corner, corner)
     inside = corner - past.max(at(0.0, 0.0)).length() - min(max(past.x, past.y), 0.0)
-    within_line = min(spot.y - setting.origin.y + setting.cap_height, setting.origin.y - spot.y)
-    max(depth, min(bracketed(depth, inside, fillet), max(inside, within_line)))
+    limit = max(inside, setting.depth_in(outline, spot))
+    max(depth, min(bracketed(depth, inside, fillet), limit))
   })
 }
 
@@ -204,5 +215,6 @@ pub fn even_out(edit depths: Grid) {
 
 pub fn paint_glyph(edit depths: Grid, glyph: Glyph, setting: Setting) {
   for line in glyph.lines { paint_line(edit depths, line, setting) }
-  for serif in glyph.serifs { paint_serif(edit depths, serif, setting) }
+  outline = Outline.of(glyph)
+  for serif in glyph.serifs { paint_serif(edit depths, serif, outline, setting) }
 }

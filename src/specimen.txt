@@ -1,6 +1,6 @@
 ABCDEF
        ███        █████▀██▄         ▄▄██▀█▄       ███████▄▄       █████▀▀▀██      █████▀▀▀██
-      ▄▀██▄        ███  ▀███       ▄██▀   ██▄      ███  ▀███       ███    ██       ███    ██
+      ▄▀██▄        ███  ▀███       ▄██▀   ██       ███  ▀███       ███    ██       ███    ██
       █ ███        ███▄▄███▀       ███    ▀▀       ███   ███▄      ███▄▄█          ███  ▄
      █▀  ███       ███▀▀▀██▄       ███             ███   ███▀      ███▀▀█          ███▀▀█
     ▄█▀▀▀███▄      ███   ███       ███▄    █▀      ███   ███       ███    ██       ███
@@ -8,11 +8,11 @@ ABCDEF
 
 GHIJKL
     ▄▄██▀█▄▄      █████ █████     █████                █████      █████  ████     █████
-   ▄██▀   ██▄      ███   ███       ███                  ███        ███  ▄▀         ███
+   ▄██▀   ██       ███   ███       ███                  ███        ███  ▄▀         ███
    ███    ▀▀       ███▄▄▄███       ███                  ███        ███▄█▄          ███
    ███  ██████     ███▀▀▀███       ███              ▄   ███        ███▀███         ███
    ███   ████      ███   ███       ███             ███  ███        ███  ███▄       ███    █
-    ▀██▄▄████     █████ █████     █████             █▄▄▄██▀       █████ ▀█████    █████▄▄▄█▄
+    ▀██▄▄████     █████ █████     █████             █▄▄▄██▀       █████ ▀█████    █████▄▄▄█
 
 MNOPQR
   ██████   █████  ██████ ████       ▄█████▄▄      █████▀██▄         ▄█████▄▄      █████▀██▄
@@ -24,7 +24,7 @@ MNOPQR
                                                                         ▀██▄▄
 
 STUVW
-    ▄██▀█▄▄        ██▀▀███▀███    █████  ████     █████   ████    █████  ███  ████
+    ▄██▀█▄▄        ██▀▀███▀██     █████  ████     █████   ████    █████  ███  ████
    ███   ███       ██  ███  █      ███    ██       ███▄   ▄█       ███▄  ████  █▀
    ▀███▄▄▄             ███         ███    ██        ███   █         ███ ▄▀███  █
      ▀▀████            ███         ███    ██        ▀███ ▄▀         ███▄█ ▀████▀
@@ -81,7 +81,7 @@ $£*ÀÉÔ
                                        ▄▄
      █▀▀▀▀▀          █   █            █▄▄█
   ██████ ████     █████  ████          ███          ▄▄██▀█▄
-    ████   █       ███    ██          ▄▀██▄        ▄██▀   ██▄
+    ████   █       ███    ██          ▄▀██▄        ▄██▀   ██
     █▀██▄  █       ███    ██          █ ███        ███    ▀▀
     █ ▀██▄ █       ███    ██         █▀  ███       ███
     █  ▀██▄█       ███    █▀        ▄█▀▀▀███▄      ███▄    █▀
