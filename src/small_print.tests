@@ -35,3 +35,8 @@ test "the accents in a shop's own words keep off the shore" {
   plan = Order.invented(each(23, 1466, 1588)).plan()
   expect check_small_print(plan.layout.course, plan.prints) succeeds
 }
+
+test "accents keep off the shore in an arm that's too narrow for the shortest letters" {
+  plan = Order { seed: 1297, black: "ÅÇÅÇ", black_sells: "ÅÅÅÅ", brown: "ÇÅÇÅ" }.plan()
+  expect check_small_print(plan.layout.course, plan.prints) succeeds
+}
