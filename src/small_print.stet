@@ -146,6 +146,10 @@ fn baseline(track: [Vec]) -> Curve {
 }
 
 pub fn small_print(quarrel: Quarrel, river: Course, edit rng: Rng) -> List<Print> {
+  claim if succeeds {
+    every print in result { print.is_clear_of(river.boundary) }
+  }
+
   var excuses = deal_excuses(edit rng, quarrel), heckles = deal_heckles(edit rng, quarrel)
   var prints = List<Print>()
   for i, lobe in river.lobes {
