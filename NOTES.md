@@ -21,6 +21,6 @@
 - Long goods make the first two boasts smaller. A name is never under 5 mm tall, and a blank one is refused.
 - Letters under 8 mm have no drop shadow, and a sign has flourishes only where there's room.
 - A sign's letters don't touch each other, though a shadow or a current may run from one to the next. Its two lines move apart if a tail could meet an accent, and its swash runs below any tails.
-- Small print doesn't touch the shore. Where the swell narrows an arm, that arm's letters are shorter, by at most 28%.
+- Small print doesn't touch the shore. Where the swell narrows an arm, that arm's letters are shorter, by at most 28%. If that isn't enough, the arm does without phrases that have a tail or an accent.
 - In each eddy, the boaster's arm holds its excuses and the rival's arm holds heckles. No phrase of small print appears twice on a sheet.
 - The SVG's title lists the shops and the boasts. Its cream background is only a style, and isn't plotted.

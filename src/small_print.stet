@@ -46,15 +46,16 @@ fn fullest(widths: [F64], room: F64) -> List<Int> {
   best
 }
 
-// Follows the opening with phrases that it takes from the stock, and pads the rest with diamonds.
-fn fill(opening: Str?, edit stock: List<Text>, room: F64) -> Text {
-  var phrases: List<Text> = if opening is some(text) { [text] } else { [] }
+// The opening, and then the phrases from the stock that best fill `room`.
+fn choose_phrases(opening: [Text], stock: [Text], room: F64) -> List<Text> {
   gap = text_width("*") + 2.0 * word_gap
-  left = room + gap - phrases.sum(phrase => text_width(phrase) + gap)
-  for i in reverse fullest(stock.map(phrase => text_width(phrase) + gap), left) {
-    phrases.push(stock.remove(i))
-  }
+  left = room + gap - opening.sum(phrase => text_width(phrase) + gap)
+  chosen = fullest(stock.map(phrase => text_width(phrase) + gap), left)
+  opening + chosen.reversed().map(i => stock[i])
+}
 
+// Puts diamonds between phrases, and pads the rest of the room with them.
+fn padded(phrases: [Text], room: F64) -> Text {
   var text = phrases.join(" * ")
   while text_width(text + " *") <= room { text += " *" }
   text
@@ -129,14 +130,42 @@ fn Print.is_clear_of(self, boundary: [Vec]) -> Bool {
   })
 }
 
-// A strong swell narrows an arm, so its letters are made shorter until they fit.
-fn Print.fitted(ink: Ink, track: Curve, text: Text, river: Course) -> Print {
-  var print = Print.along(ink, track, text, 1.0)
-  while print.squash > 0.75 and not print.is_clear_of(river.boundary) {
-    print = Print.along(ink, track, text, print.squash - 0.04)
+// A strong swell narrows an arm, so its letters are made shorter until they fit. Returns none if
+// they'd be too short to read.
+fn Print.fitted(ink: Ink, track: Curve, text: Text, river: Course) -> Print? {
+  claim if succeeds and result is some(print) { print.is_clear_of(river.boundary) }
+
+  for percent in [100, 96, 92, 88, 84, 80, 76, 72] {
+    print = Print.along(ink, track, text, F64(percent) / 100.0)
+    if print.is_clear_of(river.boundary) { return print }
   }
 
-  print
+  none
+}
+
+fn has_tail_or_accent(phrase: Str) -> Bool {
+  spell(phrase).any(word => word.any(glyph => glyph.overhang() != (0.0, 0.0)))
+}
+
+// Fills an arm with the opening, and with phrases that it takes from the stock. The narrowest arms
+// have to do without any that have a tail or an accent.
+fn Print.of(ink: Ink, track: Curve, opening: Str?, edit stock: List<Text>, river: Course) -> Print {
+  claim if succeeds { result.is_clear_of(river.boundary) }
+
+  room = length(baseline(track))
+  first: List<Text> = if opening is some(text) { [text] } else { [] }
+  for is_narrow in [false, true] {
+    phrases = choose_phrases(
+      first.filter(phrase => not (is_narrow and has_tail_or_accent(phrase))),
+      stock.filter(phrase => not (is_narrow and has_tail_or_accent(phrase))),
+      room,
+    )
+    print = Print.fitted(ink, track, padded(phrases, room), river) else continue
+    stock.retain(phrase => not phrases.has(phrase))
+    return print
+  }
+
+  panic("plain capitals fit any arm")
 }
 
 fn baseline(track: [Vec]) -> Curve {
@@ -155,12 +184,10 @@ pub fn small_print(quarrel: Quarrel, river: Course, edit rng: Rng) -> List<Print
   for i, lobe in river.lobes {
     ink = lobe.round.ink
     own = river.swell.carry(lobe.eddy().outer_arm())
-    excuse = fill(footnote(quarrel.boasts[i]), edit excuses.of(ink), length(baseline(own)))
-    prints.push(Print.fitted(ink, own, excuse, river))
+    prints.push(Print.of(ink, own, footnote(quarrel.boasts[i]), edit excuses.of(ink), river))
 
     rivals = river.swell.carry(lobe.eddy().inner_arm())
-    heckle = fill(none, edit heckles.of(ink.rival()), length(baseline(rivals)))
-    prints.push(Print.fitted(ink.rival(), rivals, heckle, river))
+    prints.push(Print.of(ink.rival(), rivals, none, edit heckles.of(ink.rival()), river))
   }
 
   prints

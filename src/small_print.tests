@@ -40,3 +40,27 @@ test "accents keep off the shore in an arm that's too narrow for the shortest le
   plan = Order { seed: 1297, black: "ÅÇÅÇ", black_sells: "ÅÅÅÅ", brown: "ÇÅÇÅ" }.plan()
   expect check_small_print(plan.layout.course, plan.prints) succeeds
 }
+
+test "every arm finds something to say in the strongest swell" (seed: Int) {
+  set_time_limit(120s)
+  var rng = random.new(seed)
+  quarrel = Quarrel.choose(edit rng, Wish {}, Wish {})
+  usual = Swell.choose(edit rng)
+  swell = Swell { ..usual, height: 7.5, wavelength: 165.0, tilt: 0.07.copysign(usual.tilt) }
+  river = Layout.of(quarrel, swell).course
+  for lobe in river.lobes {
+    for arm in [lobe.eddy().outer_arm(), lobe.eddy().inner_arm()] {
+      // Each phrase nearly fills the arm, so that its letters are tried all the way along.
+      track = swell.carry(arm)
+      var stock = ["Ç", "W"].map(letter => {
+        letter.repeat(whole(length(baseline(track)) / text_width(letter)))
+      })
+
+      expect Print.of(:black, track, none, edit stock, river).text.char_count() > 8
+      expect stock.size == 1
+    }
+  }
+}
+
+expect not has_tail_or_accent("ABCDEFGHIJKLMNOPRSTUVWXYZ 0123456789 &!?.:'-+/%£*")
+expect ["OH, DRY UP", "LIQUID", "THÉ", "ÇA"].all(phrase => has_tail_or_accent(phrase))
