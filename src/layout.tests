@@ -45,6 +45,10 @@ test "a sign breaks where its two lines are most even" {
     == [[spell("A LIVING LEGEND")], [spell("A LIVING"), spell("LEGEND")]]
 }
 
+test "a name that fits on two lines isn't refused" {
+  expect name_sign(:black, "Family Bakers and Fishmongers Brown Wholesale") succeeds
+}
+
 test "long names and goods take two lines" {
   laid_out = lay_out(
     1,
