@@ -45,6 +45,17 @@ test "a sign breaks where its two lines are most even" {
     == [[spell("A LIVING LEGEND")], [spell("A LIVING"), spell("LEGEND")]]
 }
 
+test "no other break would let a sign be taller" (sizes: List<u8>) {
+  words = spell(sizes.first_items(9).map(size => "IWASHERE"[..1 + Int(size) % 8]).join(" "))
+  if words.size < 2 { return }
+  slot = boast_slot(0)
+  chosen = blocks(slot, words)[1]
+  for split in 1..words.size {
+    other = Block.of(slot, [copy words[..split], copy words[split..]])
+    expect other.tallest <= chosen.tallest + 1e-9
+  }
+}
+
 test "a name that fits on two lines isn't refused" {
   expect name_sign(:black, "Family Bakers and Fishmongers Brown Wholesale") succeeds
 }
