@@ -62,7 +62,7 @@ fn blocks(slot: Slot, words: [Word]) -> List<Block> {
 
   var found: List<Block> = [Block.of(slot, [copy words])]
   if words.size >= 2 {
-    half = line_width(words) / 2.0
+    half = (line_width(words) - sign.word_gap) / 2.0  // The break takes the place of one gap.
     var split = 1, width = line_width(words[..1])
     while split + 1 < words.size {
       next = line_width(words[split..split + 1]) + sign.word_gap
