@@ -29,3 +29,7 @@ test "the seed alone makes two different shops, and eight boasts that can be pai
     expect not spell(text).is_empty()
   }
 }
+
+test "the seed doesn't give Pike & Sons a rival of the same name" {
+  expect quarrel(32, Wish { name: "Pike & Sons" }, Wish {}).brown.name != "PIKE & SONS"
+}
