@@ -33,3 +33,11 @@ test "the seed alone makes two different shops, and eight boasts that can be pai
 test "the seed doesn't give Pike & Sons a rival of the same name" {
   expect quarrel(32, Wish { name: "Pike & Sons" }, Wish {}).brown.name != "PIKE & SONS"
 }
+
+test "a name that's given is kept, and the seed never copies it" (seed: Int, ink: Ink, like: Ink) {
+  usual = quarrel(seed, Wish {}, Wish {}).shop(like).name
+  wish = Wish { name: unicode.lower(usual).replace("'", each("'", "’")) }
+  chosen = if ink == :black { quarrel(seed, wish, Wish {}) } else { quarrel(seed, Wish {}, wish) }
+  expect spell(chosen.shop(ink).name) == spell(usual)
+  expect spell(chosen.shop(ink.rival()).name) != spell(usual)
+}
