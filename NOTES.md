@@ -16,7 +16,7 @@
 
 ## Other rules
 - Black has the left bank and boasts first. Each shop's name is painted at its source.
-- If only one shop's goods are given, the other sells the same.
+- If only one shop's goods are given, the other sells the same. If only one shop's name is given, the other gets a different one.
 - The two cries at the mouth count as boasts, and are the biggest. They don't shove the boundary, which runs down through the exclamation mark and leaves the sheet in the middle.
 - Long goods make the first two boasts smaller. A name is never under 5 mm tall, and a blank one is refused.
 - Letters under 8 mm have no drop shadow, and a sign has flourishes only where there's room.

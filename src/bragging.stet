@@ -101,20 +101,28 @@ fn pick<T: Copy>(edit rng: Rng, choices: [T]) -> T {
 
 fn tidy(text: Str) -> Text { unicode.upper(unicode.words(text).join(" ")) }
 
-fn choose_shop(wish: Wish, form: (Text, Text), surname: Str, usual_goods: Str) -> Shop {
-  (before, after) = form
-  Shop {
-    name: tidy(wish.name else "{before}{surname}{after}"),
-    goods: tidy(wish.goods else usual_goods),
-  }
+fn Wish.is_named(self, name: Str) -> Bool {
+  @name is some(given) and tidy(given).replace("’", "'") == name
+}
+
+// A name for each shop, black's first, that isn't the one that its rival was given.
+fn choose_names(edit rng: Rng, black_wish: Wish, brown_wish: Wish) -> List<Text> {
+  owners = rng.sample(surnames, 2)
+  forms = rng.sample(shop_forms, 2)
+  names = List.filled_by(2, i => "{forms[i].0}{owners[i]}{forms[i].1}")
+  is_taken = brown_wish.is_named(names[0]) or black_wish.is_named(names[1])
+  if is_taken { names.reversed() } else { names }
+}
+
+fn choose_shop(wish: Wish, usual_name: Str, usual_goods: Str) -> Shop {
+  Shop { name: tidy(wish.name else usual_name), goods: tidy(wish.goods else usual_goods) }
 }
 
 pub fn Quarrel.choose(edit rng: Rng, black_wish: Wish, brown_wish: Wish) -> Quarrel {
   usual_goods = pick(edit rng, Trade.all).goods
-  owners = rng.sample(surnames, 2)
-  forms = rng.sample(shop_forms, 2)
-  black = choose_shop(black_wish, forms[0], owners[0], brown_wish.goods else usual_goods)
-  brown = choose_shop(brown_wish, forms[1], owners[1], black.goods)
+  names = choose_names(edit rng, black_wish, brown_wish)
+  black = choose_shop(black_wish, names[0], brown_wish.goods else usual_goods)
+  brown = choose_shop(brown_wish, names[1], black.goods)
 
   var opening = pick(edit rng, openings), comeback = pick(edit rng, comebacks)
   if black.goods == brown.goods
