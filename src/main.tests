@@ -12,6 +12,11 @@ test "a character that can't be painted is named" with scenarios {
   expect_refusal("--brown-sells 魚", "the sign painter has no letter for '魚' (U+9B5A)")
 }
 
+test "a letter whose accent can't be painted is named whole" with scenarios {
+  expect_refusal("--black Việt", "the sign painter has no letter for 'Ệ' (U+1EC6)")
+  expect_refusal("--black Dvořák", "the sign painter has no letter for 'Ř' (U+0158)")
+}
+
 test "words that would be unreadable are refused" with scenarios {
   long = "M".repeat(40)
   match each(0..4) {
