@@ -28,3 +28,18 @@ test "a character with no skeleton is refused, and not dropped" {
   // Its two accents would be painted on each other.
   expect spell("ế") fails Unpaintable { .. }
 }
+
+test "a refusal names the capital that was typed, and not a part of it" {
+  for (first, last) in [(0xC0, 0x24F), (0x370, 0x4FF), (0x1E00, 0x1EFF)] {
+    for code in first..=last {
+      letter = unicode.nfc("{Char.of(u32(code)) else panic("these are all characters")}")
+      if unicode.upper(letter) != letter or letter.char_count() != 1 { continue }
+      for word in [letter, "A{letter}É", unicode.nfd(letter)] {
+        _ = spell(word) catch Unpaintable(missing) {
+          expect "{missing.character}" == letter
+          continue
+        }
+      }
+    }
+  }
+}
