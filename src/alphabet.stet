@@ -156,19 +156,21 @@ pub type Unpaintable { pub character: Char }
 // A word's letters, as capitals.
 fn glyphs(word: Str) -> Word {
   var found = List<Glyph>(), has_room_for_accent = false
-  for character in unicode.nfd(unicode.upper(word)).replace("’", "'").chars {
-    if recipe(character) is some(steps) {
-      var glyph = Glyph { lines: [], serifs: [] }
-      glyph.follow(steps, at(0.0, 0.0))
-      found.push(glyph)
-      has_room_for_accent = true
-    } else if accent_recipe(character) is some(steps) and has_room_for_accent {
-      has_room_for_accent = false
-      edit letter = found[found.size - 1]
-      (left, right) = letter.span()
-      letter.follow(steps, at((left + right) / 2.0, 0.0))
-    } else {
-      fail Unpaintable { character }
+  for character in unicode.nfc(unicode.upper(word)).replace("’", "'").chars {
+    for piece in unicode.nfd("{character}").chars {
+      if recipe(piece) is some(steps) {
+        var glyph = Glyph { lines: [], serifs: [] }
+        glyph.follow(steps, at(0.0, 0.0))
+        found.push(glyph)
+        has_room_for_accent = true
+      } else if accent_recipe(piece) is some(steps) and has_room_for_accent {
+        has_room_for_accent = false
+        edit letter = found[found.size - 1]
+        (left, right) = letter.span()
+        letter.follow(steps, at((left + right) / 2.0, 0.0))
+      } else {
+        fail Unpaintable { character }
+      }
     }
   }
 
