@@ -33,6 +33,13 @@ test "words that would be unreadable are refused" with scenarios {
   }
 }
 
+test "goods that only black was given are blamed on black" with scenarios {
+  expect_refusal(
+    "--black-sells Donaudampfschifffahrtsgesellschaft",
+    "what the black shop sells is too long to paint readably",
+  )
+}
+
 test "a blank name is refused" with scenarios {
   scenarios.run(main, autostart: false, () => {
     refused = run_command("--black=")
