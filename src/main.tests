@@ -40,6 +40,22 @@ test "goods that only black was given are blamed on black" with scenarios {
   )
 }
 
+test "a refusal blames the one option that's too long, whatever else is given" with scenarios {
+  options = [
+    ("--black", "the black shop's name"),
+    ("--brown", "the brown shop's name"),
+    ("--black-sells", "what the black shop sells"),
+    ("--brown-sells", "what the brown shop sells"),
+  ]
+  (culprit, blamed) = each(options)
+  var arguments = "--seed {each(1, 2)} {culprit} {"M".repeat(40)}"
+  for (option, _) in options {
+    if option != culprit and each(false, true) { arguments += " {option} pies" }
+  }
+
+  expect_refusal(arguments, "{blamed} is too long to paint readably")
+}
+
 test "a blank name is refused" with scenarios {
   scenarios.run(main, autostart: false, () => {
     refused = run_command("--black=")
