@@ -33,6 +33,12 @@ Options is cli.Cli {
   out as "-o --out FILE"
 }
 
+// The shop whose option set an ink's goods. One that was given none sells the same as its rival.
+fn Options.source_of_goods(self, ink: Ink) -> Ink {
+  goods = if ink == :black { @black_sells } else { @brown_sells }
+  if goods is none { ink.rival() } else { ink }
+}
+
 // With no ports, nothing but the options can change the drawing.
 fn page(options: Options) -> Text uses nothing {
   var rng = random.new(options.seed)
@@ -53,7 +59,7 @@ fn main() -> u8 {
       Unpaintable(missing) => "the sign painter has no letter for '{missing.character}' (U+{Int(missing.character).hex(4).upper_ascii()})"
       Refusal(:name_too_long(ink)) => "the {ink.name} shop's name is too long to paint readably"
       Refusal(:goods_too_long(ink)) =>
-        "what the {ink.name} shop sells is too long to paint readably"
+        "what the {options.source_of_goods(ink).name} shop sells is too long to paint readably"
     }
 
     return io.report(2, "two-rivers: {system.unquoted_line(message)}")
