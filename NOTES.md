@@ -1,9 +1,10 @@
 # Notes
 
 ## Open questions
-- The spec doesn't say what "half the water" measures. Here it's the area between a river's bank and the boundary, and not the ink that it uses.
-- Nor does it say what makes a boast "bigger". Here its letters are taller and wider, so a short boast may cover less paper than the long one before it.
+- The spec doesn't say what "half the water" measures. Here it's the area between a river's bank and the boundary, and not the ink that it uses. By length of line, black draws about 47% to 51% of a sheet.
+- Nor does it say what makes a boast "bigger". Here its letters are taller and wider, so a short boast may cover less paper than the long one before it. That happens on about three sheets in four, as with BESTER after SIMPLY THE BEST in seed 14. Should each cover more paper too? The answers would then have to be longer, or the long boasts smaller.
 - The "exact silhouette" can't be exact if the inks never touch. Each layer's outline runs a steady 1 mm outside its rival's, and is open at the top and bottom, where the water flows in and out.
+- Is a boast "readable" if a current runs through its letters? Here a few do, and under about 8 mm one can make an O look like an Ø. The alternative is to break a current where it meets a letter.
 
 ## Rules that must always hold
 1. The two inks never touch or cross, even in the tightest curl.

@@ -22,9 +22,9 @@ nothing in those but unfilled paths, in an order that keeps the pen's travel sho
 one pen's layer alone.
 
 Names and goods are painted in capitals. They may use A to Z, digits, `& ! ? . , : ' - + / % $ £ *`
-and one common accent on a letter, and can run to about 45 characters if they can break into two
-lines. Any other character, or words too long to read, is refused with exit code 2. The code is 3
-if the drawing can't be written.
+and one accent on a letter, like those of `à é ô ñ ü å ç`. They can run to about 45 characters on two
+lines, but break only at a space, so one word can have about 25. Any other character, or words too
+long to read, is refused with exit code 2. The code is 3 if the drawing can't be written.
 
 ## How it's drawn
 
@@ -42,12 +42,15 @@ it all together.
   pass it, and that the SVG holds the same strokes, is only tested.
 - **No sign loses a word.** It's proved that the layout gives each name and each boast a sign in its
   own river's ink, whose lines have all of its words in order. The proof starts from the words as
-  `alphabet.spell` gives them, and stops at the layout. Spelling them, painting them and refusing
-  only words that are too long are tested.
+  `alphabet.spell` gives them, and stops at the layout. Making boasts from the options, spelling
+  them, painting them and refusing only words that are too long are tested.
 - **Every boast is bigger than the last.** It's proved that each boast's sign is set in capitals a
   tenth taller than the last (over 1.099 times), and that none is under 6.5 mm. That they're painted
   at those heights, and that the letters also get wider, is only tested.
 - **Putting the strokes in order for the pen loses none and repeats none.** This is proved.
+- **Small print keeps off the shore.** This is checked on every run, at the ends of each move of the
+  pen, and it's proved that every arm's print has passed the check. That each arm finds words that
+  pass it is only tested.
 - **Every stroke is on the sheet.** This is checked on every run.
 - **The same options give the same drawing.** The compiler checks that drawing uses no clock, file
   or other outside input, and a script compares two runs.
@@ -59,6 +62,7 @@ The rest is only tested:
 | test/words.stet, on five finished sheets | The names, the boasts and the small print can be read back from their own pen's strokes, letter for letter. The signs' heights are right to 4%, and the boasts grow. The flourishes are there, and the inks share the last mark. |
 | test/sheet.py, on four finished sheets | Each layer has only pen strokes, in its own colour, and alone outlines its rival. The inks are apart. Each river has half the water, to 0.1% of the whole. The six lobes take turns, each reaches further and leaves less room than the last, and each has an eddy. |
 | test/layout_rules.stet, on generated layouts | The sizes, the shoves and the water again. Lettering, flourishes and small print keep clear of the shore. |
+| src/sign.tests, on every pair of characters | A sign's letters don't touch, even at their smallest and most squeezed. |
 | src/specimen.txt | The shape of every character, which was checked by eye. |
 
 The reader in test/reader.stet is told where each line runs and how big it is, and knows the
