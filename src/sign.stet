@@ -133,7 +133,7 @@ fn Sign.blank(self) -> Grid {
 }
 
 // Each glyph, and where it goes.
-fn Sign.letters(self) -> List<(Glyph, Setting)> {
+pub fn Sign.letters(self) -> List<(Glyph, Setting)> {
   var letters = List<(Glyph, Setting)>()
   unit = @cap_height * @stretch
   for row, words in @lines {

@@ -1,5 +1,5 @@
-// Plots one layer of an SVG file on imaginary paper.
-import /src/geometry { Vec, at, distance_to_step }
+// Plots strokes on imaginary paper.
+import /src/geometry { Curve, Vec, at, distance_to_step }
 import /src/grid { Frame, Grid }
 import /src/plot { Ink }
 
@@ -8,27 +8,41 @@ const reach = 0.3
 
 pub type Paper { distances: Grid }
 
+// The piece of paper between the spots `low` and `high`.
+pub fn Paper.scrap(low: Vec, high: Vec, strokes: [Curve]) -> Paper {
+  var distances = Grid.of(Frame.covering(low, high, 0.0625), _ => reach)
+  for stroke in strokes {
+    for i in 1..stroke.size {
+      (from, to) = (stroke[i - 1], stroke[i])
+      distances.rework(from.min(to) - reach, from.max(to) + reach, (spot, least) => {
+        min(least, distance_to_step(spot, from, to))
+      })
+    }
+  }
+
+  Paper { distances }
+}
+
+// A whole sheet, with one layer of an SVG file on it.
 pub fn Paper.of(svg: Str, ink: Ink) -> Paper {
   layer = svg.cut_text("<g id=\"{ink}\"").1 else panic("a layer is missing")
-  var distances = Grid.of(Frame.covering(at(0.0, 0.0), at(297.0, 420.0), 0.0625), _ => reach)
+  var strokes = List<Curve>()
   for line in layer.cut_text("</g>").0.lines() {
     steps = line.strip_prefix(`<path d="M`) else continue
     numbers = steps.trim_suffix(`"/>`)
       .replace("l", " ")
       .words()
       .map(word => (word.to_float() else panic("a path is misspelled")) / 100.0)
-    var pen = at(numbers[0], numbers[1])
-    for step in numbers[2..].chunks(2) {
-      (from, to) = (pen, pen + at(step[0], step[1]))
-      distances.rework(from.min(to) - reach, from.max(to) + reach, (spot, least) => {
-        min(least, distance_to_step(spot, from, to))
-      })
-
-      pen = to
+    var pen = at(0.0, 0.0), stroke = List<Vec>()
+    for step in numbers.chunks(2) {
+      pen += at(step[0], step[1])
+      stroke.push(pen)
     }
+
+    strokes.push(stroke)
   }
 
-  Paper { distances }
+  Paper.scrap(at(0.0, 0.0), at(297.0, 420.0), strokes)
 }
 
 // How far a spot is from the middle of the nearest stroke.

@@ -26,6 +26,18 @@ for ink in black brown; do
 done > layers.paths
 cmp both.paths layers.paths
 
+# Saving prints nothing, and brown alone is exactly the brown layer of a sheet that's full of holes.
+save_oxford() {
+  expect_exit 0 --seed 3 --black "Good Food Co-op of Old Oxford Road" \
+    --brown "Collocott & O'Connor Chocolate Co." \
+    --black-sells "cocoa, coffee and chocolate croissants" "$@"
+  if [ -s out ] || [ -s err ]; then echo "saving printed something"; exit 1; fi
+}
+save_oxford -o oxford.svg
+save_oxford --layer brown -o brown.svg
+grep '<path' brown.svg > brown.paths
+sed -n '/<g id="brown"/,$p' oxford.svg | grep '<path' | cmp - brown.paths
+
 # About the longest argument that a system will pass is refused, and leaves the saved drawing alone.
 long=$(yes 'fish' | head -n 25000 | tr '\n' ' ')
 expect_exit 2 --black-sells "$long" --out saved.svg

@@ -5,6 +5,7 @@ import /src/geometry { at }
 import /src/last_mark
 import /src/plot { Ink }
 import /src/sign { Sign }
+import ./holes { hole_faults }
 import ./order { Order, Plan }
 import ./paper { Paper }
 import ./reader { read_sign, read_small_print }
@@ -23,6 +24,22 @@ const orders: List<Order> = [
     black_sells: "second-hand penny farthing bicycles & more",
     brown: "Sphinx of Black Quartz, Judge My Vow 0123456789",
     brown_sells: "jackdaws love my big sphinx of quartz: niño, ça + å",
+  },
+
+  // These have many holes, and currents that head straight for them.
+  Order {
+    seed: 3,
+    black: "Good Food Co-op of Old Oxford Road",
+    black_sells: "cocoa, coffee and chocolate croissants",
+    brown: "Collocott & O'Connor Chocolate Co.",
+  },
+  Order { seed: 14 },
+  Order { seed: 5, black: "Böhm & Röder", black_sells: "books", brown: "Côte d'Or" },
+  Order {
+    seed: 7,
+    black: "Bob's 80 Broad Road Bazaar",
+    black_sells: "doorknobs",
+    brown: "Dora's 690 Quay Parade Depot",
   },
 ]
 
@@ -69,7 +86,7 @@ fn holds_last_mark(paper: Paper) -> Bool {
 
 pub fn faults_in(svg: Str, plan: Plan) -> List<Text> {
   papers = Ink.all.map(ink => Paper.of(svg, ink))
-  var faults = sign_faults(plan, papers)
+  var faults = sign_faults(plan, papers) + hole_faults(plan, papers)
   for shown in plan.layout.names + plan.layout.boasts {
     if not has_flourishes(papers[Int(shown.ink)], shown, plan.layout.course.swell) {
       faults.push("a flourish is missing {shown.middle_y.to_fixed(0)} mm down")
