@@ -4,7 +4,7 @@
 import math { tau }
 import random { Rng }
 import ./course { Course, mouth_y, push, sheet_size, source_y }
-import ./geometry { Curve, Vec, at, distance_to_step, ease, mix, resampled, whole }
+import ./geometry { Curve, Vec, at, ease, mix, resampled, whole }
 import ./grid { Frame, Grid }
 import ./last_mark
 import ./plot { Ink }
@@ -27,42 +27,6 @@ const near = 7.0
 
 fn water_frame(cell: F64) -> Frame {
   Frame.covering(at(0.0, source_y), at(sheet_size.x, mouth_y), cell)
-}
-
-// The distance to the nearest of some curves, up to `near`.
-fn distances(curves: [Curve]) -> Grid {
-  var grid = Grid.of(water_frame(0.4), _ => near)
-  for curve in curves {
-    for i in 1..curve.size {
-      (from, to) = (curve[i - 1], curve[i])
-      grid.rework(
-        from.min(to) - near,
-        from.max(to) + near,
-        (spot, least) => min(least, distance_to_step(spot, from, to)),
-      )
-    }
-  }
-
-  grid
-}
-
-// The same for the boundary, but negative in brown water: past an odd number of crossings.
-fn signed_distances(boundary: Curve) -> Grid {
-  var grid = distances([boundary])
-  frame = grid.frame
-  for row in 0..frame.rows {
-    y = frame.spot(0, row).y.clamp(source_y + 1e-6, mouth_y - 1e-6)
-    for i in 1..boundary.size {
-      (from, to) = (boundary[i - 1], boundary[i])
-      if (from.y <= y) == (to.y <= y) { continue }
-      x = mix(from.x, to.x, (y - from.y) / (to.y - from.y))
-      for column in whole(x / frame.cell) + 1..frame.columns {
-        grid.values[row * frame.columns + column] *= -1.0
-      }
-    }
-  }
-
-  grid
 }
 
 // About the distance to a curve, but without the creases that a true distance has halfway between
@@ -106,11 +70,13 @@ pub data Water {
 
 // The currents turn back before they reach any small print, and part around the last mark.
 pub fn Water.of(river: Course, prints: [Print], edit rng: Rng) -> Water {
-  offshore = signed_distances(river.boundary)
+  offshore = Grid.signed_distances(water_frame(0.4), river.boundary, near)
   soft = soft_distances(river.boundary)
-  from_print = Ink.all.map(
-    ink => distances(prints.filter(print => print.ink == ink).map(print => print.track))
-  )
+  from_print = Ink.all.map(ink => {
+    tracks = prints.filter(print => print.ink == ink).map(print => print.track)
+    Grid.distances(water_frame(0.4), tracks, near)
+  })
+
   ripples = choose_ripples(edit rng)
   flow = Grid.of(water_frame(0.4), spot => {
     signed = offshore.sample(spot)

@@ -1,6 +1,6 @@
 // A number at every spot of a rectangle, kept at the corners of square cells.
 import parallel
-import ./geometry { Vec, at, mix, whole }
+import ./geometry { Curve, Vec, at, distance_to_step, mix, whole }
 
 pub data Frame { origin: Vec, cell: F64, columns: Size, rows: Size }
   where columns >= 2 and rows >= 2
@@ -54,6 +54,43 @@ pub fn Grid.rework(edit self, low: Vec, high: Vec, change: fn(Vec, F64) -> F64) 
   }
 }
 
+// The distance to the nearest of some curves, up to `reach`.
+pub fn Grid.distances(frame: Frame, curves: [Curve], reach: F64) -> Grid {
+  var grid = Grid.of(frame, _ => reach)
+  for curve in curves {
+    for i in 1..curve.size {
+      (from, to) = (curve[i - 1], curve[i])
+      grid.rework(
+        from.min(to) - at(reach, reach),
+        from.max(to) + at(reach, reach),
+        (spot, least) => min(least, distance_to_step(spot, from, to)),
+      )
+    }
+  }
+
+  grid
+}
+
+// The same for one curve, but negative past an odd number of crossings from the left. That's inside
+// a loop, or to the right of a curve that runs from the top of the frame to its bottom.
+pub fn Grid.signed_distances(frame: Frame, curve: Curve, reach: F64) -> Grid {
+  var grid = Grid.distances(frame, [curve], reach)
+  (top, bottom) = (frame.origin.y, frame.spot(0, frame.rows - 1).y)
+  for row in 0..frame.rows {
+    y = frame.spot(0, row).y.clamp(top + 1e-6, bottom - 1e-6)
+    for i in 1..curve.size {
+      (from, to) = (curve[i - 1], curve[i])
+      if (from.y <= y) == (to.y <= y) { continue }
+      x = mix(from.x, to.x, (y - from.y) / (to.y - from.y))
+      for column in whole((x - frame.origin.x) / frame.cell) + 1..frame.columns {
+        grid.values[row * frame.columns + column] *= -1.0
+      }
+    }
+  }
+
+  grid
+}
+
 // Each value becomes the mean of those within `reach` steps of it, across or else down the grid.
 // Values beyond the frame count as 0.
 fn Grid.smeared(self, reach: Size, is_down: Bool) -> Grid {
@@ -93,6 +130,12 @@ test "reworking changes the values in a box, which may hang over the edge" {
   var grid = ramp()
   grid.rework(at(-9.0, 1.2), at(2.0, 9.0), (_, _) => 0.0)
   expect grid.values.count(value => value == 0.0) == 3 * 4
+}
+
+test "a signed distance is negative inside a loop, and stops at its reach" {
+  square: Curve = [at(3.0, 3.0), at(7.0, 3.0), at(7.0, 7.0), at(3.0, 7.0), at(3.0, 3.0)]
+  grid = Grid.signed_distances(Frame.covering(at(1.0, 1.0), at(9.0, 9.0), 0.5), square, 1.5)
+  expect [1.0, 2.5, 4.0, 5.0, 8.0].map(x => grid.sample(at(x, 5.0))) == [1.5, 0.5, -1.0, -1.5, 1.0]
 }
 
 test "blurring spreads a value out to the radius, and loses none of it" {
