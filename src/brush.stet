@@ -15,7 +15,7 @@ pub table face(ink: Ink) -> Face {
 
 // These are in the alphabet's units, and each is half of a width.
 const fat = 13.5
-const hairline = 4.8
+pub const hairline = 4.8
 const ball = 12.0
 const slab_height = 7.5
 const beak = at(7.0, 17.0)

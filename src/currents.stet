@@ -8,6 +8,7 @@ import ./geometry { Curve, Vec, at, ease, mix, resampled, whole }
 import ./grid { Frame, Grid }
 import ./last_mark
 import ./plot { Ink }
+import ./pool { Pool, settle }
 import ./small_print { Print }
 
 pub const line_count = 32  // in each river
@@ -109,7 +110,7 @@ pub fn far_shore(river: Course, ink: Ink) -> List<Curve> {
 }
 
 // Levels the water under some lettering. Most currents then swerve around the letters, hugging
-// their outlines, and the few that still run through them leave the counters clear.
+// their outlines, though a few still run through them.
 pub fn Water.make_way(edit self, is_lettered: pure fn(Vec) -> Bool) {
   frame = @flow.frame
   cover = Grid.of(frame, spot => if is_lettered(spot) { 1.0 } else { 0.0 })
@@ -134,9 +135,15 @@ pub fn Water.headroom(self, spot: Vec) -> F64 {
   (@offshore.sample(spot).abs() - shore_width) / tight_spacing
 }
 
-// The stream function, finely enough to trace, with `relief` added to its height.
-pub fn Water.surface(self, relief: pure fn(Vec) -> F64) -> Grid {
-  Grid.of(water_frame(0.125), spot => {
+// The stream function, finely enough to trace, with `pools` levelled and `relief` added on top.
+pub fn Water.surface(self, pools: [Pool], relief: pure fn(Vec) -> F64) -> Grid {
+  // The last line is the bank, and the land beyond is flat.
+  var open_water = Grid.of(water_frame(0.125), spot => {
+    min(shore_height + @flow.sample(spot), F64(line_count) + 0.5)
+  })
+
+  settle(edit open_water, pools)
+  Grid.of(open_water.frame, spot => {
     signed = @offshore.sample(spot)
     distance = signed.abs()
     height = if distance < shore_gap {
@@ -144,8 +151,7 @@ pub fn Water.surface(self, relief: pure fn(Vec) -> F64) -> Grid {
     } else if distance < shore_width {
       1.0 + (distance - shore_gap) / tight_spacing
     } else {
-      // The last line is the bank, and the land beyond is flat.
-      min(shore_height + @flow.sample(spot), F64(line_count) + 0.5) + relief(spot)
+      open_water.sample(spot) + relief(spot)
     }
 
     height.copysign(signed)

@@ -14,7 +14,7 @@ fn straight_water() -> Water {
 
 test "the surface rises from the boundary to each bank, whatever is raised beside the shore" {
   set_time_limit(120s)
-  surface = straight_water().surface(spot => if spot.y > 200.0 { 9.0 } else { 0.0 })
+  surface = straight_water().surface([], spot => if spot.y > 200.0 { 9.0 } else { 0.0 })
   for y in [100.0, 300.0] {
     expect surface.sample(at(middle - 0.5, y)).is_near(1.0, 1e-3)
     expect surface.sample(at(middle + 0.5, y)).is_near(-1.0, 1e-3)

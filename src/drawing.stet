@@ -1,4 +1,5 @@
 // Puts a whole drawing together.
+import parallel
 import random { Rng }
 import ./bragging { Quarrel }
 import ./contour { contours }
@@ -9,6 +10,7 @@ import ./last_mark
 import ./layout { Layout }
 import ./pen_order { ordered }
 import ./plot { Ink, Plot, Point, Stroke }
+import ./pool { Pool }
 import ./relief { Relief }
 import ./small_print { small_print }
 
@@ -33,10 +35,13 @@ pub fn draw(quarrel: Quarrel, edit rng: Rng) -> Plot {
   ornaments = signs.map(shown => shown.ornament(river.swell))
   mark = Relief { paint: last_mark.paint(), shadow_length: 2.0, swell: river.swell }
   prints = small_print(quarrel, river, edit rng)
+  pools = parallel.filled_by(signs.size, i => {
+    lettering[i].holes().map(rim => Pool { rim, wall: signs[i].thinnest_stroke() })
+  })
 
   var water = Water.of(river, prints, edit rng)
   water.make_way(spot => lettering.any(letters => letters.covers(spot)))
-  surface = water.surface(spot => {
+  surface = water.surface(pools.flat_map(in_sign => in_sign), spot => {
     lettering.sum(letters => letters.height(spot))
       + ornaments.sum(ornament => ornament.height(spot))
       + min(mark.height(spot), water.headroom(spot))

@@ -38,6 +38,13 @@ pub fn length(curve: [Vec]) -> F64 {
   total
 }
 
+// The area inside a loop, which is negative if the loop runs anticlockwise.
+pub fn signed_area(curve: [Vec]) -> F64 {
+  var total = 0.0
+  for i in 1..curve.size { total += curve[i - 1].cross(curve[i]) }
+  total / 2.0
+}
+
 // Drops the points that the curve can do without, and strays no further than `tolerance` from them.
 pub fn simplified(curve: [Vec], tolerance: F64) -> Curve {
   require curve.size >= 2

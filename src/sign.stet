@@ -83,6 +83,8 @@ pub data Sign {
 
 pub fn Sign.height(self) -> F64 { block_height(@lines) * @cap_height }
 
+pub fn Sign.thinnest_stroke(self) -> F64 { 2.0 * brush.hairline * @cap_height / 100.0 }
+
 fn Sign.line_length(self, words: [Word]) -> F64 { line_width(words) * @cap_height * @stretch }
 
 // The height of the swash under the lettering, and the gap above it. A cramped sign has neither.
@@ -123,7 +125,7 @@ pub fn Sign.flourishes(self) -> List<Dab> {
   dabs
 }
 
-fn Sign.blank(self) -> Grid {
+pub fn Sign.blank(self) -> Grid {
   margin = at(
     0.3 * @cap_height + 3.0,
     @height() / 2.0 + min(@headroom, 0.3 * @cap_height) + 0.4 * @cap_height + 3.0,

@@ -15,13 +15,15 @@ import ./paper { Paper }
 
 const cell = 0.125
 
-fn frame_around(low: Vec, high: Vec) -> Frame {
-  Frame.covering((low - 1.0).map(x => x.floor()), high + 1.0, cell)
+// Its cells line up with a grid that has a corner at `anchor`. On other cells than the program's,
+// the sharp tip of a shadow would be traced differently.
+fn frame_around(low: Vec, high: Vec, anchor: Vec) -> Frame {
+  Frame.covering(anchor + (low - anchor - 1.0).map(x => x.floor()), high + 1.0, cell)
 }
 
-fn alone(glyph: Glyph, setting: Setting) -> Relief {
-  size = setting.cap_height
-  frame = frame_around(setting.origin - at(0.5, 1.4) * size, setting.origin + at(1.6, 0.4) * size)
+fn alone(glyph: Glyph, setting: Setting, anchor: Vec) -> Relief {
+  (origin, size) = (setting.origin, setting.cap_height)
+  frame = frame_around(origin - at(0.5, 1.4) * size, origin + at(1.6, 0.4) * size, anchor)
   var paint = Grid.of(frame, _ => -brush.reach)
   paint_glyph(edit paint, glyph, setting)
   shadow_length = if size < 8.0 { 0.0 } else { 0.2 + 0.065 * size }
@@ -55,7 +57,8 @@ fn enclosed(paint: Grid) -> List<List<Vec>> {
 fn becalmed(character: Relief, hole: [Vec], level: F64, drop: pure fn(F64) -> Vec) -> Paper {
   var low = hole[0], high = hole[0]
   for spot in hole { (low, high) = (low.min(spot), high.max(spot)) }
-  surface = Grid.of(frame_around(low, high), spot => level + character.height(spot - drop(spot.x)))
+  frame = frame_around(low, high, at(0.0, 0.0))
+  surface = Grid.of(frame, spot => level + character.height(spot - drop(spot.x)))
   curves = contours(surface).map(line => line.curve)
   Paper.scrap(low - cell, high + cell, curves.filter(curve => length(curve) >= 0.5))
 }
@@ -71,8 +74,9 @@ const levels = List.filled_by(10, i => 0.5 + 0.099 * F64(i))
 
 // For each character of a sign, whether all of its holes are as they should be.
 pub fn are_holes_clear(paper: Paper, shown: Sign, swell: Swell) -> List<Bool> {
+  anchor = shown.blank().frame.origin
   parallel.map(shown.letters(), ((glyph, setting)) => {
-    character = alone(glyph, setting)
+    character = alone(glyph, setting, anchor)
     enclosed(character.paint).all(patch => {
       hole = patch.map(spot => spot + at(0.0, swell.drop(at(spot.x, shown.middle_y))))
       levels.any(level => {
