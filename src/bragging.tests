@@ -41,3 +41,13 @@ test "a name that's given is kept, and the seed never copies it" (seed: Int, ink
   expect spell(chosen.shop(ink).name) == spell(usual)
   expect spell(chosen.shop(ink.rival()).name) != spell(usual)
 }
+
+test "seeds 14 and 7 keep their words" {
+  brook = quarrel(14, Wish {}, Wish {})
+  expect brook.black.name == "THE BROOK SISTERS"
+  expect brook.boasts[4..6] == ["SIMPLY THE BEST", "BESTER"]
+
+  bob = Wish { name: "Bob's 80 Broad Road Bazaar", goods: "doorknobs" }
+  digits = quarrel(7, bob, Wish { name: "Dora's 690 Quay Parade Depot" })
+  expect digits.boasts[0] == "NICE DOORKNOBS"
+}

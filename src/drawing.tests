@@ -13,7 +13,7 @@ test "every current line of both rivers runs unbroken from the source to the mou
   expect drawn.brown.count(runs_the_whole_way) == currents.line_count + 3
 }
 
-test "no current slashes the second O of OXFORD" {
+test "no current slashes the second O of OXFORD, or stops short to miss it" {
   set_time_limit(300s)
   var rng = random.new(3)
   quarrel = Quarrel.choose(
@@ -25,12 +25,16 @@ test "no current slashes the second O of OXFORD" {
     bragging.Wish { name: "Collocott & O'Connor Chocolate Co." },
   )
 
+  drawn = draw(quarrel, edit rng)
+
   // The hole is about 2 mm wide, and a letter this small has no shadow.
   centre = at(82.9, 26.3)
-  slashes = draw(quarrel, edit rng).black.count(line => {
+  slashes = drawn.black.count(line => {
     curve = line.map(stop => at(F64(stop.x), F64(stop.y)) / F64(plot.units_per_mm))
     resampled(curve, 0.2).any(spot => (spot - centre).length() < 0.7)
   })
 
   expect slashes == 0
+  expect drawn.black.count(runs_the_whole_way) == currents.line_count + 3
+  expect drawn.brown.count(runs_the_whole_way) == currents.line_count + 3
 }

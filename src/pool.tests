@@ -15,6 +15,27 @@ fn lone(character: Char, ink: Ink, cap_height: F64, stretch: F64) -> Sign {
   Sign { ink, lines, cap_height, stretch, left: -cap_height, right: cap_height, middle_y: 0.0 }
 }
 
+test "a pool is level, and the water beyond its wall is as it was" {
+  rim = List.filled_by(61, i => heading(tau * F64(i) / 60.0) * 2.0)
+  slope = Grid.of(Frame.covering(at(-5.0, -5.0), at(5.0, 5.0), 0.125), spot => 7.2 + spot.x)
+  var water = copy slope
+  settle(edit water, [Pool { rim, wall: 1.0 }])
+  for spot in rim {
+    expect water.sample(spot * 0.3) == 7.5 and water.sample(spot * 0.98) == 7.5
+    expect water.sample(spot * 1.6) == slope.sample(spot * 1.6)
+  }
+}
+
+test "closed characters get pools, and open ones are left to the currents" {
+  set_time_limit(120s)
+  (ink, cap_height) = (each(Ink.all), each(5.0, 20.0))
+  pooled = "ABCDEFLOPQRTU014689&".char_list().filter(c => {
+    not lone(c, ink, cap_height, 1.0).relief(still_water).holes().is_empty()
+  })
+
+  expect pooled == "ABDOPQR04689&".char_list()
+}
+
 // Stands a sign in straight currents that are 2 mm apart, so that nearly every hole is in the way.
 fn stays_clear(shown: Sign, angle: F64) -> Bool {
   corner = at(1.0, 1.0) * shown.cap_height
