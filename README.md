@@ -30,9 +30,10 @@ long to read, is refused with exit code 2. The code is 3 if the drawing can't be
 
 The water is a height map, and the current lines are its contours (src/currents.stet). Each letter
 is a steep ridge on that map, so the lines that meet it swerve along it and bunch until they look
-solid, and its drop shadow is a gentler slope (src/relief.stet). Only the small print, and the band
-with which each pen outlines its rival's bank, are drawn apart from the map. src/drawing.stet puts
-it all together.
+solid, and its drop shadow is a gentler slope (src/relief.stet). The water in each hole of a letter
+is a level pool, which has no contours, so the currents go round it (src/pool.stet). Only the small
+print, and the band with which each pen outlines its rival's bank, are drawn apart from the map.
+src/drawing.stet puts it all together.
 
 ## What's proved, checked and tested
 
@@ -59,7 +60,10 @@ The rest is only tested:
 
 | Where | What |
 |-|-|
-| test/words.stet, on five finished sheets | The names, the boasts and the small print can be read back from their own pen's strokes, letter for letter. The signs' heights are right to 4%, and the boasts grow. The flourishes are there, and the inks share the last mark. |
+| test/words.stet, on nine finished sheets | The names, the boasts and the small print can be read back from their own pen's strokes, letter for letter. The signs' heights are right to 4%, and the boasts grow. The flourishes are there, and the inks share the last mark. |
+| test/holes.stet, on the same nine | No current, stub or speck is in a hole of any name or boast. No hole is filled in, or has lost its shadow. |
+| src/pool.tests, on every character | The same, for one character in straight currents: at its smallest in both inks, and at generated sizes and angles. The water away from a hole is left as it was. |
+| src/drawing.tests, on two sheets | Every current runs unbroken from the source to the mouth. |
 | test/sheet.py, on four finished sheets | Each layer has only pen strokes, in its own colour, and alone outlines its rival. The inks are apart. Each river has half the water, to 0.1% of the whole. The six lobes take turns, each reaches further and leaves less room than the last, and each has an eddy. |
 | test/layout_rules.stet, on generated layouts | The sizes, the shoves and the water again. Lettering, flourishes and small print keep clear of the shore. |
 | src/sign.tests, on every pair of characters | A sign's letters don't touch, even at their smallest and most squeezed. |
@@ -69,6 +73,12 @@ The reader in test/reader.stet is told where each line runs and how big it is, a
 program's own letter shapes. So it shows that the right letters are on the paper, and not that a
 person finds them easy to read. That was judged by eye, on a screen. No drawing has been put through
 a real plotter.
+
+That the holes are clear isn't proved, or checked on every run. test/holes.stet paints each character
+alone, and floods the paper to find its holes, which isn't how the program finds them. In each hole,
+the strokes on the sheet must match those that the character would have in still water, to about
+0.2 mm. It uses the program's own brush and relief for that, so it doesn't judge the shape of an
+outline or a shadow.
 
 ## Sweeps
 
