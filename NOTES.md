@@ -1,7 +1,8 @@
 # Notes
 
 ## Open questions
-None.
+1. Should an arm of nothing but diamonds, like `heckle 1: * *`, be allowed? For now it's refused as having no words.
+2. Should `--words` leave off diamonds that I typed at the end of an arm? For now it keeps them, since they may be a rating, and leaves off only those that the program added.
 
 ## Rules that must always hold
 1. The two inks never touch or cross, even in the tightest curl.
@@ -10,18 +11,27 @@ None.
 4. Every boast is bigger than the last, and shoves the boundary nearer to the other bank. Bigger means that its letters are taller and wider. It needn't cover more paper: a short answer like BESTER is the joke.
 5. Each river ends up with half the water. That's half the area between the banks, whatever length of line each pen draws.
 6. Every mark is a stroke that a real pen can draw, and it's on the sheet.
-7. The same seed and shops give me the same drawing.
+7. The same seed, shops and script give me the same drawing. An empty script is the same as none.
 8. No current crosses the hole of any character in a name or a boast, the cries included, or leaves a stub or a speck in one. A hole is paper that one character wholly encloses. Its character's own outline and drop shadow may show in it, and it's never filled in, or robbed of its shadow, to hide a current.
+9. Every word of my script is on the sheet, readable, in its place and its ink, or I'm refused. My words are never cut, crowded or swapped for the seed's.
+10. `--words` says what the sheet says. Given back as the script, with the same seed and shops, it gives the same drawing, byte for byte.
 
 ## Other rules
 - Black has the left bank and boasts first. Each shop's name is painted at its source.
 - If only one shop's goods are given, the other sells the same. If only one shop's name is given, the other gets a different one.
 - The two cries at the mouth count as boasts, and are the biggest. They don't shove the boundary, which runs down through the exclamation mark and leaves the sheet in the middle.
-- Long goods make the first two boasts smaller. A name is never under 5 mm tall, and a blank one is refused.
+- Long words make their own boast smaller, and those before it. A name is never under 5 mm tall, and a blank one is refused.
 - Letters under 8 mm have no drop shadow, and a sign has flourishes only where there's room.
 - A sign's letters don't touch each other, though a shadow or a current may run from one to the next. Its two lines move apart if a tail could meet an accent, and its swash runs below any tails.
 - A current goes round a hole unbroken, inside the letter's paint, and never stops short in open water. It may still pass between letters, and through the open side of a C or an E.
 - Where a character's serifs meet, as a small M's can, the paper that they close off counts as a hole.
-- Small print doesn't touch the shore. Where the swell narrows an arm, that arm's letters are shorter, by at most 28%. If that isn't enough, the arm does without phrases that have a tail or an accent.
-- In each eddy, the boaster's arm holds its excuses and the rival's arm holds heckles. No phrase of small print appears twice on a sheet.
+- Small print doesn't touch the shore. Where the swell narrows an arm, that arm's letters are shorter, by at most 28%. If that isn't enough, the seed does without phrases that have a tail or an accent, and a line of mine that has one is refused.
+- In each eddy, the boaster's arm holds its excuses and the rival's arm holds heckles.
+- I may repeat myself, but the seed's small print never repeats a phrase: its own, or one from my arms or my boasts. If I've used all that it had for an arm, it says something numbered, like SEE NOTE 3 or FIB NO. 3.
+- For whatever my script leaves out, the seed chooses the same names, goods and boasts as without it, even if I've used those words too. A boast that I write gets no footnote from the seed.
+- An arm that I write holds only my words, spaced around their diamonds as I typed them, and then diamonds to fill it.
+- Any seed has room for six boasts of NO HILL TOO STEEP FOR US, two cries of ALL MINE, and DOWNHILL ONLY in every arm.
+- A refusal names the first badly written line before anything that doesn't fit. It blames a line, a name or the goods, and never words that the seed chose.
+- Goods with a character that can't be painted are refused, even if my script leaves them off the sheet.
+- `--words` and the SVG's title keep a curly apostrophe or a separate accent as I typed it. It's painted the same either way, and counts as the same phrase.
 - The SVG's title lists the shops and the boasts. Its cream background is only a style, and isn't plotted.
