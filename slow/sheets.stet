@@ -3,7 +3,8 @@
 import cli
 import exec
 import io
-import /test/order { Order, Plan }
+import /src/plan { Plan }
+import /test/order { Order }
 import /test/words { faults_in }
 
 // Sweeps a range of seeds for finished drawings that break a rule.

@@ -1,18 +1,16 @@
 // Puts a whole drawing together.
 import parallel
 import random { Rng }
-import ./bragging { Quarrel }
 import ./contour { contours }
-import ./course { Swell, push }
+import ./course { push }
 import ./currents { Water, far_shore }
 import ./geometry { Vec, length, simplified, whole }
 import ./last_mark
-import ./layout { Layout }
 import ./pen_order { ordered }
+import ./plan { Plan }
 import ./plot { Ink, Plot, Point, Stroke }
 import ./pool { Pool }
 import ./relief { Relief }
-import ./small_print { small_print }
 
 // No stroke strays further than this from the curve that it stands for.
 const tolerance = 0.02
@@ -27,14 +25,15 @@ fn point(spot: Vec) -> Point {
 
 fn stroke(curve: [Vec]) -> Stroke { simplified(curve, tolerance).map(point) }
 
-pub fn draw(quarrel: Quarrel, edit rng: Rng) -> Plot {
-  laid_out = Layout.of(quarrel, Swell.choose(edit rng))
-  river = laid_out.course
-  signs = laid_out.names + laid_out.boasts
+pub fn draw(planned: Plan, edit rng: Rng) -> Plot {
+  claim succeeds  // So --words, which stops at the plan, refuses just what drawing does.
+
+  river = planned.layout.course
+  signs = planned.layout.names + planned.layout.boasts
   lettering = signs.map(shown => shown.relief(river.swell))
   ornaments = signs.map(shown => shown.ornament(river.swell))
   mark = Relief { paint: last_mark.paint(), shadow_length: 2.0, swell: river.swell }
-  prints = small_print(quarrel, river, edit rng)
+  prints = planned.prints
   pools = parallel.filled_by(signs.size, i => {
     lettering[i].holes().map(rim => Pool { rim, wall: signs[i].thinnest_stroke() })
   })

@@ -1,3 +1,4 @@
+import ./bragging { Quarrel }
 import ./geometry { at, resampled }
 
 fn runs_the_whole_way(line: Stroke) -> Bool { (line[0].y - line[line.size - 1].y).abs() == 40_000 }
@@ -6,7 +7,7 @@ test "every current line of both rivers runs unbroken from the source to the mou
   set_time_limit(300s)
   var rng = random.new(1)
   quarrel = Quarrel.choose(edit rng, bragging.Wish {}, bragging.Wish {})
-  drawn = draw(quarrel, edit rng)
+  drawn = draw(Plan.of(quarrel, edit rng), edit rng)
 
   // Each ink also draws three lines along its rival's bank.
   expect drawn.black.count(runs_the_whole_way) == currents.line_count + 3
@@ -25,7 +26,7 @@ test "no current slashes the second O of OXFORD, or stops short to miss it" {
     bragging.Wish { name: "Collocott & O'Connor Chocolate Co." },
   )
 
-  drawn = draw(quarrel, edit rng)
+  drawn = draw(Plan.of(quarrel, edit rng), edit rng)
 
   // The hole is about 2 mm wide, and a letter this small has no shadow.
   centre = at(82.9, 26.3)

@@ -1,4 +1,4 @@
-// The command: reads the options, and prints or saves the drawing.
+// The command: reads the options, and prints or saves the drawing or its words.
 import cli
 import io
 import random
@@ -8,6 +8,7 @@ import ./alphabet { Unpaintable }
 import ./bragging { Quarrel, Wish }
 import ./drawing
 import ./layout { Refusal }
+import ./plan { Plan }
 import ./plot { Ink }
 import ./svg
 
@@ -21,6 +22,7 @@ data Options {
   brown_sells: Words?,  // what it sells
   seed: Int = 1,        // chooses the course, the boasts, and whatever isn't given
   layer: Ink?,          // draw only this pen's layer
+  words: Bool,          // give the sheet's script, instead of the drawing
   out: cli.File?,       // save to this file, instead of printing
 }
 
@@ -47,9 +49,10 @@ fn page(options: Options) -> Text uses nothing {
     Wish { name: options.black, goods: options.black_sells },
     Wish { name: options.brown, goods: options.brown_sells },
   )
+  planned = Plan.of(quarrel, edit rng)
+  if options.words { return planned.transcript() }
   inks: List<Ink> = if options.layer is some(ink) { [ink] } else { [:black, :brown] }
-  title = "{quarrel.black.name} v. {quarrel.brown.name}: {quarrel.boasts.join(" / ")}"
-  svg.document(drawing.draw(quarrel, edit rng), inks, title)
+  svg.document(drawing.draw(planned, edit rng), inks, planned.title())
 }
 
 fn main() -> u8 {

@@ -1,10 +1,15 @@
 // These tests run the real main on a simulated machine. Whole drawings are checked in test/.
-import server/scenarios { CommandResult, run_command }
+import server/scenarios { CommandResult, read_file, run_command }
 
+// Drawing and --words refuse alike, and print and save nothing.
 fn expect_refusal(arguments: Str, message: Str) {
   scenarios.run(main, autostart: false, () => {
-    expect run_command(arguments)
-      == CommandResult { exit_code: 2, stderr: "two-rivers: {message}\n" }
+    for mode in ["", " --words", " -o saved", " --words -o saved"] {
+      expect run_command(arguments + mode)
+        == CommandResult { exit_code: 2, stderr: "two-rivers: {message}\n" }
+    }
+
+    expect read_file("saved") is none
   })
 }
 
@@ -60,5 +65,45 @@ test "a blank name is refused" with scenarios {
   scenarios.run(main, autostart: false, () => {
     refused = run_command("--black=")
     expect refused.exit_code == 2 and refused.stderr.contains("can't be blank")
+  })
+}
+
+const brook_words = """
+  # THE BROOK SISTERS v. MRS SOOT'S
+  boast 1: SHARP KNIVES
+  excuse 1: T&C * OFFER ENDS AT THE SEA
+  heckle 1: SAYS WHO? * LIES
+  boast 2: SHARPER KNIVES
+  excuse 2: NO REFUNDS * ISH * ONE PER CUSTOMER
+  heckle 2: BILGE * A LIKELY STORY
+  boast 3: SPLITS HAIRS
+  excuse 3: BUT NOT BREAD * CASH ONLY * ASSETS ARE LIQUID
+  heckle 3: CALL THAT KNIVES? * OH, DRY UP
+  boast 4: SPLITS ATOMS
+  excuse 4: STAND WELL BACK * ALL SALES SINK * WHILE TIDES LAST
+  heckle 4: A MERE TRICKLE * OUT OF THEIR DEPTH
+  boast 5: SIMPLY THE BEST
+  excuse 5: MAY CONTAIN SILT * NOT VALID UPSTREAM * VOID WHEN WET
+  heckle 5: WE TAUGHT THEM THAT * WE SAID IT FIRST * PAH
+  boast 6: BESTER
+  excuse 6: IT IS A WORD NOW * CLOSED IN DROUGHTS * SUBJECT TO CURRENT PRICES
+  heckle 6: STOP PUSHING * DRIVEL * WE HAVE SEEN THE BACK ROOM
+  boast 7: OURS
+  boast 8: MINE
+
+  """
+
+test "--words prints or saves all that the sheet says, whatever the layer" with scenarios {
+  scenarios.run(main, autostart: false, () => {
+    expect run_command("--seed 14 --words") == CommandResult { stdout: brook_words }
+    expect run_command("--seed 14 --words --layer brown") == CommandResult { stdout: brook_words }
+    expect run_command("--seed 14 --words -o words.txt") == CommandResult {}
+    expect read_file("words.txt") == brook_words
+  })
+}
+
+test "--words shows what seed 7 hides in a spiral" with scenarios {
+  scenarios.run(main, autostart: false, () => {
+    expect run_command("--seed 7 --words").stdout.contains("RUSSET & SONS OWES US MONEY")
   })
 }

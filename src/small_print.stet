@@ -14,9 +14,16 @@ const word_gap = 1.1
 // A stroke that came nearer to the boundary would touch the band of lines along it.
 const shore_clearance = 1.45
 
-// `track` is the line that the middles of the letters follow, and `squash` is the share of their
-// full height that they have.
-pub data Print { ink: Ink, text: Text, track: Curve, squash: F64, strokes: List<Curve> }
+// `text` is the words, and then the diamonds that fill the arm. `track` is the line that the
+// middles of the letters follow, and `squash` is the share of their full height that they have.
+pub data Print {
+  ink: Ink,
+  words: Text,
+  text: Text,
+  track: Curve,
+  squash: F64,
+  strokes: List<Curve>,
+}
 
 fn width(glyph: Glyph) -> F64 {
   (left, right) = glyph.span()
@@ -54,9 +61,9 @@ fn choose_phrases(opening: [Text], stock: [Text], room: F64) -> List<Text> {
   opening + chosen.reversed().map(i => stock[i])
 }
 
-// Puts diamonds between phrases, and pads the rest of the room with them.
-fn padded(phrases: [Text], room: F64) -> Text {
-  var text = phrases.join(" * ")
+// Fills the rest of the room with diamonds.
+fn padded(words: Str, room: F64) -> Text {
+  var text: Text = words
   while text_width(text + " *") <= room { text += " *" }
   text
 }
@@ -89,7 +96,7 @@ fn skeleton(glyph: Glyph) -> List<Curve> {
 // Tails and accents are drawn short, since an arm has little room above and below its letters.
 fn tucked(y: F64) -> F64 { mix(y.clamp(0.0, 100.0), y, 0.65) }
 
-fn Print.along(ink: Ink, track: Curve, text: Text, squash: F64) -> Print {
+fn Print.along(ink: Ink, track: Curve, words: Text, text: Text, squash: F64) -> Print {
   // Letters are spaced along their feet, on the inside of the curl, so that they fan out and don't
   // collide.
   feet = resampled(baseline(track), 0.05)
@@ -117,7 +124,7 @@ fn Print.along(ink: Ink, track: Curve, text: Text, squash: F64) -> Print {
     passed += word_gap
   }
 
-  Print { ink, text, track, squash, strokes }
+  Print { ink, words, text, track, squash, strokes }
 }
 
 fn Print.is_clear_of(self, boundary: [Vec]) -> Bool {
@@ -132,11 +139,12 @@ fn Print.is_clear_of(self, boundary: [Vec]) -> Bool {
 
 // A strong swell narrows an arm, so its letters are made shorter until they fit. Returns none if
 // they'd be too short to read.
-fn Print.fitted(ink: Ink, track: Curve, text: Text, river: Course) -> Print? {
+fn Print.fitted(ink: Ink, track: Curve, words: Text, river: Course) -> Print? {
   claim if succeeds and result is some(print) { print.is_clear_of(river.boundary) }
 
+  text = padded(words, length(baseline(track)))
   for percent in [100, 96, 92, 88, 84, 80, 76, 72] {
-    print = Print.along(ink, track, text, F64(percent) / 100.0)
+    print = Print.along(ink, track, words, text, F64(percent) / 100.0)
     if print.is_clear_of(river.boundary) { return print }
   }
 
@@ -160,7 +168,7 @@ fn Print.of(ink: Ink, track: Curve, opening: Str?, edit stock: List<Text>, river
       stock.filter(phrase => not (is_narrow and has_tail_or_accent(phrase))),
       room,
     )
-    print = Print.fitted(ink, track, padded(phrases, room), river) else continue
+    print = Print.fitted(ink, track, phrases.join(" * "), river) else continue
     stock.retain(phrase => not phrases.has(phrase))
     return print
   }

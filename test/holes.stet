@@ -8,9 +8,9 @@ import /src/contour { contours }
 import /src/course { Swell, still_water }
 import /src/geometry { Vec, at, length }
 import /src/grid { Frame, Grid }
+import /src/plan { Plan }
 import /src/relief { Relief }
 import /src/sign { Sign }
-import ./order { Plan }
 import ./paper { Paper }
 
 const cell = 0.125

@@ -1,9 +1,7 @@
 // Orders for drawings, and what the program should make of each.
 import random
 import /src/bragging { Quarrel, Wish }
-import /src/course { Swell }
-import /src/layout { Layout }
-import /src/small_print { Print, small_print }
+import /src/plan { Plan }
 
 // The options for one drawing.
 pub data Order {
@@ -23,9 +21,6 @@ pub fn Order.arguments(self) -> List<Text> {
   arguments
 }
 
-// What a sheet should say, and where.
-pub data Plan { quarrel: Quarrel, layout: Layout, prints: List<Print> }
-
 // Makes the program's random choices again, in the same order.
 pub fn Order.plan(self) -> Plan {
   var rng = random.new(@seed)
@@ -34,8 +29,7 @@ pub fn Order.plan(self) -> Plan {
     Wish { name: @black, goods: @black_sells },
     Wish { name: @brown, goods: @brown_sells },
   )
-  laid_out = Layout.of(quarrel, Swell.choose(edit rng))
-  Plan { quarrel, layout: laid_out, prints: small_print(quarrel, laid_out.course, edit rng) }
+  Plan.of(quarrel, edit rng)
 }
 
 // Wide and narrow words, with tails, accents, digits and punctuation.

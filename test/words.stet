@@ -3,10 +3,11 @@ import exec
 import /src/course { Swell }
 import /src/geometry { at }
 import /src/last_mark
+import /src/plan { Plan }
 import /src/plot { Ink }
 import /src/sign { Sign }
 import ./holes { hole_faults }
-import ./order { Order, Plan }
+import ./order { Order }
 import ./paper { Paper }
 import ./reader { read_sign, read_small_print }
 

@@ -1,0 +1,34 @@
+// Settles what a sheet says, and where. Whatever is refused is refused here, before any drawing.
+import random { Rng }
+import ./bragging { Quarrel }
+import ./course { Swell }
+import ./layout { Layout }
+import ./script { Place, places }
+import ./small_print { Print, small_print }
+
+// The prints are in order downstream, with each eddy's excuse before its heckle.
+pub data Plan { quarrel: Quarrel, layout: Layout, prints: List<Print> }
+
+pub fn Plan.of(take quarrel: Quarrel, edit rng: Rng) -> Plan {
+  laid_out = Layout.of(quarrel, Swell.choose(edit rng))
+  prints = small_print(quarrel, laid_out.course, edit rng)
+  Plan { quarrel, layout: laid_out, prints }
+}
+
+fn Plan.heading(self) -> Text { "{@quarrel.black.name} v. {@quarrel.brown.name}" }
+
+pub fn Plan.title(self) -> Text { "{@heading()}: {@quarrel.boasts.join(" / ")}" }
+
+fn Plan.words_at(self, place: Place) -> Text {
+  match place.part {
+    :boast => @quarrel.boasts[place.index]
+    :excuse => @prints[2 * place.index].words
+    :heckle => @prints[2 * place.index + 1].words
+  }
+}
+
+// All that the sheet says, as a script.
+pub fn Plan.transcript(self) -> Text {
+  lines = places.map(place => "{place.key()}: {@words_at(place)}\n")
+  "# {@heading()}\n{lines.join("")}"
+}
