@@ -153,6 +153,13 @@ pub fn Glyph.overhang(self) -> (F64, F64) {
 pub type Word = List<Glyph>
 pub type Unpaintable { pub character: Char }
 
+pub fn Unpaintable.message(self) -> Text {
+  "the sign painter has no letter for '{@character}' (U+{Int(@character).hex(4).upper_ascii()})"
+}
+
+// In capitals, with single spaces.
+pub fn tidy(text: Str) -> Text { unicode.upper(unicode.words(text).join(" ")) }
+
 // A word's letters, as capitals.
 fn glyphs(word: Str) -> Word {
   var found = List<Glyph>(), has_room_for_accent = false

@@ -1,7 +1,7 @@
 // The grammar of bragging. Black makes a claim and brown goes one better, three times over, and
 // then both are reduced to shouting.
 import random { Rng }
-import unicode
+import ./alphabet { tidy }
 import ./plot { Ink }
 
 // Each trade has a plain boast, the same boast bettered, a comeback, and an answer to that.
@@ -98,8 +98,6 @@ pub fn Quarrel.shop(self, ink: Ink) -> read Shop {
 fn pick<T: Copy>(edit rng: Rng, choices: [T]) -> T {
   rng.choice(choices) else panic("there's nothing to choose from")
 }
-
-fn tidy(text: Str) -> Text { unicode.upper(unicode.words(text).join(" ")) }
 
 fn Wish.is_named(self, name: Str) -> Bool {
   @name is some(given) and tidy(given).replace("’", "'") == name

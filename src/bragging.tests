@@ -1,3 +1,4 @@
+import unicode
 import ./alphabet { spell }
 
 fn quarrel(seed: Int, black: Wish, brown: Wish) -> Quarrel {

@@ -59,7 +59,7 @@ fn main() -> u8 {
   options = cli.read<Options>("two-rivers") catch e { return cli.report(e) }
   text = page(options) catch e {
     message = match e {
-      Unpaintable(missing) => "the sign painter has no letter for '{missing.character}' (U+{Int(missing.character).hex(4).upper_ascii()})"
+      Unpaintable(missing) => missing.message()
       Refusal(:name_too_long(ink)) => "the {ink.name} shop's name is too long to paint readably"
       Refusal(:goods_too_long(ink)) =>
         "what the {options.source_of_goods(ink).name} shop sells is too long to paint readably"

@@ -1,4 +1,6 @@
 // A script says what goes in each place on the sheet, in lines like "boast 3: No hill too steep".
+import unicode
+import ./alphabet { Unpaintable, spell, tidy }
 import ./course { Round }
 
 // The boaster's arm of an eddy holds an excuse, and its rival's holds a heckle.
@@ -9,8 +11,79 @@ pub data Place { part: Part, index: Int }
 
 pub fn Place.key(self) -> Text { "{@part.name} {@index + 1}" }
 
+fn Place.is_cry(self) -> Bool { @index >= Round.all.size }
+
 // The last two boasts are the cries, which have no eddy.
 pub const places: List<Place> = Round.all.flat_map(round => Part.all.map(part => Place {
   part,
   index: Int(round),
 })) + [Place { part: :boast, index: 6 }, Place { part: :boast, index: 7 }]
+
+pub type Problem =
+  | not_utf8
+  | no_colon
+  | unknown_key
+  | key_used_again(Place)
+  | no_words
+  | unpaintable(Unpaintable)
+  | cry_with_mark
+
+// `number` counts every line of the file, from 1.
+pub data BadLine { number: Int, problem: Problem }
+
+pub fn BadLine.message(self) -> Text {
+  reason: Text = match @problem {
+    :not_utf8 => "this isn't UTF-8 text"
+    :no_colon => "there's no colon between a key and its words"
+    :unknown_key =>
+      "unknown key: use boast 1 to boast 8, excuse 1 to excuse 6 or heckle 1 to heckle 6"
+    :key_used_again(place) => "the key {place.key()} is already used"
+    :no_words => "there are no words after the key"
+    :unpaintable(missing) => missing.message()
+    :cry_with_mark => "a cry can't have a '!', since the last one is what they're fighting over"
+  }
+
+  "line {@number}: {reason}"
+}
+
+pub data Line { number: Int, place: Place, words: Text }
+
+// No two lines are for the same place.
+pub data Script { lines: List<Line> = [] }
+
+pub fn Script.line_for(self, place: Place) -> read Line? {
+  @lines.first_where(line => line.place == place)
+}
+
+// In an arm, diamonds only separate phrases.
+fn phrases(words: Str) -> List<Str> {
+  words.split('*').map(phrase => phrase.trim()).filter(phrase => not phrase.is_empty())
+}
+
+fn Script.read_line(edit self, number: Int, bytes: [u8]) {
+  text = unicode.trim(bytes.utf8() else fail Problem.not_utf8)
+  if text.is_empty() or text.starts_with("#") { return }
+  (key, some(typed)) = text.cut(':') else fail Problem.no_colon
+  place =
+    places.first_where(known => known.key() == unicode.trim(key)) else fail Problem.unknown_key
+  if @line_for(place) is not none { fail Problem.key_used_again(place) }
+
+  words = tidy(typed)
+  if words.is_empty() or (place.part != :boast and phrases(words).is_empty()) {
+    fail Problem.no_words
+  }
+
+  _ = spell(words) catch missing { fail Problem.unpaintable(missing) }
+  if place.is_cry() and words.has('!') { fail Problem.cry_with_mark }
+  @lines.push(Line { number, place, words })
+}
+
+// Fails at the first line that's badly written.
+pub fn Script.parse(file: [u8]) -> Script {
+  var script = Script {}
+  for i, bytes in (file.strip_prefix("\u{feff}") else file).split('\n').list() {
+    script.read_line(i + 1, bytes) catch problem { fail BadLine { number: i + 1, problem } }
+  }
+
+  script
+}

@@ -1,0 +1,65 @@
+fn said(file: Str) -> List<Text> {
+  Script.parse(file).lines.map(line => "{line.number} {line.place.key()}={line.words}")
+}
+
+test "there are twenty keys, written exactly so" {
+  for (part, count) in [("boast", 8), ("excuse", 6), ("heckle", 6)] {
+    for number in -1..=10 {
+      key = "{part} {number}"
+      if 1 <= number <= count {
+        expect said("{key}: ha") == ["1 {key}=HA"]
+      } else {
+        expect said("{key}: ha") fails BadLine { number: 1, problem: :unknown_key }
+      }
+    }
+  }
+
+  for key in ["Boast 1", "boast  1", "boast\t1", "boast 01", "boast +1", "boast1", "boast", ""] {
+    expect said("{key}: ha") fails BadLine { number: 1, problem: :unknown_key }
+  }
+}
+
+test "spaces, blank lines, comments, a byte-order mark and Windows line ends are ignored" {
+  file =
+    "\u{feff}# a: b\r\nboast 8: Fly\r\n \r\n\t boast 2 :  Déjà \u{a0} home \r\n  #\r\nheckle 1:Ha"
+  expect said(file) == ["2 boast 8=FLY", "4 boast 2=DÉJÀ HOME", "6 heckle 1=HA"]
+  expect said("\u{feff}boast 1: Hi") == ["1 boast 1=HI"]
+  expect said(each("", "\u{feff}", "\n\n", "# boast 1: Hi")) == []
+}
+
+expect said("excuse 3: Gradient 1:50 *5*") == ["1 excuse 3=GRADIENT 1:50 *5*"]
+expect said("boast 6: ***\nheckle 6: Ha!\nboast 5: Wow!").size == 3
+
+test "the first badly written line is refused, and every line is counted" {
+  (line, problem): (Str, Problem) = each(
+    ("boast 1 Keen", Problem.no_colon),
+    ("cry 1: Keen", Problem.unknown_key),
+    ("boast 2: Keen", Problem.key_used_again(Place { part: :boast, index: 1 })),
+    ("boast 1: \u{a0}\r", Problem.no_words),
+    ("heckle 1: * **", Problem.no_words),
+    ("excuse 1: Keen # really", Problem.unpaintable(Unpaintable { character: '#' })),
+    ("boast 1: Việt", Problem.unpaintable(Unpaintable { character: 'Ệ' })),
+    ("boast 7: Mine!", Problem.cry_with_mark),
+    ("boast 8: No! Mine", Problem.cry_with_mark),
+  )
+  _ = said("# Ours\n\r\nboast 2: Keen\n{line}\nalso bad") catch bad {
+    expect bad == BadLine { number: 4, problem }
+    return
+  }
+
+  panic("the line wasn't refused")
+}
+
+test "bytes that aren't UTF-8 are refused, even in a comment" {
+  file = concat(["boast 1: Keen\n", each("boast 2: Caf", "# Caf"), [u8(0xE9)]])
+  expect Script.parse(file) fails BadLine { number: 2, problem: :not_utf8 }
+}
+
+test "any bytes after a key are read, or refused on a line that's there" (rest: List<u8>) {
+  script = Script.parse(concat(["boast 1:", rest])) catch bad {
+    expect 1 <= bad.number <= 1 + rest.count(byte => byte == '\n')
+    return
+  }
+
+  expect not spell(script.lines[0].words).is_empty()
+}
