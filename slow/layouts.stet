@@ -4,6 +4,7 @@ import cli
 import parallel
 import /src/alphabet { Unpaintable }
 import /src/layout { Refusal }
+import /src/script { BadLine }
 import /test/layout_rules { Fault, check_layout, check_small_print }
 import /test/order { Order }
 
@@ -38,6 +39,7 @@ fn judge(order: Order) -> Verdict {
     return match e {
       Refusal(refusal) if is_fair(refusal, order) => :refused
       Refusal(refusal) => :faulty("{order.arguments()}: {refusal}")
+      BadLine(bad) => :faulty("{order.arguments()}: {bad.message()}")
       Fault(fault) => :faulty("{order.arguments()}: {fault}")
       Unpaintable(missing) => :faulty("{order.arguments()}: no letter for {missing.character}")
     }

@@ -3,6 +3,7 @@
 import random { Rng }
 import ./alphabet { tidy }
 import ./plot { Ink }
+import ./script { Line, Place, Script }
 
 // Each trade has a plain boast, the same boast bettered, a comeback, and an answer to that.
 table Trade | goods: Str | plain: Str | better: Str | comeback: Str     | answer: Str {
@@ -89,7 +90,12 @@ pub data Wish { name: Text? = none, goods: Text? = none }
 pub data Shop { name: Text, goods: Text }
 
 // The boasts are in order downstream, black's first, and the last two are the cries at the mouth.
-pub data Quarrel { black: Shop, brown: Shop, boasts: List<Text> }
+pub data Quarrel { black: Shop, brown: Shop, boasts: List<Text>, script: Script }
+
+// The line that the user wrote in place of the seed's boast, if any.
+pub fn Quarrel.line_for_boast(self, index: Int) -> read Line? {
+  @script.line_for(Place { part: :boast, index })
+}
 
 pub fn Quarrel.shop(self, ink: Ink) -> read Shop {
   if ink == :black { @black } else { @brown }
@@ -116,7 +122,13 @@ fn choose_shop(wish: Wish, usual_name: Str, usual_goods: Str) -> Shop {
   Shop { name: tidy(wish.name else usual_name), goods: tidy(wish.goods else usual_goods) }
 }
 
-pub fn Quarrel.choose(edit rng: Rng, black_wish: Wish, brown_wish: Wish) -> Quarrel {
+// The seed chooses every boast before the script replaces any, so a script can't change the others.
+pub fn Quarrel.choose(
+  edit rng: Rng,
+  black_wish: Wish,
+  brown_wish: Wish,
+  script: Script = Script {},
+) -> Quarrel {
   usual_goods = pick(edit rng, Trade.all).goods
   names = choose_names(edit rng, black_wish, brown_wish)
   black = choose_shop(black_wish, names[0], brown_wish.goods else usual_goods)
@@ -131,7 +143,7 @@ pub fn Quarrel.choose(edit rng: Rng, black_wish: Wish, brown_wish: Wish) -> Quar
 
   crown = pick(edit rng, crowning_claims)
   cry = pick(edit rng, last_cries)
-  boasts: List<Text> = [
+  usual: List<Text> = [
     "{opening.0} {black.goods}",
     "{opening.1} {brown.goods}",
     comeback.0,
@@ -141,5 +153,13 @@ pub fn Quarrel.choose(edit rng: Rng, black_wish: Wish, brown_wish: Wish) -> Quar
     cry.0,
     cry.1,
   ]
-  Quarrel { black, brown, boasts }
+  boasts = List.filled_by(usual.size, index => {
+    if script.line_for(Place { part: :boast, index }) is some(line) {
+      line.words
+    } else {
+      usual[index]
+    }
+  })
+
+  Quarrel { black, brown, boasts, script }
 }

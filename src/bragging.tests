@@ -52,3 +52,20 @@ test "seeds 14 and 7 keep their words" {
   digits = quarrel(7, bob, Wish { name: "Dora's 690 Quay Parade Depot" })
   expect digits.boasts[0] == "NICE DOORKNOBS"
 }
+
+test "a script replaces its own boasts, and changes nothing else that the seed chooses" (
+  seed: Int,
+  is_written: [Bool; 8],
+) {
+  lines = List.filled_by(8, i => if is_written[i] { "boast {i + 1}: Mine {i}" } else { "" })
+  var plain_rng = random.new(seed), rng = random.new(seed)
+  plain = Quarrel.choose(edit plain_rng, Wish {}, Wish {})
+  chosen = Quarrel.choose(edit rng, Wish {}, Wish {}, Script.parse(lines.join("\n")))
+  expect chosen.black == plain.black and chosen.brown == plain.brown
+  for i, boast in chosen.boasts {
+    expect boast == if is_written[i] { "MINE {i}" } else { plain.boasts[i] }
+  }
+
+  // The course is chosen next.
+  expect rng.float() == plain_rng.float()
+}

@@ -6,6 +6,13 @@ pub const least_readable = 65
 
 pub type Height = Int where 0 <= it <= 4200
 
+// The least that the boast at an index can be, and leave room for smaller ones before it.
+pub fn least_height(index: Int) -> Int {
+  var height = least_readable
+  for _ in 0..index { height = (11 * height).ceil_div(10) }
+  height
+}
+
 // Returns the tallest heights that are within the limits and grow by a tenth or more each time, or
 // none if the first would be too small to read.
 pub fn heights(limits: [Height]) -> List<Height>? {
@@ -33,3 +40,10 @@ expect heights([100, 130, 200]) == [100, 130, 200]
 expect heights([200, 200, 121]) == [100, 110, 121]
 expect heights([65, 72]) == [65, 72]
 expect heights([65, 71]) is none
+
+test "the least heights make a crescendo, and none of them could be less" {
+  var least: List<Height> = List.filled_by(8, i => least_height(i))
+  expect heights(least) == least
+  least[each(0..8)] -= 1
+  expect heights(least) is none
+}

@@ -231,6 +231,20 @@ fn Draft.signs(self, options: [List<Block>], river: Course) -> List<Sign> {
   boasts
 }
 
+// The index of the boast to blame when they don't all fit. It has the user's words in it, so it's
+// from the script, or is one of the first two, which have the goods.
+fn most_cramped(quarrel: Quarrel, options: [List<Block>]) -> Int {
+  suspects =
+    List.filled_by(options.size, i => i).filter(i => i < 2 or quarrel.line_for_boast(i) is not none)
+  culprit = suspects.min_by(i => {
+    tallest = options[i][options[i].size - 1].tallest
+    fits_alone = whole(10.0 * tallest) >= crescendo.least_height(i)
+    (fits_alone, tallest / 1.1.powi(i))
+  })
+
+  culprit else panic("there are boasts")
+}
+
 pub fn Layout.of(quarrel: Quarrel, swell: Swell) -> Layout {
   // Every name and boast has a sign in its own ink, with all of its words in order.
   claim if succeeds {
@@ -265,7 +279,7 @@ pub fn Layout.of(quarrel: Quarrel, swell: Swell) -> Layout {
     return Layout { course: river, names, boasts: draft.signs(options, river) }
   }
 
-  // Only the first two boasts have the user's words in them.
-  room = List.filled_by(2, i => options[i][options[i].size - 1].tallest / 1.1.powi(i))
-  fail Refusal.goods_too_long(if room[0] <= room[1] { :black } else { :brown })
+  culprit = most_cramped(quarrel, options)
+  if quarrel.line_for_boast(culprit) is some(line) { fail line.too_long() }
+  fail Refusal.goods_too_long(Ink.all[culprit])
 }

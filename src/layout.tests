@@ -1,10 +1,11 @@
 import random
 import /test/layout_rules { check_layout }
 import ./bragging { Wish }
+import ./script { BadLine, Script }
 
-fn lay_out(seed: Int, black: Wish, brown: Wish) -> Layout {
+fn lay_out(seed: Int, black: Wish, brown: Wish, file: Str = "") -> Layout {
   var rng = random.new(seed)
-  quarrel = Quarrel.choose(edit rng, black, brown)
+  quarrel = Quarrel.choose(edit rng, black, brown, Script.parse(file))
   Layout.of(quarrel, Swell.choose(edit rng))
 }
 
@@ -75,4 +76,24 @@ test "long names and goods take two lines" {
 
 test "seeds whose swell once pushed lettering toward the boundary, or a swash off the mouth" {
   expect_rules(lay_out(each(246, 496, 1166, 1642, 2008, 2884, 3052, 3576, 3882), Wish {}, Wish {}))
+}
+
+test "a boast that's too long is blamed, and not the long one beside it that fits" (seed: Int) {
+  index = each(0..8)
+  file =
+    "boast {(index + 1) % 6 + 1}: No hill too steep for us\nboast {index + 1}: {"M".repeat(30)}"
+  expect lay_out(seed, Wish {}, Wish {}, file) fails BadLine { number: 2, problem: :too_long(_) }
+}
+
+test "long goods are blamed only while a boast has them" {
+  long = Wish { goods: "M".repeat(40) }
+  expect lay_out(1, long, Wish {}, "boast 1: Hi") fails Refusal.goods_too_long(:brown)
+  expect lay_out(1, long, Wish {}, "boast 2: Ho") fails Refusal.goods_too_long(:black)
+  expect_rules(lay_out(1, long, Wish {}, "boast 1: Hi\nboast 2: Ho"))
+}
+
+test "a cry stays on one line" {
+  laid_out = lay_out(1, Wish {}, Wish {}, "boast 7: All of it mine\nboast 8: All of it")
+  expect laid_out.boasts[6..].all(cry => cry.lines.size == 1)
+  expect_rules(laid_out)
 }

@@ -10,6 +10,7 @@ import ./drawing
 import ./layout { Refusal }
 import ./plan { Plan }
 import ./plot { Ink }
+import ./script { BadLine }
 import ./svg
 
 type Words = Text where not unicode.trim(it).is_empty(), "can't be blank"
@@ -60,6 +61,7 @@ fn main() -> u8 {
   text = page(options) catch e {
     message = match e {
       Unpaintable(missing) => missing.message()
+      BadLine(bad) => bad.message()
       Refusal(:name_too_long(ink)) => "the {ink.name} shop's name is too long to paint readably"
       Refusal(:goods_too_long(ink)) =>
         "what the {options.source_of_goods(ink).name} shop sells is too long to paint readably"

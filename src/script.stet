@@ -27,6 +27,7 @@ pub type Problem =
   | no_words
   | unpaintable(Unpaintable)
   | cry_with_mark
+  | too_long(Place)
 
 // `number` counts every line of the file, from 1.
 pub data BadLine { number: Int, problem: Problem }
@@ -41,12 +42,15 @@ pub fn BadLine.message(self) -> Text {
     :no_words => "there are no words after the key"
     :unpaintable(missing) => missing.message()
     :cry_with_mark => "a cry can't have a '!', since the last one is what they're fighting over"
+    :too_long(place) => "{place.key()} is too long to paint readably"
   }
 
   "line {@number}: {reason}"
 }
 
 pub data Line { number: Int, place: Place, words: Text }
+
+pub fn Line.too_long(self) -> BadLine { BadLine { number: @number, problem: :too_long(@place) } }
 
 // No two lines are for the same place.
 pub data Script { lines: List<Line> = [] }
