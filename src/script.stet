@@ -28,6 +28,7 @@ pub type Problem =
   | unpaintable(Unpaintable)
   | cry_with_mark
   | too_long(Place)
+  | too_tall(Place)
 
 // `number` counts every line of the file, from 1.
 pub data BadLine { number: Int, problem: Problem }
@@ -43,6 +44,7 @@ pub fn BadLine.message(self) -> Text {
     :unpaintable(missing) => missing.message()
     :cry_with_mark => "a cry can't have a '!', since the last one is what they're fighting over"
     :too_long(place) => "{place.key()} is too long to paint readably"
+    :too_tall(place) => "the arm for {place.key()} is too narrow here for tails or accents"
   }
 
   "line {@number}: {reason}"
@@ -51,6 +53,8 @@ pub fn BadLine.message(self) -> Text {
 pub data Line { number: Int, place: Place, words: Text }
 
 pub fn Line.too_long(self) -> BadLine { BadLine { number: @number, problem: :too_long(@place) } }
+
+pub fn Line.too_tall(self) -> BadLine { BadLine { number: @number, problem: :too_tall(@place) } }
 
 // No two lines are for the same place.
 pub data Script { lines: List<Line> = [] }

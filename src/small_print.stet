@@ -6,6 +6,7 @@ import ./course { Course }
 import ./disclaimers { deal_excuses, deal_heckles, footnote }
 import ./geometry { Curve, Vec, at, length, mix, resampled, whole }
 import ./plot { Ink }
+import ./script { Line, Place }
 
 const cap_height = 2.35
 const letter_gap = 0.65
@@ -176,6 +177,14 @@ fn Print.of(ink: Ink, track: Curve, opening: Str?, edit stock: List<Text>, river
   panic("plain capitals fit any arm")
 }
 
+// Fills an arm with all of a script's line, or refuses it.
+fn Print.written(ink: Ink, track: Curve, line: Line, river: Course) -> Print {
+  claim if succeeds { result.is_clear_of(river.boundary) }
+
+  if text_width(line.words) > length(baseline(track)) { fail line.too_long() }
+  Print.fitted(ink, track, line.words, river) else fail line.too_tall()
+}
+
 fn baseline(track: [Vec]) -> Curve {
   List.filled_by(track.size - 1, i => {
     track[i] + (track[i + 1] - track[i]).normalize_or_zero().perpendicular() * (cap_height / 2.0)
@@ -189,13 +198,19 @@ pub fn small_print(quarrel: Quarrel, river: Course, edit rng: Rng) -> List<Print
 
   var excuses = deal_excuses(edit rng, quarrel), heckles = deal_heckles(edit rng, quarrel)
   var prints = List<Print>()
-  for i, lobe in river.lobes {
+  for index, lobe in river.lobes {
     ink = lobe.round.ink
     own = river.swell.carry(lobe.eddy().outer_arm())
-    prints.push(Print.of(ink, own, footnote(quarrel.boasts[i]), edit excuses.of(ink), river))
+    prints.push(match quarrel.script.line_for(Place { part: :excuse, index }) {
+      some(line) => Print.written(ink, own, line, river)
+      none => Print.of(ink, own, footnote(quarrel.boasts[index]), edit excuses.of(ink), river)
+    })
 
     rivals = river.swell.carry(lobe.eddy().inner_arm())
-    prints.push(Print.of(ink.rival(), rivals, none, edit heckles.of(ink.rival()), river))
+    prints.push(match quarrel.script.line_for(Place { part: :heckle, index }) {
+      some(line) => Print.written(ink.rival(), rivals, line, river)
+      none => Print.of(ink.rival(), rivals, none, edit heckles.of(ink.rival()), river)
+    })
   }
 
   prints

@@ -3,10 +3,11 @@ import /test/order { Order }
 import ./bragging { Wish }
 import ./course { Swell }
 import ./layout { Layout }
+import ./script { BadLine, Script }
 
-fn printed(seed: Int, black: Wish) -> (Course, List<Print>) {
+fn printed(seed: Int, black: Wish, file: Str = "") -> (Course, List<Print>) {
   var rng = random.new(seed)
-  quarrel = Quarrel.choose(edit rng, black, Wish {})
+  quarrel = Quarrel.choose(edit rng, black, Wish {}, Script.parse(file))
   river = Layout.of(quarrel, Swell.choose(edit rng)).course
   (river, small_print(quarrel, river, edit rng))
 }
@@ -64,3 +65,47 @@ test "every arm finds something to say in the strongest swell" (seed: Int) {
 
 expect not has_tail_or_accent("ABCDEFGHIJKLMNOPRSTUVWXYZ 0123456789 &!?.:'-+/%£*")
 expect ["OH, DRY UP", "LIQUID", "THÉ", "ÇA"].all(phrase => has_tail_or_accent(phrase))
+
+test "an arm that I write has my words in its ink, and then only diamonds" {
+  (river, prints) = printed(14, Wish {}, "heckle 6: Says who?\nexcuse 2: 5*  * ça *")
+  expect prints[11].ink == :black and prints[11].words == "SAYS WHO?"
+  expect prints[2].ink == :brown and prints[2].words == "5* * ÇA *"
+  for print in [prints[11], prints[2]] {
+    expect print.text == print.words + " *".repeat((print.text.size - print.words.size) / 2)
+    room = length(baseline(print.track))
+    expect text_width(print.text) <= room < text_width(print.text + " *")
+  }
+
+  expect prints.all(print => print.is_clear_of(river.boundary))
+}
+
+test "an arm takes as much as it has room for, and refuses a letter more" {
+  (key, index) = each(("heckle 1", 1), ("excuse 6", 10))
+  room = length(baseline(printed(14, Wish {}).1[index].track))
+  most = "H".repeat(whole(room / text_width("H")))
+  expect printed(14, Wish {}, "{key}: {most}").1[index].words == most
+  expect printed(14, Wish {}, "\n{key}: {most}H") fails BadLine { number: 2, problem: :too_long(_) }
+}
+
+test "my accents are refused, and not dropped, in an arm that's too narrow for them" {
+  var rng = random.new(1297)
+  quarrel = Quarrel.choose(edit rng, Wish {}, Wish {})
+  usual = Swell.choose(edit rng)
+  swell = Swell { ..usual, height: 7.5, wavelength: 165.0, tilt: 0.07.copysign(usual.tilt) }
+  river = Layout.of(quarrel, swell).course
+  var refused = 0
+  for lobe in river.lobes {
+    track = swell.carry(lobe.eddy().outer_arm())
+    words = "ÅÇ".repeat(whole(length(baseline(track)) / text_width("ÅÇ")))
+    line = Script.parse("excuse 1: {words}").lines[0]
+    print = Print.written(:black, track, line, river) catch BadLine(bad) {
+      expect bad == line.too_tall()
+      refused += 1
+      continue
+    }
+
+    expect print.words == words and print.squash > 0.7
+  }
+
+  expect refused > 0
+}
