@@ -160,10 +160,13 @@ pub fn Unpaintable.message(self) -> Text {
 // In capitals, with single spaces.
 pub fn tidy(text: Str) -> Text { unicode.upper(unicode.words(text).join(" ")) }
 
+// Texts that are painted alike come out the same, however their accents and apostrophes were typed.
+pub fn as_painted(text: Str) -> Text { unicode.nfc(unicode.upper(text)).replace("’", "'") }
+
 // A word's letters, as capitals.
 fn glyphs(word: Str) -> Word {
   var found = List<Glyph>(), has_room_for_accent = false
-  for character in unicode.nfc(unicode.upper(word)).replace("’", "'").chars {
+  for character in as_painted(word).chars {
     for piece in unicode.nfd("{character}").chars {
       if recipe(piece) is some(steps) {
         var glyph = Glyph { lines: [], serifs: [] }

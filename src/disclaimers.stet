@@ -2,9 +2,11 @@
 // heckles.
 import random { Rng }
 import ./bragging { Quarrel }
+import ./course { Round }
 import ./plot { Ink }
+import ./script { Place, Script }
 
-pub table footnote(boast: Str) -> Str? {
+table footnote_to(boast: Str) -> Str? {
   "STILL SWIMMING"  => "IN BUTTER"
   "NOT YET CAUGHT"  => "BRING A NET"
   "STILL RISING"    => "THE PRICE, THAT IS"
@@ -60,6 +62,22 @@ pub table footnote(boast: Str) -> Str? {
   "BEYOND BELIEF"   => "NOBODY BELIEVES IT"
   "LASTER"          => "NO RETURNS"
   else              => none
+}
+
+// The seed has footnotes only for its own boasts.
+pub fn footnote(quarrel: Quarrel, index: Int) -> Str? {
+  if quarrel.line_for_boast(index) is not none { return none }
+  note = try footnote_to(quarrel.boasts[index])
+  if quarrel.script.is_echoed_by(note) { none } else { note }
+}
+
+// Something new for an arm to say, even if the script has used up its stock. No two eddies can get
+// the same number.
+pub fn last_resort(script: Script, place: Place) -> Text {
+  start = if place.part == :excuse { "SEE NOTE" } else { "FIB NO." }
+  var number = place.index + 1
+  while script.is_echoed_by("{start} {number}") { number += Round.all.size }
+  "{start} {number}"
 }
 
 fn excuses(quarrel: Quarrel, ink: Ink) -> List<Text> {
@@ -128,23 +146,24 @@ pub fn Stock.of(edit self, ink: Ink) -> edit List<Text> {
   if ink == :black { @black } else { @brown }
 }
 
-// No stock phrase is in both rivers' lists, so none is said twice on a sheet.
-fn deal(edit rng: Rng, phrases: fn(Ink) -> List<Text>) -> Stock {
+// No stock phrase is in both rivers' lists, or in the script, so none is said twice on a sheet.
+fn deal(edit rng: Rng, script: Script, phrases: fn(Ink) -> List<Text>) -> Stock {
   var stock = Stock { black: [], brown: [] }
   var order = List.filled_by(phrases(:black).size, i => i)
   rng.shuffle(edit order)
   for turn, index in order {
     ink = Ink.all[turn % 2]
-    stock.of(ink).push(phrases(ink)[index])
+    phrase = phrases(ink)[index]
+    if not script.is_echoed_by(phrase) { stock.of(ink).push(phrase) }
   }
 
   stock
 }
 
 pub fn deal_excuses(edit rng: Rng, quarrel: Quarrel) -> Stock {
-  deal(edit rng, ink => excuses(quarrel, ink))
+  deal(edit rng, quarrel.script, ink => excuses(quarrel, ink))
 }
 
 pub fn deal_heckles(edit rng: Rng, quarrel: Quarrel) -> Stock {
-  deal(edit rng, ink => heckles(quarrel, ink))
+  deal(edit rng, quarrel.script, ink => heckles(quarrel, ink))
 }

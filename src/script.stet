@@ -1,6 +1,6 @@
 // A script says what goes in each place on the sheet, in lines like "boast 3: No hill too steep".
 import unicode
-import ./alphabet { Unpaintable, spell, tidy }
+import ./alphabet { Unpaintable, as_painted, spell, tidy }
 import ./course { Round }
 
 // The boaster's arm of an eddy holds an excuse, and its rival's holds a heckle.
@@ -56,16 +56,22 @@ pub fn Line.too_long(self) -> BadLine { BadLine { number: @number, problem: :too
 
 pub fn Line.too_tall(self) -> BadLine { BadLine { number: @number, problem: :too_tall(@place) } }
 
-// No two lines are for the same place.
-pub data Script { lines: List<Line> = [] }
+// No two lines are for the same place. `said` has every phrase of every line, as it's painted.
+pub data Script { lines: List<Line> = [], said: Set<Text> = Set() }
 
 pub fn Script.line_for(self, place: Place) -> read Line? {
   @lines.first_where(line => line.place == place)
 }
 
 // In an arm, diamonds only separate phrases.
-fn phrases(words: Str) -> List<Str> {
-  words.split('*').map(phrase => phrase.trim()).filter(phrase => not phrase.is_empty())
+fn phrases(words: Str) -> List<Text> {
+  words.split('*').map(phrase => as_painted(phrase.trim())).filter(phrase => not phrase.is_empty())
+}
+
+// Whether the seed would repeat the script by saying this. It can be several phrases, since a
+// shop's name or goods may have a diamond.
+pub fn Script.is_echoed_by(self, words: Str) -> Bool {
+  phrases(words).any(phrase => @said.has(phrase))
 }
 
 fn Script.read_line(edit self, number: Int, bytes: [u8]) {
@@ -83,6 +89,7 @@ fn Script.read_line(edit self, number: Int, bytes: [u8]) {
 
   _ = spell(words) catch missing { fail Problem.unpaintable(missing) }
   if place.is_cry() and words.has('!') { fail Problem.cry_with_mark }
+  @said.extend(phrases(words))
   @lines.push(Line { number, place, words })
 }
 

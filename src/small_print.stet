@@ -3,10 +3,10 @@ import random { Rng }
 import ./alphabet { Glyph, spell }
 import ./bragging { Quarrel }
 import ./course { Course }
-import ./disclaimers { deal_excuses, deal_heckles, footnote }
+import ./disclaimers { deal_excuses, deal_heckles, footnote, last_resort }
 import ./geometry { Curve, Vec, at, length, mix, resampled, whole }
 import ./plot { Ink }
-import ./script { Line, Place }
+import ./script { Line, Part, Place }
 
 const cap_height = 2.35
 const letter_gap = 0.65
@@ -157,8 +157,15 @@ fn has_tail_or_accent(phrase: Str) -> Bool {
 }
 
 // Fills an arm with the opening, and with phrases that it takes from the stock. The narrowest arms
-// have to do without any that have a tail or an accent.
-fn Print.of(ink: Ink, track: Curve, opening: Str?, edit stock: List<Text>, river: Course) -> Print {
+// have to do without any that have a tail or an accent. If nothing fits, the arm says `spare`.
+fn Print.of(
+  ink: Ink,
+  track: Curve,
+  opening: Str?,
+  edit stock: List<Text>,
+  spare: Str,
+  river: Course,
+) -> Print {
   claim if succeeds { result.is_clear_of(river.boundary) }
 
   room = length(baseline(track))
@@ -169,7 +176,8 @@ fn Print.of(ink: Ink, track: Curve, opening: Str?, edit stock: List<Text>, river
       stock.filter(phrase => not (is_narrow and has_tail_or_accent(phrase))),
       room,
     )
-    print = Print.fitted(ink, track, phrases.join(" * "), river) else continue
+    words: Text = if phrases.is_empty() { spare } else { phrases.join(" * ") }
+    print = Print.fitted(ink, track, words, river) else continue
     stock.retain(phrase => not phrases.has(phrase))
     return print
   }
@@ -199,18 +207,21 @@ pub fn small_print(quarrel: Quarrel, river: Course, edit rng: Rng) -> List<Print
   var excuses = deal_excuses(edit rng, quarrel), heckles = deal_heckles(edit rng, quarrel)
   var prints = List<Print>()
   for index, lobe in river.lobes {
-    ink = lobe.round.ink
-    own = river.swell.carry(lobe.eddy().outer_arm())
-    prints.push(match quarrel.script.line_for(Place { part: :excuse, index }) {
-      some(line) => Print.written(ink, own, line, river)
-      none => Print.of(ink, own, footnote(quarrel.boasts[index]), edit excuses.of(ink), river)
-    })
-
-    rivals = river.swell.carry(lobe.eddy().inner_arm())
-    prints.push(match quarrel.script.line_for(Place { part: :heckle, index }) {
-      some(line) => Print.written(ink.rival(), rivals, line, river)
-      none => Print.of(ink.rival(), rivals, none, edit heckles.of(ink.rival()), river)
-    })
+    for part in [Part.excuse, Part.heckle] {
+      place = Place { part, index }
+      is_own = part == :excuse
+      ink = if is_own { lobe.round.ink } else { lobe.round.ink.rival() }
+      track =
+        river.swell.carry(if is_own { lobe.eddy().outer_arm() } else { lobe.eddy().inner_arm() })
+      if quarrel.script.line_for(place) is some(line) {
+        prints.push(Print.written(ink, track, line, river))
+      } else {
+        opening = if is_own { footnote(quarrel, index) } else { none }
+        edit stocks = if is_own { excuses } else { heckles }
+        spare = last_resort(quarrel.script, place)
+        prints.push(Print.of(ink, track, opening, edit stocks.of(ink), spare, river))
+      }
+    }
   }
 
   prints

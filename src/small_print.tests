@@ -57,7 +57,7 @@ test "every arm finds something to say in the strongest swell" (seed: Int) {
         letter.repeat(whole(length(baseline(track)) / text_width(letter)))
       })
 
-      expect Print.of(:black, track, none, edit stock, river).text.char_count() > 8
+      expect Print.of(:black, track, none, edit stock, "", river).text.char_count() > 8
       expect stock.size == 1
     }
   }
@@ -76,7 +76,7 @@ test "an arm that I write has my words in its ink, and then only diamonds" {
     expect text_width(print.text) <= room < text_width(print.text + " *")
   }
 
-  expect prints.all(print => print.is_clear_of(river.boundary))
+  expect check_small_print(river, prints) succeeds
 }
 
 test "an arm takes as much as it has room for, and refuses a letter more" {
@@ -108,4 +108,48 @@ test "my accents are refused, and not dropped, in an arm that's too narrow for t
   }
 
   expect refused > 0
+}
+
+// How many arms of a sheet have some words in them.
+fn mentions(words: Str, seed: Int, file: Str) -> Int {
+  printed(seed, Wish {}, file).1.count(print => print.words.contains(words))
+}
+
+test "the seed drops its footnote to a boast that I replace, and writes none for mine" {
+  expect mentions("BUT NOT BREAD", 14, "boast 4: Never blunt") == 1
+  expect mentions("BUT NOT BREAD", 14, "boast 3: Never blunt") == 0
+  expect mentions("IT IS A WORD NOW", 14, "boast 1: Bester") == 1
+}
+
+test "the seed doesn't repeat a phrase or a footnote that I use, upstream or down" {
+  phrase = each("SAYS WHO?", "BUT NOT BREAD", "DRIVEL")
+  expect mentions(phrase, 14, "") == 1
+  expect mentions(phrase, 14, "{each("excuse 2", "heckle 5")}: Oh*{phrase}") == 1
+  expect mentions(phrase, 14, "boast 5: {phrase}") == 0
+  expect mentions(phrase, 14, "excuse 2: {phrase}\nheckle 5: {phrase}") == 2
+}
+
+test "a phrase is the same however it's typed, and even if a name puts a diamond in it" {
+  (name, typed) = each(("René's", "rene\u{301}’s"), ("Rene\u{301}’s", "rené's"), ("A*B", "b"))
+  for (said, left) in [("nobody", 1), (typed, 0)] {
+    var rng = random.new(7)
+    script = Script.parse("excuse 5: {said} owes us money")
+    quarrel = Quarrel.choose(edit rng, Wish { name }, Wish { name }, script)
+    stock = deal_heckles(edit rng, quarrel)
+    expect (stock.black + stock.brown).count(phrase => phrase.ends_with("OWES US MONEY")) == left
+  }
+}
+
+test "the seed finds something new to say when I've used all of its short phrases" {
+  file = """
+    excuse 2: Lies * Shallow * Prove it * Ha
+    excuse 3: Says who? * All mouth * Drivel * Bilge * Pah
+    excuse 4: Stop pushing * Oh, dry up * A likely story
+    excuse 5: A mere trickle * See you in court * Fib no. 1
+    excuse 6: That is our side * We said it first * Call that knives?
+    heckle 6: Out of their depth
+    """
+  (river, prints) = printed(14, Wish {}, file)
+  expect prints[1].words == "FIB NO. 7"
+  expect check_small_print(river, prints) succeeds
 }
