@@ -10,7 +10,7 @@ import ./drawing
 import ./layout { Refusal }
 import ./plan { Plan }
 import ./plot { Ink }
-import ./script { BadLine }
+import ./script { BadLine, Script }
 import ./svg
 
 type Words = Text where not unicode.trim(it).is_empty(), "can't be blank"
@@ -22,6 +22,7 @@ data Options {
   brown: Words?,        // the brown river's shop
   brown_sells: Words?,  // what it sells
   seed: Int = 1,        // chooses the course, the boasts, and whatever isn't given
+  script: cli.File?,    // my own words, in lines like "boast 3: No hill too steep"
   layer: Ink?,          // draw only this pen's layer
   words: Bool,          // give the sheet's script, instead of the drawing
   out: cli.File?,       // save to this file, instead of printing
@@ -32,6 +33,7 @@ Options is cli.Cli {
   black_sells as "--black-sells GOODS",
   brown as "--brown NAME",
   brown_sells as "--brown-sells GOODS",
+  script as "--script FILE",
   layer as "--layer",
   out as "-o --out FILE"
 }
@@ -42,13 +44,19 @@ fn Options.source_of_goods(self, ink: Ink) -> Ink {
   if goods is none { ink.rival() } else { ink }
 }
 
-// With no ports, nothing but the options can change the drawing.
-fn page(options: Options) -> Text uses nothing {
+// Having no script is the same as having an empty one.
+fn Options.read_script(self) -> List<u8> {
+  if @script is some(file) { io.read(file.path()) } else { [] }
+}
+
+// With no ports, nothing but the options and the script can change the drawing.
+fn page(options: Options, script_file: [u8]) -> Text uses nothing {
   var rng = random.new(options.seed)
   quarrel = Quarrel.choose(
     edit rng,
     Wish { name: options.black, goods: options.black_sells },
     Wish { name: options.brown, goods: options.brown_sells },
+    Script.parse(script_file),
   )
   planned = Plan.of(quarrel, edit rng)
   if options.words { return planned.transcript() }
@@ -58,7 +66,11 @@ fn page(options: Options) -> Text uses nothing {
 
 fn main() -> u8 {
   options = cli.read<Options>("two-rivers") catch e { return cli.report(e) }
-  text = page(options) catch e {
+  script_file = options.read_script() catch e {
+    return io.report(2, "two-rivers: the script can't be read: {e}")
+  }
+
+  text = page(options, script_file) catch e {
     message = match e {
       Unpaintable(missing) => missing.message()
       BadLine(bad) => bad.message()

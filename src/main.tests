@@ -1,9 +1,10 @@
 // These tests run the real main on a simulated machine. Whole drawings are checked in test/.
-import server/scenarios { CommandResult, read_file, run_command }
+import server/scenarios { CommandResult, read_file, run_command, write_file }
 
 // Drawing and --words refuse alike, and print and save nothing.
-fn expect_refusal(arguments: Str, message: Str) {
+fn expect_refusal(arguments: Str, message: Str, file: [u8] = []) {
   scenarios.run(main, autostart: false, () => {
+    write_file("bad.txt", file)
     for mode in ["", " --words", " -o saved", " --words -o saved"] {
       expect run_command(arguments + mode)
         == CommandResult { exit_code: 2, stderr: "two-rivers: {message}\n" }
@@ -105,5 +106,129 @@ test "--words prints or saves all that the sheet says, whatever the layer" with 
 test "--words shows what seed 7 hides in a spiral" with scenarios {
   scenarios.run(main, autostart: false, () => {
     expect run_command("--seed 7 --words").stdout.contains("RUSSET & SONS OWES US MONEY")
+  })
+}
+
+test "a script that can't be read, or isn't UTF-8, is refused" with scenarios {
+  if each(false, true) {
+    expect_refusal(
+      "--script lost.txt",
+      `the script can't be read: "lost.txt": no such file or folder`,
+    )
+  } else {
+    expect_refusal("--script bad.txt", "line 1: this isn't UTF-8 text", [0xFF, 0xFE, 'b', 0])
+  }
+}
+
+test "a refusal names the line, and a badly written one before any that doesn't fit"
+    with scenarios {
+  (file, message) = each(
+    (
+      "boast 1: Keen knives\n\nboast 7: Absolutely not yours\nboast 8: Mine\n",
+      "line 3: boast 7 is too long to paint readably",
+    ),
+    (
+      "# The first eddy is the smallest\nheckle 1: We have seen sharper spoons than that\nexcuse 1: Ish\n",
+      "line 2: heckle 1 is too long to paint readably",
+    ),
+    (
+      "boast 7: Absolutely not yours\nboast 2: Keener\n# Second thoughts\nboast 2: Keenest\nboast 8: Mine!\n",
+      "line 4: the key boast 2 is already used",
+    ),
+    ("heckle 2: 魚", "line 1: the sign painter has no letter for '魚' (U+9B5A)"),
+  )
+  expect_refusal("--seed 14 --script bad.txt", message, file)
+}
+
+test "goods that can't be painted are refused, though the script hides them" with scenarios {
+  expect_refusal(
+    "--script bad.txt --black-sells 魚",
+    "the sign painter has no letter for '魚' (U+9B5A)",
+    brook_words,
+  )
+}
+
+// What --words prints for some options and a script.
+fn words_for(arguments: Str, file: Str) -> Text {
+  write_file("mine.txt", file)
+  printed = run_command("{arguments} --script mine.txt --words")
+  expect printed.exit_code == 0 and printed.stderr == ""
+  printed.stdout
+}
+
+test "seed 14's own words, or none, change nothing" with scenarios {
+  scenarios.run(main, autostart: false, () => {
+    for file in [brook_words, "", "# Later\n"] {
+      expect words_for("--seed 14", file) == brook_words
+    }
+  })
+}
+
+const bikes_lines: List<Text> = [
+  "\u{feff}# For the cycle fair",
+  "boast 8: Fly",
+  "boast 7: Ride",
+  "",
+  "boast 1: Fast bikes",
+  "  boast 2 :   Faster    bikes  ",
+  "boast 3: No hill too steep",
+  "boast 4: We flatten hills",
+  "boast 5: Tour winners",
+  "boast 6: Déjà home",
+  "   # The small print",
+  "excuse 1: Downhill only",
+  "excuse 2: Brakes sold separately",
+  "excuse 3: Pushing allowed * Gradient 1:50",
+  "excuse 4: Molehills, so far",
+  "excuse 5: Tour of the car park * Under fives",
+  "excuse 6: We never left * Café stop not included",
+  "heckle 1: Ha",
+  "heckle 2: So is a snail",
+  "heckle 3: Try ours * Ha",
+  "heckle 4: And your tyres",
+  "heckle 5: Who came second?",
+  "heckle 6: Ça alors! * You took the bus",
+]
+
+const bikes_words = """
+  # SPOKE & SONS v. VELO VERA
+  boast 1: FAST BIKES
+  excuse 1: DOWNHILL ONLY
+  heckle 1: HA
+  boast 2: FASTER BIKES
+  excuse 2: BRAKES SOLD SEPARATELY
+  heckle 2: SO IS A SNAIL
+  boast 3: NO HILL TOO STEEP
+  excuse 3: PUSHING ALLOWED * GRADIENT 1:50
+  heckle 3: TRY OURS * HA
+  boast 4: WE FLATTEN HILLS
+  excuse 4: MOLEHILLS, SO FAR
+  heckle 4: AND YOUR TYRES
+  boast 5: TOUR WINNERS
+  excuse 5: TOUR OF THE CAR PARK * UNDER FIVES
+  heckle 5: WHO CAME SECOND?
+  boast 6: DÉJÀ HOME
+  excuse 6: WE NEVER LEFT * CAFÉ STOP NOT INCLUDED
+  heckle 6: ÇA ALORS! * YOU TOOK THE BUS
+  boast 7: RIDE
+  boast 8: FLY
+
+  """
+
+test "two bicycle shops get all of their own words" with scenarios {
+  scenarios.run(main, autostart: false, () => {
+    shops = `--seed 14 --black "Spoke & Sons" --brown "Velo Vera" --black-sells bicycles`
+    expect words_for(shops, bikes_lines.join("\r\n")) == bikes_words
+  })
+}
+
+test "the seed fills in around a few lines" with scenarios {
+  scenarios.run(main, autostart: false, () => {
+    blunt = words_for("--seed 14", "boast 3: Never blunt\nheckle 6: Says who?\nboast 8: Ça, non\n")
+    meant = brook_words.replace("SPLITS HAIRS", "NEVER BLUNT").replace("8: MINE", "8: ÇA, NON")
+    expect blunt.lines().filter(line => line.starts_with("boast"))
+      == meant.lines().filter(line => line.starts_with("boast"))
+    expect not blunt.contains("BUT NOT BREAD")
+    expect blunt.contains("\nheckle 6: SAYS WHO?\n") and blunt.count("SAYS WHO?") == 1
   })
 }

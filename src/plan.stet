@@ -1,5 +1,6 @@
 // Settles what a sheet says, and where. Whatever is refused is refused here, before any drawing.
 import random { Rng }
+import ./alphabet { spell }
 import ./bragging { Quarrel }
 import ./course { Swell }
 import ./layout { Layout }
@@ -11,6 +12,9 @@ pub data Plan { quarrel: Quarrel, layout: Layout, prints: List<Print> }
 
 pub fn Plan.of(take quarrel: Quarrel, edit rng: Rng) -> Plan {
   laid_out = Layout.of(quarrel, Swell.choose(edit rng))
+
+  // The goods must be paintable even if a script leaves them off the sheet.
+  for shop in [quarrel.black, quarrel.brown] { _ = spell(shop.goods) }
   prints = small_print(quarrel, laid_out.course, edit rng)
   Plan { quarrel, layout: laid_out, prints }
 }
