@@ -6,13 +6,17 @@ import ./course { Course, Lobe, Round, Swell, first_lobe_top, last_lobe_bottom, 
 import ./crescendo { Height }
 import ./geometry { mix, whole }
 import ./plot { Ink }
-import ./sign { Sign, block_height, least_stretch, line_width, most_stretch }
+import ./sign { Sign, block_height, least_stretch, line_width, most_stretch, overhang }
 
 // What each boast's capitals would be, in millimetres, if the words were short.
 const wished_heights = [12.0, 14.5, 17.0, 20.0, 23.5, 27.5, 31.0, 35.0]
 
 // The water that a lobe needs above and below its lettering, together.
 const lobe_padding = 21.0
+
+// How far each boast's accents and tails may reach into that water. The first two never reach
+// further, and the rest get less since the swell is stronger there.
+const free_overhangs = [4.5, 4.5, 3.0, 3.0, 3.0, 3.0, 3.0, 3.0]
 
 // Flourishes may come nearer to the boundary than that.
 const flourish_margin = 7.0
@@ -29,14 +33,20 @@ pub data Layout { course: Course, names: List<Sign>, boasts: List<Sign> }
 
 // Where a sign may go: from `back` to `front`, as distances past the middle in the way that it
 // shoves.
-data Slot { ink: Ink, back: F64, front: F64 }
+data Slot { ink: Ink, back: F64, front: F64, free_overhang: F64 }
 
 fn boast_slot(index: Int) -> Slot {
+  free_overhang = free_overhangs[index]
   if Round.all.get(index) is some(round) {
-    return Slot { ink: round.ink, back: 13.0 - round.root, front: round.eddy_start() - 10.0 }
+    return Slot {
+      ink: round.ink,
+      back: 13.0 - round.root,
+      front: round.eddy_start() - 10.0,
+      free_overhang,
+    }
   }
 
-  Slot { ink: Ink.all[index % 2], back: -127.0, front: -24.0 }
+  Slot { ink: Ink.all[index % 2], back: -127.0, front: -24.0, free_overhang }
 }
 
 // Whether some lines, from the top down, have exactly these words in this order.
@@ -46,13 +56,28 @@ spec fn read_as(lines: [List<Word>], words: [Word]) -> Bool {
 }
 
 // Words that have been broken into lines, and the tallest capitals with which those fit their slot.
-// `height` is in capital heights.
-data Block { slot: Slot, lines: List<List<Word>>, tallest: F64, height: F64 }
+// In capital heights, the lines take `height`, with `accent` above them and `tail` below.
+data Block {
+  slot: Slot,
+  lines: List<List<Word>>,
+  tallest: F64,
+  height: F64,
+  accent: F64,
+  tail: F64,
+}
 
 fn Block.of(slot: Slot, take lines: List<List<Word>>) -> Block {
   widest = lines.map(words => line_width(words)).max() else panic("a block has lines")
+  tallest = (slot.front - slot.back) / (widest * least_stretch)
   height = block_height(lines)
-  Block { slot, lines, tallest: (slot.front - slot.back) / (widest * least_stretch), height }
+  (accent, tail) = (overhang(lines[0]).0, overhang(lines[lines.size - 1]).1)
+  Block { slot, lines, tallest, height, accent, tail }
+}
+
+// The extra room that big letters need above for their accents, and below for their tails.
+fn Block.margins(self, cap_height: F64) -> (F64, F64) {
+  free = @slot.free_overhang
+  (max(@accent * cap_height - free, 0.0), max(@tail * cap_height - free, 0.0))
 }
 
 // The words on one line, and if there are several, on two that are as even as can be.
@@ -79,6 +104,7 @@ fn blocks(slot: Slot, words: [Word]) -> List<Block> {
 fn Block.sign(self, cap_height: F64, middle_y: F64, room: F64) -> Sign {
   back = middle + push(@slot.ink) * @slot.back
   front = middle + push(@slot.ink) * @slot.front
+  (above, below) = @margins(cap_height)
   Sign {
     ink: @slot.ink,
     lines: @lines,
@@ -86,15 +112,16 @@ fn Block.sign(self, cap_height: F64, middle_y: F64, room: F64) -> Sign {
     stretch: min(least_stretch * @tallest / cap_height, most_stretch),
     left: min(back, front),
     right: max(back, front),
-    middle_y,
-    headroom: max(room - @height * cap_height, 0.0),
+    middle_y: middle_y + (above - below) / 2.0,
+    headroom: max(room - above - @height * cap_height, 0.0),  // A swash allows for tails itself.
   }
 }
 
 fn name_sign(ink: Ink, name: Str) -> Sign {
   claim if succeeds { result.ink == ink and read_as(result.lines, spell(name)) }
 
-  options = blocks(Slot { ink, back: -114.0, front: -14.0 }, spell(name))
+  options =
+    blocks(Slot { ink, back: -114.0, front: -14.0, free_overhang: free_overhangs[0] }, spell(name))
   block = options.first_where(option => option.tallest >= 0.85 * name_height)
     else options[options.size - 1]
   cap_height =
@@ -146,7 +173,9 @@ fn Draft.of(options: [List<Block>], choices: [Int], scale: F64) -> Draft? {
   cap_heights = (try crescendo.heights(limits)).map(height => F64(height) / 10.0)
   lobe_heights = Round.all.map(round => {
     i = Int(round)
-    lettering = options[i][choices[i]].height * cap_heights[i]
+    block = options[i][choices[i]]
+    (above, below) = block.margins(cap_heights[i])
+    lettering = above + block.height * cap_heights[i] + below
     max(lettering + lobe_padding, round.least_height())
   })
 

@@ -1,5 +1,6 @@
 import random
 import /test/layout_rules { check_layout }
+import /test/order { Order }
 import ./bragging { Wish }
 import ./script { BadLine, Script }
 
@@ -96,4 +97,19 @@ test "a cry stays on one line" {
   laid_out = lay_out(1, Wish {}, Wish {}, "boast 7: All of it mine\nboast 8: All of it")
   expect laid_out.boasts[6..].all(cry => cry.lines.size == 1)
   expect_rules(laid_out)
+}
+
+// A script with the same words for each of the six boasts, and other words for both cries.
+fn chorus(boast: Str, cry: Str) -> Text {
+  List.filled_by(8, i => "boast {i + 1}: {if i < 6 { boast } else { cry }}").join("\n")
+}
+
+test "the accents and tails of the biggest boasts keep off the shore" {
+  expect_rules(Order.scripted(each(356, 372, 554, 725, 1858, 2822, 3288)).plan().layout)
+}
+
+test "any seed keeps accents and tails off the shore, in every boast" (seed: Int, pick: u8) {
+  set_time_limit(120s)
+  boast = ["ÅÇ", "ÅÅÅÅÅÅÅ", "ÇÇÇÇÇÇÇ", "ÅÅÅÅÅÅ ÇÇÇÇÇÇ"][Int(pick) % 4]
+  expect_rules(lay_out(seed, Wish {}, Wish {}, chorus(boast, "ÅÇ")))
 }

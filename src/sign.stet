@@ -47,7 +47,7 @@ fn positions(words: [Word]) -> (List<F64>, F64) {
 pub fn line_width(words: [Word]) -> F64 { positions(words).1 }
 
 // How far a line's accents rise above it, and its tails hang below it, in capital heights.
-fn overhang(words: [Word]) -> (F64, F64) {
+pub fn overhang(words: [Word]) -> (F64, F64) {
   var above = 0.0, below = 0.0
   for word in words {
     for (accent, tail) in word.map(glyph => glyph.overhang()) {

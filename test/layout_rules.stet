@@ -1,7 +1,8 @@
 // The rules that a layout has to keep, for the tests in src/ and the sweep in slow/.
+import /src/brush { hairline }
 import /src/course { Course, Swell, mouth_y, push }
 import /src/currents { shore_width }
-import /src/geometry { Vec, at, resampled, whole }
+import /src/geometry { Vec, at, mix, resampled, whole }
 import /src/layout { Layout }
 import /src/plot { Ink }
 import /src/sign { Sign, line_width }
@@ -13,6 +14,7 @@ pub type Fault =
   | boast_no_taller
   | boast_no_wider
   | lettering_near_shore
+  | overhang_near_shore
   | flourish_near_shore
   | flourish_aground
   | shove_too_short
@@ -37,6 +39,24 @@ fn clearance(shown: Sign, swell: Swell, spots: [Vec]) -> F64 {
   })
 
   distances.min() else panic("there are spots")
+}
+
+// Spots on the sheet along the middles of a sign's tails and accents, and of their shadows.
+fn overhangs(shown: Sign, swell: Swell) -> List<Vec> {
+  shadow = at(-1.0, 1.0) * (0.2 + 0.065 * shown.cap_height)
+  var spots = List<Vec>()
+  for (glyph, setting) in shown.letters() {
+    for spot in glyph.lines.flat_map(
+      line => line.curve.filter(spot => not (0.0 <= spot.y <= 100.0))
+    ) {
+      rise = mix(hairline, 100.0 - hairline, spot.y / 100.0)
+      across = spot.x * setting.stretch + (rise - 50.0) * setting.face.slant
+      painted = setting.origin + at(across, -rise) * (shown.cap_height / 100.0)
+      spots += [painted, painted + shadow]
+    }
+  }
+
+  spots.map(spot => spot + at(0.0, swell.drop(at(spot.x, shown.middle_y))))
 }
 
 // Measures each ink's water by walking along rows from the left bank, changing ink at each crossing
@@ -79,6 +99,15 @@ pub fn check_layout(laid_out: Layout) {
   for shown in laid_out.names + boasts {
     demand(clearance(shown, river.swell, shores) > 4.0, :lettering_near_shore)
     shore = resampled(river.boundary, 1.0).filter(spot => (spot.y - shown.middle_y).abs() < 60.0)
+    near = shore + banks.filter(spot => (spot.y - shown.middle_y).abs() < 60.0)
+    reach = hairline * shown.cap_height / 100.0 + shore_width + 0.5
+    for spot in overhangs(shown, river.swell) {
+      demand(
+        near.all(other => (other - spot).length_squared() > reach * reach),
+        :overhang_near_shore,
+      )
+    }
+
     for dab in shown.flourishes() {
       spot = dab.to + at(0.0, river.swell.drop(at(dab.to.x, shown.middle_y)))
       room = dab.to_radius + shore_width

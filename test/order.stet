@@ -2,6 +2,7 @@
 import random
 import /src/bragging { Quarrel, Wish }
 import /src/plan { Plan }
+import /src/script { Script, places }
 
 // The options for one drawing.
 pub data Order {
@@ -10,6 +11,7 @@ pub data Order {
   black_sells: Text? = none,
   brown: Text? = none,
   brown_sells: Text? = none,
+  script: Text = "",
 }
 
 pub fn Order.arguments(self) -> List<Text> {
@@ -28,6 +30,7 @@ pub fn Order.plan(self) -> Plan {
     edit rng,
     Wish { name: @black, goods: @black_sells },
     Wish { name: @brown, goods: @brown_sells },
+    Script.parse(@script),
   )
   Plan.of(quarrel, edit rng)
 }
@@ -45,4 +48,26 @@ pub fn Order.invented(seed: Int) -> Order {
   })
 
   Order { seed, black: texts[0], black_sells: texts[1], brown: texts[2], brown_sells: texts[3] }
+}
+
+// Narrow words that leave the letters at their tallest, with the longest tails and accents.
+const odd_words = `I Å Ç ÅÇ Q, Ï . ' * WÔW ÇA ÑÇ Î`
+
+// An order with a script for some of the places, which now and then is too long.
+pub fn Order.scripted(seed: Int) -> Order {
+  var rng = random.new(seed ^ 0x5c)
+  words = (if rng.chance(0.5) { odd_words } else { vocabulary }).replace("!", "")
+    .words()
+    .map(word => "{word}")
+  share = rng.float()
+  wordiness = 1 + rng.below(8)
+  var script = ""
+  for place in places {
+    if not rng.chance(share) { continue }
+    most = if place.part == :boast and place.index < 6 { wordiness } else { 1 + wordiness / 5 }
+    said = rng.sample(words, 1 + rng.below(most)).join(" ")
+    script.add("{place.key()}: {if said == "*" { "I *" } else { said }}\n")
+  }
+
+  Order { seed, script }
 }
