@@ -165,9 +165,9 @@ type Draft { choices: List<Int>, cap_heights: List<F64>, lobe_heights: List<F64>
 
 fn Draft.spare(self) -> F64 { last_lobe_bottom - first_lobe_top - @lobe_heights.sum() }
 
-fn Draft.of(options: [List<Block>], choices: [Int], scale: F64) -> Draft? {
+fn Draft.of(options: [List<Block>], choices: [Int], wished: [F64]) -> Draft? {
   limits: List<Height> = List.filled_by(options.size, i => {
-    whole(10.0 * min(options[i][choices[i]].tallest, scale * wished_heights[i]))
+    whole(10.0 * min(options[i][choices[i]].tallest, wished[i]))
   })
 
   cap_heights = (try crescendo.heights(limits)).map(height => F64(height) / 10.0)
@@ -192,10 +192,15 @@ fn drafts(options: [List<Block>]) -> List<Draft> {
 
   var found = List<Draft>()
   for percent in 50..=110 by 2 {
-    found += combinations.filter_map(choices => Draft.of(options, choices, F64(percent) / 100.0))
+    wished = wished_heights.map(height => F64(percent) / 100.0 * height)
+    found += combinations.filter_map(choices => Draft.of(options, choices, wished))
   }
 
-  found.sorted_by(draft => -draft.cap_heights.sum(height => height.ln()))
+  // Boasts that all need two lines may fit only if they grow as slowly as the rules allow. The
+  // extra half is rounded away, and only keeps a height from being rounded down to the one below.
+  least = List.filled_by(options.size, i => (F64(crescendo.least_height(i)) + 0.5) / 10.0)
+  modest = combinations.filter_map(choices => Draft.of(options, choices, least))
+  found.sorted_by(draft => -draft.cap_heights.sum(height => height.ln())) + modest
 }
 
 // The course in which black's lobes get `share` of the spare room, and brown's the rest.

@@ -113,3 +113,13 @@ test "any seed keeps accents and tails off the shore, in every boast" (seed: Int
   boast = ["ÅÇ", "ÅÅÅÅÅÅÅ", "ÇÇÇÇÇÇÇ", "ÅÅÅÅÅÅ ÇÇÇÇÇÇ"][Int(pick) % 4]
   expect_rules(lay_out(seed, Wish {}, Wish {}, chorus(boast, "ÅÇ")))
 }
+
+test "boasts that each fit alone also fit together, even on two lines with accents between" (
+  seed: Int,
+  is_long: [Bool; 6],
+) {
+  set_time_limit(120s)
+  long = "{"ÅÇ".repeat(8)} {"ÇÅ".repeat(8)}"
+  lines = List.filled_by(6, i => if is_long[i] { "boast {i + 1}: {long}" } else { "" })
+  expect_rules(lay_out(seed, Wish {}, Wish {}, lines.join("\n")))
+}
