@@ -1,12 +1,14 @@
 // Checks the layouts of thousands of seeds, since some faults show in only one of a thousand. Each
-// seed is tried alone, and with invented names and goods.
+// seed is tried alone, with invented names and goods, and with an invented script. One in 50 is
+// also tried with the longest words that any seed must have room for.
 import cli
 import parallel
 import /src/alphabet { Unpaintable }
 import /src/layout { Refusal }
 import /src/script { BadLine }
-import /test/layout_rules { Fault, check_layout, check_small_print }
-import /test/order { Order }
+import /test/layout_rules { Fault }
+import /test/order { Order, hill_script }
+import /test/script_rules { check_plan }
 
 // Sweeps a range of seeds for layouts that break a rule.
 data Options {
@@ -30,18 +32,21 @@ fn is_fair(refusal: Refusal, order: Order) -> Bool {
   blamed is some(words) and words.char_count() > 30
 }
 
+// A line may be refused only if it's long, and has no promise of room.
+fn is_long(bad: BadLine, order: Order) -> Bool {
+  words = order.script.lines()[bad.number - 1].cut(':').1
+  order.script != hill_script and words is some(said) and said.char_count() > 10
+}
+
 fn judge(order: Order) -> Verdict {
-  {
-    plan = order.plan()
-    check_layout(plan.layout)
-    check_small_print(plan.layout.course, plan.prints)
-  } catch e {
+  check_plan(order, order.plan()) catch e {
     return match e {
       Refusal(refusal) if is_fair(refusal, order) => :refused
-      Refusal(refusal) => :faulty("{order.arguments()}: {refusal}")
-      BadLine(bad) => :faulty("{order.arguments()}: {bad.message()}")
-      Fault(fault) => :faulty("{order.arguments()}: {fault}")
-      Unpaintable(missing) => :faulty("{order.arguments()}: no letter for {missing.character}")
+      Refusal(refusal) => :faulty("{order}: {refusal}")
+      BadLine(bad) if is_long(bad, order) => :refused
+      BadLine(bad) => :faulty("{order}: {bad.message()}")
+      Fault(fault) => :faulty("{order}: {fault}")
+      Unpaintable(missing) => :faulty("{order}: no letter for {missing.character}")
     }
   }
 
@@ -50,10 +55,13 @@ fn judge(order: Order) -> Verdict {
 
 fn main() -> u8 {
   options = cli.read<Options>("layouts") catch e { return cli.report(e) }
-  verdicts = parallel.filled_by(2 * options.count, i => {
-    seed = options.first + i / 2
-    judge(if i % 2 == 0 { Order { seed } } else { Order.invented(seed) })
-  })
+  var orders = List<Order>()
+  for seed in options.first..options.first + options.count {
+    orders += [Order { seed }, Order.invented(seed), Order.scripted(seed)]
+    if seed % 50 == 0 { orders.push(Order { seed, script: hill_script }) }
+  }
+
+  verdicts = parallel.map(orders, judge)
 
   var faults = 0
   for verdict in verdicts {

@@ -1,3 +1,4 @@
+import math
 import /test/layout_rules { check_small_print }
 import /test/order { Order }
 import ./bragging { Wish }
@@ -152,4 +153,16 @@ test "the seed finds something new to say when I've used all of its short phrase
   (river, prints) = printed(14, Wish {}, file)
   expect prints[1].words == "FIB NO. 7"
   expect check_small_print(river, prints) succeeds
+}
+
+test "the smallest arm has room for DOWNHILL ONLY in the strongest swell, wherever that falls" {
+  lobe = course.Lobe { round: :first, top: course.first_lobe_top, bottom: 80.0 }
+  for step in 0..64 {
+    phase = math.tau * F64(step) / 64.0
+    swell = Swell { height: 7.5, wavelength: 165.0, phase, drift: 0.011, tilt: 0.0 }
+    for tilt in [-0.07, 0.07] {
+      track = Swell { ..swell, tilt }.carry(lobe.eddy().inner_arm())
+      expect text_width("DOWNHILL ONLY") + 1.0 < length(baseline(track))
+    }
+  }
 }

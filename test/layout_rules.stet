@@ -5,6 +5,7 @@ import /src/currents { shore_width }
 import /src/geometry { Vec, at, mix, resampled, whole }
 import /src/layout { Layout }
 import /src/plot { Ink }
+import /src/script { Script }
 import /src/sign { Sign, line_width }
 import /src/small_print { Print }
 
@@ -23,8 +24,11 @@ pub type Fault =
   | small_print_too_short
   | small_print_near_shore
   | phrase_said_twice
+  | words_misreported
+  | line_not_shown
+  | words_draw_another_sheet
 
-fn demand(holds: Bool, fault: Fault) {
+pub fn demand(holds: Bool, fault: Fault) {
   if not holds { fail fault }
 }
 
@@ -134,10 +138,17 @@ pub fn check_layout(laid_out: Layout) {
   demand((black - brown).abs() * 1000.0 < black + brown, :water_uneven)
 }
 
-pub fn check_small_print(river: Course, prints: [Print]) {
+fn phrases(text: Str) -> List<Text> { text.split('*').map(phrase => "{phrase.trim()}") }
+
+// Whether a script has a line for an arm, counting from 0 downstream.
+fn is_written(script: Script, arm: Int) -> Bool {
+  key = "{if arm % 2 == 0 { "excuse" } else { "heckle" }} {arm / 2 + 1}"
+  script.lines.any(line => line.place.key() == key)
+}
+
+pub fn check_small_print(river: Course, prints: [Print], script: Script = Script {}) {
   demand(prints.size == 12, :eddy_without_words)
   for print in prints {
-    demand(print.text.bytes.any(byte => byte.is_letter()), :eddy_without_words)
     demand(print.squash > 0.7, :small_print_too_short)
     shore =
       river.boundary.filter(spot => (spot - print.track[print.track.size - 1]).length() < 40.0)
@@ -149,8 +160,14 @@ pub fn check_small_print(river: Course, prints: [Print]) {
     }
   }
 
-  phrases = prints.flat_map(print => print.text.split('*').map(phrase => "{phrase.trim()}"))
-  for phrase in phrases {
-    demand(phrase.is_empty() or phrases.count(other => other == phrase) == 1, :phrase_said_twice)
+  // A script may repeat itself, but the seed may not repeat anything.
+  said = prints.flat_map(print => phrases(print.text))
+    + script.lines.filter(line => line.place.part == :boast).flat_map(line => phrases(line.words))
+  for i, print in prints {
+    if is_written(script, i) { continue }
+    demand(print.text.bytes.any(byte => byte.is_letter()), :eddy_without_words)
+    for phrase in phrases(print.text) {
+      demand(phrase.is_empty() or said.count(other => other == phrase) == 1, :phrase_said_twice)
+    }
   }
 }

@@ -71,3 +71,18 @@ pub fn Order.scripted(seed: Int) -> Order {
 
   Order { seed, script }
 }
+
+// The script that any seed has to have room for.
+pub const hill_script = places
+  .map(place => {
+    words = if place.part != :boast {
+      "Downhill only"
+    } else if place.index < 6 {
+      "No hill too steep for us"
+    } else {
+      "All mine"
+    }
+
+    "{place.key()}: {words}\n"
+  })
+  .join("")

@@ -1,0 +1,27 @@
+import /test/order { Order, hill_script }
+import /test/script_rules { check_plan, check_words }
+import ./script { BadLine }
+
+test "any script is shown, reported and drawn again from its words, or is blamed" (seed: Int) {
+  set_time_limit(300s)
+  order = Order.scripted(seed)
+  plan = order.plan() catch BadLine(bad) {
+    expect order.script.lines()[bad.number - 1].cut(':').1 is some(words)
+      and words.char_count() > 10
+    return
+  }
+
+  expect check_plan(order, plan) succeeds
+}
+
+test "the words of shops with diamonds, colons and odd apostrophes give the same sheet again" {
+  odd = each("5*", "* a *", "x: y", "Bob’s", "e\u{301}clair", "Straße", "wow!")
+  order = Order { seed: each(7, 14), black: odd, brown: "{odd} 2", black_sells: odd }
+  expect check_words(order, order.plan()) succeeds
+}
+
+test "there's room for six long boasts, two cries and DOWNHILL ONLY in every arm" {
+  set_time_limit(300s)
+  order = Order { seed: each(1, 1297), script: hill_script }
+  expect check_plan(order, order.plan()) succeeds
+}

@@ -1,0 +1,56 @@
+// The rules that a script and --words have to keep, for the tests in src/ and the sweep in slow/.
+import unicode
+import /src/alphabet { spell }
+import /src/plan { Plan }
+import /src/plot { Ink }
+import ./layout_rules { check_layout, check_small_print, demand }
+import ./order { Order }
+
+// Whether the place that a line names has just its words, in the right ink. This goes by the signs
+// and the arms themselves, and not by how the plan lists them.
+fn is_shown(plan: Plan, line: Str) -> Bool {
+  (key, some(words)) = line.cut_text(": ") else return false
+  (part, some(digits)) = key.cut(' ') else return false
+  number = digits.to_int() else return false
+  boaster: Ink = if number % 2 == 1 { :black } else { :brown }
+  if part == "boast" {
+    shown = plan.layout.boasts[number - 1]
+    return shown.ink == boaster and shown.lines.flat_map(row => row) == spell(words)
+  }
+
+  river = plan.layout.course
+  eddy = river.lobes[number - 1].eddy()
+  (ink, arm) = if part == "excuse" {
+    (boaster, eddy.outer_arm())
+  } else {
+    (boaster.rival(), eddy.inner_arm())
+  }
+
+  track = river.swell.carry(arm)
+  plan.prints.any(print => {
+    print.ink == ink
+      and print.track == track
+      and print.text.strip_prefix(words) is some(rest)
+      and rest.replace(" *", "") == ""
+  })
+}
+
+// `plan` is the order's, whose script has nothing but lines like "boast 3: Words".
+pub fn check_words(order: Order, plan: Plan) {
+  transcript = plan.transcript()
+  lines = transcript.lines()[1..]
+  demand(lines.size == 20 and lines.all(line => is_shown(plan, line)), :words_misreported)
+  for line in order.script.lines() {
+    demand(lines.any(shown => unicode.upper(shown) == unicode.upper(line)), :line_not_shown)
+  }
+
+  again = Order { ..order, script: transcript }.plan()
+  is_same = again.layout == plan.layout and again.prints == plan.prints
+  demand(is_same and again.title() == plan.title(), :words_draw_another_sheet)
+}
+
+pub fn check_plan(order: Order, plan: Plan) {
+  check_layout(plan.layout)
+  check_small_print(plan.layout.course, plan.prints, plan.quarrel.script)
+  check_words(order, plan)
+}
