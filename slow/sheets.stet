@@ -1,11 +1,12 @@
-// Gives many finished drawings the checks that test/words.stet and test/sheet.py give a few. Odd
-// seeds get invented names and goods. Run it from the project's top, with the program in $PROGRAM.
+// Gives many finished drawings the checks that test/words.stet and test/sheet.py give a few. A
+// third of the seeds get invented names and goods, and a third get invented scripts. Run it from
+// the project's top, with the program in $PROGRAM.
 import cli
 import exec
 import io
 import /src/plan { Plan }
 import /test/order { Order }
-import /test/words { faults_in }
+import /test/words { faults_in, run }
 
 // Sweeps a range of seeds for finished drawings that break a rule.
 data Options {
@@ -15,8 +16,8 @@ data Options {
 
 Options is cli.Cli
 
-fn sheet_faults(drawing: Command, plan: Plan) -> List<Text> {
-  svg = exec.output(drawing, timeout: 5m) catch e { return ["it wasn't drawn: {e}"] }
+fn sheet_faults(program: Setting, order: Order, plan: Plan) -> List<Text> {
+  svg = run(program, order) catch e { return ["it wasn't drawn: {e}"] }
   var faults = faults_in(svg, plan) catch _ { panic("a plan's words can be painted") }
   as_data = exec.Start { input_permit: exec.any_input() }
   _ = exec.output("python3 test/sheet.py -", as_data, timeout: 5m, input: svg.bytes) catch e {
@@ -31,10 +32,10 @@ fn main() -> u8 {
   program = Env.get("PROGRAM") else return io.report(2, "sheets: PROGRAM isn't set")
   var drawn = 0, faulty = 0
   for seed in options.first..options.first + options.count {
-    order = if seed % 2 == 0 { Order { seed } } else { Order.invented(seed) }
+    order = [Order { seed }, Order.invented(seed), Order.scripted(seed)][seed.floor_mod(3)]
     plan = order.plan() catch _ { continue }  // slow/layouts.stet judges the refusals.
-    faults = sheet_faults(exec.any_program(program, order.arguments()), plan)
-    for fault in faults { Console.print("{order.arguments()}: {fault}") }
+    faults = sheet_faults(program, order, plan)
+    for fault in faults { Console.print("{order}: {fault}") }
     drawn += 1
     faulty += Int(not faults.is_empty())
   }

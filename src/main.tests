@@ -1,5 +1,6 @@
 // These tests run the real main on a simulated machine. Whole drawings are checked in test/.
 import server/scenarios { CommandResult, read_file, run_command, write_file }
+import /test/order { bikes_script }
 
 // Drawing and --words refuse alike, and print and save nothing.
 fn expect_refusal(arguments: Str, message: Str, file: [u8] = []) {
@@ -164,32 +165,6 @@ test "seed 14's own words, or none, change nothing" with scenarios {
   })
 }
 
-const bikes_lines: List<Text> = [
-  "\u{feff}# For the cycle fair",
-  "boast 8: Fly",
-  "boast 7: Ride",
-  "",
-  "boast 1: Fast bikes",
-  "  boast 2 :   Faster    bikes  ",
-  "boast 3: No hill too steep",
-  "boast 4: We flatten hills",
-  "boast 5: Tour winners",
-  "boast 6: Déjà home",
-  "   # The small print",
-  "excuse 1: Downhill only",
-  "excuse 2: Brakes sold separately",
-  "excuse 3: Pushing allowed * Gradient 1:50",
-  "excuse 4: Molehills, so far",
-  "excuse 5: Tour of the car park * Under fives",
-  "excuse 6: We never left * Café stop not included",
-  "heckle 1: Ha",
-  "heckle 2: So is a snail",
-  "heckle 3: Try ours * Ha",
-  "heckle 4: And your tyres",
-  "heckle 5: Who came second?",
-  "heckle 6: Ça alors! * You took the bus",
-]
-
 const bikes_words = """
   # SPOKE & SONS v. VELO VERA
   boast 1: FAST BIKES
@@ -218,7 +193,7 @@ const bikes_words = """
 test "two bicycle shops get all of their own words" with scenarios {
   scenarios.run(main, autostart: false, () => {
     shops = `--seed 14 --black "Spoke & Sons" --brown "Velo Vera" --black-sells bicycles`
-    expect words_for(shops, bikes_lines.join("\r\n")) == bikes_words
+    expect words_for(shops, bikes_script) == bikes_words
   })
 }
 

@@ -14,12 +14,14 @@ pub data Order {
   script: Text = "",
 }
 
+// A script has to be given on standard input.
 pub fn Order.arguments(self) -> List<Text> {
   var arguments: List<Text> = ["--seed={@seed}"]
   if @black is some(name) { arguments.push("--black={name}") }
   if @black_sells is some(goods) { arguments.push("--black-sells={goods}") }
   if @brown is some(name) { arguments.push("--brown={name}") }
   if @brown_sells is some(goods) { arguments.push("--brown-sells={goods}") }
+  if not @script.is_empty() { arguments.push("--script=/dev/stdin") }
   arguments
 }
 
@@ -86,3 +88,30 @@ pub const hill_script = places
     "{place.key()}: {words}\n"
   })
   .join("")
+
+// Two bicycle shops' words, as they came from Windows.
+pub const bikes_script = [
+  "\u{feff}# For the cycle fair",
+  "boast 8: Fly",
+  "boast 7: Ride",
+  "",
+  "boast 1: Fast bikes",
+  "  boast 2 :   Faster    bikes  ",
+  "boast 3: No hill too steep",
+  "boast 4: We flatten hills",
+  "boast 5: Tour winners",
+  "boast 6: Déjà home",
+  "   # The small print",
+  "excuse 1: Downhill only",
+  "excuse 2: Brakes sold separately",
+  "excuse 3: Pushing allowed * Gradient 1:50",
+  "excuse 4: Molehills, so far",
+  "excuse 5: Tour of the car park * Under fives",
+  "excuse 6: We never left * Café stop not included",
+  "heckle 1: Ha",
+  "heckle 2: So is a snail",
+  "heckle 3: Try ours * Ha",
+  "heckle 4: And your tyres",
+  "heckle 5: Who came second?",
+  "heckle 6: Ça alors! * You took the bus",
+].join("\r\n")

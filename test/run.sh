@@ -44,6 +44,30 @@ expect_exit 2 --black-sells "$long" --out saved.svg
 grep -q 'too long' err
 cmp printed.svg saved.svg
 
+# Seed 14 is drawn as it was before there were scripts: with none, an empty one, or its own words.
+"$PROGRAM" --seed 14 -o brook.svg
+sha256sum brook.svg | grep -q 064ad69929d33e715bd0ddcb78956f19518fb1965c2ef95b3fa7b093041a7a1d
+: > empty.txt
+"$PROGRAM" --seed 14 --words -o words.txt
+for script in empty.txt words.txt; do
+  "$PROGRAM" --seed 14 --script $script | cmp - brook.svg
+done
+
+# A script's boasts are in the title, and the words of its sheet draw that sheet again.
+printf 'boast 3: Never blunt\nheckle 6: Says who?\nboast 8: Ça, non\n' > blunt.txt
+expect_exit 0 --seed 14 --script blunt.txt -o blunt.svg
+grep -q 'SHARPER KNIVES / NEVER BLUNT / SPLITS ATOMS / .* / OURS / ÇA, NON</title>' blunt.svg
+"$PROGRAM" --seed 14 --script blunt.txt --words > words.txt
+"$PROGRAM" --seed 14 --script words.txt | cmp - blunt.svg
+
+# A huge line is refused by its number, however far down it is.
+for key in 'boast 3' 'heckle 3'; do
+  { yes '# fish' | head -n 1000000; echo "$key: $long"; } > huge.txt
+  expect_exit 2 --script huge.txt --out saved.svg
+  grep -q "line 1000001: $key is too long" err
+done
+cmp printed.svg saved.svg
+
 expect_exit 3 --out missing/river.svg
 expect_exit 0 --help
 grep -q usage out

@@ -37,6 +37,12 @@ CASES = [
     ],
 ]
 
+# Scripts with the biggest lettering and the smallest, which make very different lobes.
+SCRIPTS = [
+    "".join(f"boast {n}: Åç\n" for n in range(1, 9)),
+    "".join(f"boast {n}: {'Åç' * 8} {'Çå' * 8}\n" for n in (2, 4, 6)) + "boast 8: All of it, ça",
+]
+
 
 def read_layers(text):
     """Returns each layer's strokes, and checks that a pen can draw everything in the file."""
@@ -176,3 +182,7 @@ else:
     for case in CASES:
         print(case)
         check(subprocess.check_output([os.environ["PROGRAM"], *case]))
+    for script in SCRIPTS:
+        print(ascii(script))
+        command = [os.environ["PROGRAM"], "--script", "/dev/stdin"]
+        check(subprocess.check_output(command, input=script.encode()))

@@ -102,20 +102,34 @@ pub fn faults_in(svg: Str, plan: Plan) -> List<Text> {
   faults
 }
 
-fn main() -> u8 {
+// What the program prints for an order, with some more options.
+pub fn run(program: Setting, order: Order, options: [Text] = []) -> Text {
+  command = exec.any_program(program, order.arguments() + options)
+  as_data = exec.Start { input_permit: exec.any_input() }
+  exec.output(command, as_data, timeout: 5m, input: order.script.bytes)
+}
+
+// Prints what's wrong with each order's sheet, and returns the exit code.
+pub fn proofread(sheets: [Order]) -> u8 {
   program = Env.get("PROGRAM") else panic("PROGRAM isn't set")
   var code: u8 = 0
-  for order in orders {
-    svg = exec.output(exec.any_program(program, order.arguments()), timeout: 5m)
-    faults = faults_in(svg, order.plan()) catch _ {
-      panic("the program drew what it should refuse")
+  for order in sheets {
+    plan = order.plan() catch _ { panic("these orders can all be drawn") }
+    var faults = faults_in(run(program, order), plan) catch _ {
+      panic("a plan's words can be painted")
+    }
+
+    if run(program, order, ["--words"]) != plan.transcript() {
+      faults.push("--words doesn't say what was read")
     }
 
     for fault in faults {
-      Console.print("{order.arguments().join(" ")}: {fault}")
+      Console.print("{order}: {fault}")
       code = 1
     }
   }
 
   code
 }
+
+fn main() -> u8 { proofread(orders) }

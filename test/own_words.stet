@@ -1,0 +1,32 @@
+// Reads a script's words off finished drawings from the built program, $PROGRAM.
+import ./order { Order, bikes_script, hill_script }
+import ./words { proofread }
+
+// The biggest letters, with accents and tails toward the shore, and holes in the cries.
+const tall_script = """
+  boast 1: Åç
+  boast 2: Çå, ô
+  boast 3: Ñandú
+  boast 4: Quoi, ça?
+  boast 5: Åse à Åre
+  boast 6: Ça brûle
+  boast 7: Å
+  boast 8: Q8
+  heckle 1: Çà, où?
+  excuse 6: Rated 5* * Déjà vu, déjà bu *
+  """
+
+const orders: List<Order> = [
+  Order {
+    seed: 14,
+    black: "Spoke & Sons",
+    black_sells: "bicycles",
+    brown: "Velo Vera",
+    script: bikes_script,
+  },
+  Order { seed: 14, script: "boast 3: Never blunt\nheckle 6: Says who?\nboast 8: Ça, non\n" },
+  Order { seed: 2, script: hill_script },
+  Order { seed: 372, script: tall_script },
+]
+
+fn main() -> u8 { proofread(orders) }
