@@ -129,6 +129,12 @@ pub fn Quarrel.choose(
   brown_wish: Wish,
   script: Script = Script {},
 ) -> Quarrel {
+  // Each boast that the script has is used as it's written.
+  claim identical(result.script, script) and result.boasts.size == 8
+  claim every index, boast in result.boasts {
+    if script.line_for(Place { part: :boast, index }) is some(line) { boast == line.words }
+  }
+
   usual_goods = pick(edit rng, Trade.all).goods
   names = choose_names(edit rng, black_wish, brown_wish)
   black = choose_shop(black_wish, names[0], brown_wish.goods else usual_goods)

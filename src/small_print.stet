@@ -6,7 +6,7 @@ import ./course { Course }
 import ./disclaimers { deal_excuses, deal_heckles, footnote, last_resort }
 import ./geometry { Curve, Vec, at, length, mix, resampled, whole }
 import ./plot { Ink }
-import ./script { Line, Part, Place }
+import ./script { Line, Part, Place, Script }
 
 const cap_height = 2.35
 const letter_gap = 0.65
@@ -64,6 +64,8 @@ fn choose_phrases(opening: [Text], stock: [Text], room: F64) -> List<Text> {
 
 // Fills the rest of the room with diamonds.
 fn padded(words: Str, room: F64) -> Text {
+  claim if succeeds { result.starts_with(words) }
+
   var text: Text = words
   while text_width(text + " *") <= room { text += " *" }
   text
@@ -98,6 +100,10 @@ fn skeleton(glyph: Glyph) -> List<Curve> {
 fn tucked(y: F64) -> F64 { mix(y.clamp(0.0, 100.0), y, 0.65) }
 
 fn Print.along(ink: Ink, track: Curve, words: Text, text: Text, squash: F64) -> Print {
+  claim if succeeds {
+    result.ink == ink and result.words == words and result.text == text
+  }
+
   // Letters are spaced along their feet, on the inside of the curl, so that they fan out and don't
   // collide.
   feet = resampled(baseline(track), 0.05)
@@ -138,10 +144,16 @@ fn Print.is_clear_of(self, boundary: [Vec]) -> Bool {
   })
 }
 
+// Whether an arm is in this ink, and has these words whole at its start.
+spec fn Print.says(self, ink: Ink, words: Str) -> Bool {
+  @ink == ink and @words == words and @text.starts_with(words)
+}
+
 // A strong swell narrows an arm, so its letters are made shorter until they fit. Returns none if
 // they'd be too short to read.
 fn Print.fitted(ink: Ink, track: Curve, words: Text, river: Course) -> Print? {
   claim if succeeds and result is some(print) { print.is_clear_of(river.boundary) }
+  claim if succeeds and result is some(print) { print.says(ink, words) }
 
   text = padded(words, length(baseline(track)))
   for percent in [100, 96, 92, 88, 84, 80, 76, 72] {
@@ -188,6 +200,7 @@ fn Print.of(
 // Fills an arm with all of a script's line, or refuses it.
 fn Print.written(ink: Ink, track: Curve, line: Line, river: Course) -> Print {
   claim if succeeds { result.is_clear_of(river.boundary) }
+  claim if succeeds { result.says(ink, line.words) }
 
   if text_width(line.words) > length(baseline(track)) { fail line.too_long() }
   Print.fitted(ink, track, line.words, river) else fail line.too_tall()
@@ -199,9 +212,26 @@ fn baseline(track: [Vec]) -> Curve {
   })
 }
 
+spec fn keeps_to(script: Script, place: Place, ink: Ink, print: Print) -> Bool {
+  if script.line_for(place) is some(line) { print.says(ink, line.words) } else { true }
+}
+
 pub fn small_print(quarrel: Quarrel, river: Course, edit rng: Rng) -> List<Print> {
   claim if succeeds {
     every print in result { print.is_clear_of(river.boundary) }
+  }
+
+  // Each line that the script has for an arm is there, in the right ink.
+  claim if succeeds {
+    result.size == 2 * river.lobes.size and every index, lobe in river.lobes {
+      keeps_to(quarrel.script, Place { part: :excuse, index }, lobe.round.ink, result[2 * index])
+        and keeps_to(
+          quarrel.script,
+          Place { part: :heckle, index },
+          lobe.round.ink.rival(),
+          result[2 * index + 1],
+        )
+    }
   }
 
   var excuses = deal_excuses(edit rng, quarrel), heckles = deal_heckles(edit rng, quarrel)
