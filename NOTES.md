@@ -28,6 +28,7 @@
 - Small print doesn't touch the shore. Where the swell narrows an arm, that arm's letters are shorter, by at most 28%. If that isn't enough, the seed does without phrases that have a tail or an accent, and a line of mine that has one is refused.
 - In each eddy, the boaster's arm holds its excuses and the rival's arm holds heckles.
 - I may repeat myself, but the seed's small print never repeats a phrase: its own, or one from my arms or my boasts. If I've used all that it had for an arm, it says something numbered, like SEE NOTE 3 or FIB NO. 3.
+- The seed's phrase about a shop is one phrase, even if the name or goods put a diamond in it. It's left out if any part of it is one of mine.
 - For whatever my script leaves out, the seed chooses the same names, goods and boasts as without it, even if I've used those words too. A boast that I write gets no footnote from the seed.
 - An arm that I write holds only my words, spaced around their diamonds as I typed them, and then diamonds to fill it.
 - Any seed has room for six boasts of NO HILL TOO STEEP FOR US, two cries of ALL MINE, and DOWNHILL ONLY in every arm.

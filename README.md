@@ -26,6 +26,43 @@ and one accent on a letter, like those of `à é ô ñ ü å ç`. They can run t
 lines, but break only at a space, so one word can have about 25. Any other character, or words too
 long to read, is refused with exit code 2. The code is 3 if the drawing can't be written.
 
+## Writing and proofreading the quarrel
+
+`--words` prints all that a sheet says instead of drawing it, and `--script` takes your own words in
+the same form. So you can save the seed's words, edit them and give them back:
+
+    out/two-rivers --seed 14 --words -o words.txt
+    out/two-rivers --seed 14 --script words.txt -o river.svg
+
+A script is UTF-8 text. Its lines can be in any order, and the seed fills in any that you leave out.
+
+    # For the cycle fair
+    boast 1: Fast bikes
+    excuse 1: Downhill only
+    heckle 1: Ha
+    boast 3: No hill too steep
+    excuse 3: Pushing allowed * Gradient 1:50
+    boast 7: Ride
+    boast 8: Fly
+
+The boasts run downstream, and the odd ones are black's. 7 and 8 are the cries, which can't have a
+`!`. Each of the other six has an eddy, with an `excuse` in the boaster's arm and a `heckle` in its
+rival's. In an arm, `*` is a diamond between phrases, and more diamonds fill whatever room you leave.
+Words take the same characters as names. Each place holds roughly this many:
+
+| | 1 | 2 | 3 | 4 | 5 | 6 | 7 | 8 |
+|-|-|-|-|-|-|-|-|-|
+| boast | 60 | 60 | 55 | 55 | 50 | 45 | 13 | 12 |
+| excuse | 28 | 34 | 42 | 49 | 58 | 67 | | |
+| heckle | 17 | 21 | 29 | 33 | 41 | 49 | | |
+
+Those boasts take two lines, so one word can have about half as many. A cry stays on one line. Since
+each boast is bigger than the last, a long one shrinks all those before it, and short cries give the
+boldest sheet. Once in a while the swell leaves an arm too narrow for a tail or an accent.
+
+A line that's badly written or doesn't fit is refused by its number, with exit code 2, and nothing is
+printed or saved. `--words` refuses the same, and is a quick way to try a script.
+
 ## How it's drawn
 
 The water is a height map, and the current lines are its contours (src/currents.stet). Each letter
@@ -33,7 +70,7 @@ is a steep ridge on that map, so the lines that meet it swerve along it and bunc
 solid, and its drop shadow is a gentler slope (src/relief.stet). The water in each hole of a letter
 is a level pool, which has no contours, so the currents go round it (src/pool.stet). Only the small
 print, and the band with which each pen outlines its rival's bank, are drawn apart from the map.
-src/drawing.stet puts it all together.
+src/plan.stet settles the words and where they go, and src/drawing.stet draws them.
 
 ## What's proved, checked and tested
 
@@ -45,6 +82,13 @@ src/drawing.stet puts it all together.
   own river's ink, whose lines have all of its words in order. The proof starts from the words as
   `alphabet.spell` gives them, and stops at the layout. Making boasts from the options, spelling
   them, painting them and refusing only words that are too long are tested.
+- **A script's words reach their places.** Once a script has been read, it's proved that each of its
+  boasts replaces the seed's, and that each of its excuses and heckles is the start of the text for
+  that arm, whole and in the right ink. Reading the file, which curve the arm follows, that only
+  diamonds come after the words, and that they're painted uncrowded are only tested. So is all that
+  `--words` prints, and that it gives the same drawing again.
+- **`--words` refuses what drawing would.** Both start from the same plan, and it's proved that
+  drawing a plan refuses nothing. It could still stop at one of the checks that are made on every run.
 - **Every boast is bigger than the last.** It's proved that each boast's sign is set in capitals a
   tenth taller than the last (over 1.099 times), and that none is under 6.5 mm. That they're painted
   at those heights, and that the letters also get wider, is only tested.
@@ -53,7 +97,7 @@ src/drawing.stet puts it all together.
   pen, and it's proved that every arm's print has passed the check. That each arm finds words that
   pass it is only tested.
 - **Every stroke is on the sheet.** This is checked on every run.
-- **The same options give the same drawing.** The compiler checks that drawing uses no clock, file
+- **The same options and script give the same drawing.** The compiler checks that drawing uses no clock, file
   or other outside input, and a script compares two runs.
 
 The rest is only tested:
@@ -61,11 +105,14 @@ The rest is only tested:
 | Where | What |
 |-|-|
 | test/words.stet, on nine finished sheets | The names, the boasts and the small print can be read back from their own pen's strokes, letter for letter. The signs' heights are right to 4%, and the boasts grow. The flourishes are there, and the inks share the last mark. |
-| test/holes.stet, on the same nine | No current, stub or speck is in a hole of any name or boast. No hole is filled in, or has lost its shadow. |
+| test/own_words.stet, on four sheets with scripts | The same, for a script's words. On all thirteen, `--words` says what was read. |
+| test/holes.stet, on the same thirteen | No current, stub or speck is in a hole of any name or boast. No hole is filled in, or has lost its shadow. |
 | src/pool.tests, on every character | The same, for one character in straight currents: at its smallest in both inks, and at generated sizes and angles. The water away from a hole is left as it was. |
 | src/drawing.tests, on two sheets | Every current runs unbroken from the source to the mouth. |
-| test/sheet.py, on four finished sheets | Each layer has only pen strokes, in its own colour, and alone outlines its rival. The inks are apart. Each river has half the water, to 0.1% of the whole. The six lobes take turns, each reaches further and leaves less room than the last, and each has an eddy. |
-| test/layout_rules.stet, on generated layouts | The sizes, the shoves and the water again. Lettering, flourishes and small print keep clear of the shore. |
+| test/sheet.py, on six finished sheets | Each layer has only pen strokes, in its own colour, and alone outlines its rival. The inks are apart. Each river has half the water, to 0.1% of the whole. The six lobes take turns, each reaches further and leaves less room than the last, and each has an eddy. |
+| test/layout_rules.stet, on generated layouts | The sizes, the shoves and the water again. Lettering, accents, tails, flourishes and small print keep clear of the shore. The seed repeats no phrase. |
+| test/script_rules.stet, on generated scripts | Each line is in its place and its ink. `--words` matches the signs and the arms, and gives the same plan when it's the script. |
+| test/run.sh | Seed 14 is byte for byte as it was before scripts, with an empty one or with its own words. |
 | src/sign.tests, on every pair of characters | A sign's letters don't touch, even at their smallest and most squeezed. |
 | src/specimen.txt | The shape of every character, which was checked by eye. |
 
@@ -86,7 +133,7 @@ Some faults show in only one seed of a thousand. After changing the swell, the l
 lettering, run the sweeps in slow/, which are too long for the gate. Each prints the options of any
 drawing that breaks a rule, and then exits with 1. `--first` and `--count` choose other seeds.
 
-    # 10,000 seeds' layouts, each also with invented names and goods: about 3 minutes on four cores
+    # 10,000 seeds' layouts, each also with invented shops and a script: about 11 minutes on four cores
     stet build slow/layouts.stet -o tmp/layouts && tmp/layouts
 
     # 200 finished sheets, read and measured as above: about half an hour
