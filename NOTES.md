@@ -1,8 +1,7 @@
 # Notes
 
 ## Open questions
-1. Should an arm of nothing but diamonds, like `heckle 1: * *`, be allowed? For now it's refused as having no words.
-2. Should `--words` leave off diamonds that I typed at the end of an arm? For now it keeps them, since they may be a rating, and leaves off only those that the program added.
+1. What should happen when each address fits the 277 mm alone, but the two would run into each other? They share one line, and the inks may never touch. So for now they're refused unless they leave a word's space (2.2 mm) between them. Would you rather have a wider gap, or a second line?
 
 ## Rules that must always hold
 1. The two inks never touch or cross, even in the tightest curl.
@@ -15,6 +14,8 @@
 8. No current crosses the hole of any character in a name or a boast, the cries included, or leaves a stub or a speck in one. A hole is paper that one character wholly encloses. Its character's own outline and drop shadow may show in it, and it's never filled in, or robbed of its shadow, to hide a current.
 9. Every word of my script is on the sheet, readable, in its place and its ink, or I'm refused. My words are never cut, crowded or swapped for the seed's.
 10. `--words` says what the sheet says. Given back as the script, with the same seed and shops, it gives the same drawing, byte for byte.
+11. An address is on the sheet whole, readable and in its shop's ink, or I'm refused. The seed never invents one.
+12. An address changes nothing else. The title and every other stroke stay as they'd be without it, even if the seed's small print shares a phrase with it.
 
 ## Other rules
 - Black has the left bank and boasts first. Each shop's name is painted at its source.
@@ -31,6 +32,11 @@
 - The seed's phrase about a shop is one phrase, even if the name or goods put a diamond in it. It's left out if any part of it is one of mine.
 - For whatever my script leaves out, the seed chooses the same names, goods and boasts as without it, even if I've used those words too. A boast that I write gets no footnote from the seed.
 - An arm that I write holds only my words, spaced around their diamonds as I typed them, and then diamonds to fill it.
+- An arm or an address of nothing but diamonds is refused as having no words.
+- `--words` keeps diamonds that I typed at the end of an arm, and leaves off those that the program added.
+- An address's 3 mm, 5 mm, 10 mm and 277 mm are measured to the middle of the pen's line. Its capitals stand on the 5 mm, so a comma or a tail hangs up to about half a millimetre lower.
+- Each pen draws its address last.
+- If two addresses fit alone but not together, the refusal blames the later line and names the earlier.
 - Any seed has room for six boasts of NO HILL TOO STEEP FOR US, two cries of ALL MINE, and DOWNHILL ONLY in every arm.
 - A refusal names the first badly written line before anything that doesn't fit. It blames a line, a name or the goods, and never words that the seed chose.
 - Goods with a character that can't be painted are refused, even if my script leaves them off the sheet.
