@@ -99,6 +99,28 @@ fn skeleton(glyph: Glyph) -> List<Curve> {
 // Tails and accents are drawn short, since an arm has little room above and below its letters.
 fn tucked(y: F64) -> F64 { mix(y.clamp(0.0, 100.0), y, 0.65) }
 
+// The same lettering in a straight line, enlarged until its capitals are `height` tall. It stands
+// on y = 0, and runs right from about x = 0.
+pub fn straight_line(text: Str, height: F64) -> List<Curve> {
+  var strokes = List<Curve>(), passed = 0.0
+  for word in spell(text) {
+    for glyph in word {
+      left = glyph.span().0
+      for stroke in skeleton(glyph) {
+        strokes.push(stroke.map(spot => {
+          at(passed / cap_height + (spot.x - left) / 100.0, -tucked(spot.y) / 100.0) * height
+        }))
+      }
+
+      passed += width(glyph) + letter_gap
+    }
+
+    passed += word_gap
+  }
+
+  strokes
+}
+
 fn Print.along(ink: Ink, track: Curve, words: Text, text: Text, squash: F64) -> Print {
   claim if succeeds {
     result.ink == ink and result.words == words and result.text == text

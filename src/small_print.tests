@@ -166,3 +166,14 @@ test "the smallest arm has room for DOWNHILL ONLY in the strongest swell, wherev
     }
   }
 }
+
+test "a straight line has the small print's own gaps, in proportion to its height" {
+  (height, letters, words) = each((2.35, 0.65, 1.75), (4.7, 1.3, 3.5))
+  stems = straight_line("II I", height)
+  expect stems.size == 3
+  for i, x in [0.0, letters, letters + words] {
+    expect stems[i].size == 2
+    expect (stems[i][0] - at(x, 0.0)).length() < 1e-9
+    expect (stems[i][1] - at(x, -height)).length() < 1e-9
+  }
+}
