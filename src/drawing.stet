@@ -52,7 +52,10 @@ pub fn draw(planned: Plan, edit rng: Rng) -> Plot {
     curves = lines.filter(line => F64(line.level) * push(ink) > 0.0).map(line => line.curve)
       + prints.filter(print => print.ink == ink).flat_map(print => print.strokes)
       + far_shore(river, ink)
-    ordered(curves.map(curve => stroke(curve)))
+    address = planned.addresses.filter(shown => shown.ink == ink).flat_map(shown => shown.strokes)
+
+    // The address is ordered apart, or it could change the order and direction of other strokes.
+    ordered(curves.map(curve => stroke(curve))) + ordered(address.map(curve => stroke(curve)))
   })
 
   Plot.of(layers[0], layers[1]) else panic("the inks come too close")

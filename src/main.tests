@@ -1,6 +1,6 @@
 // These tests run the real main on a simulated machine. Whole drawings are checked in test/.
 import server/scenarios { CommandResult, read_file, run_command, write_file }
-import /test/order { bikes_script }
+import /test/order { bikes_script, mill_script, shops_script }
 
 // Drawing and --words refuse alike, and print and save nothing.
 fn expect_refusal(arguments: Str, message: Str, file: [u8] = []) {
@@ -206,4 +206,38 @@ test "the seed fills in around a few lines" with scenarios {
     expect not blunt.contains("BUT NOT BREAD")
     expect blunt.contains("\nheckle 6: SAYS WHO?\n") and blunt.count("SAYS WHO?") == 1
   })
+}
+
+test "--words gives any addresses last, black's first, and the rest as it was" with scenarios {
+  scenarios.run(main, autostart: false, () => {
+    expect words_for("--seed 14", shops_script)
+      == brook_words
+        + "black address: 12 TOWPATH LANE * 01865 123456\nbrown address: 3 CAFÉ ROW, OXFORD\n"
+    expect words_for("--seed 14", "brown address: *5* *") == brook_words + "brown address: *5* *\n"
+
+    // The seed still says CASH ONLY.
+    expect words_for("--seed 14", mill_script)
+      == brook_words
+        + "black address: THE OLD MILL, 12 TOWPATH LANE, OXFORD * CASH ONLY * OPEN DAILY, 9:30 TO 6\n"
+  })
+}
+
+test "an address is refused like any other line" with scenarios {
+  long = "The Old Mill, behind the boathouse, 12 Towpath Lane, Lower Wolvercote, Oxford * Open Monday to Saturday from dawn until dusk * Closed in floods and droughts"
+  (file, message): (Text, Text) = each(
+    (
+      "boast 3: Never blunt\nbrown address: {long}\n",
+      "line 2: brown address is too long to paint readably",
+    ),
+    (
+      "black address: 12 Towpath Lane\n\nbrown address: Flat 2 (rear), Mill Street\n",
+      "line 3: the sign painter has no letter for '(' (U+0028)",
+    ),
+    (
+      "brown address: 3 Mill Street\nblack address: 12 Towpath Lane\n# We have moved\nbrown address: 5 Mill Street\n",
+      "line 4: the key brown address is already used",
+    ),
+    ("black address: {long}\nbrown address: * *\n", "line 2: there are no words after the key"),
+  )
+  expect_refusal("--seed 14 --script bad.txt", message, file)
 }

@@ -1,5 +1,6 @@
 // Settles what a sheet says, and where. Whatever is refused is refused here, before any drawing.
 import random { Rng }
+import ./address { Address, addresses }
 import ./alphabet { spell }
 import ./bragging { Quarrel }
 import ./course { Swell }
@@ -8,7 +9,7 @@ import ./script { Place, places }
 import ./small_print { Print, small_print }
 
 // The prints are in order downstream, with each eddy's excuse before its heckle.
-pub data Plan { quarrel: Quarrel, layout: Layout, prints: List<Print> }
+pub data Plan { quarrel: Quarrel, layout: Layout, prints: List<Print>, addresses: List<Address> }
 
 pub fn Plan.of(take quarrel: Quarrel, edit rng: Rng) -> Plan {
   laid_out = Layout.of(quarrel, Swell.choose(edit rng))
@@ -16,23 +17,26 @@ pub fn Plan.of(take quarrel: Quarrel, edit rng: Rng) -> Plan {
   // The goods must be paintable even if a script leaves them off the sheet.
   for shop in [quarrel.black, quarrel.brown] { _ = spell(shop.goods) }
   prints = small_print(quarrel, laid_out.course, edit rng)
-  Plan { quarrel, layout: laid_out, prints }
+  at_foot = addresses(quarrel.script)
+  Plan { quarrel, layout: laid_out, prints, addresses: at_foot }
 }
 
 fn Plan.heading(self) -> Text { "{@quarrel.black.name} v. {@quarrel.brown.name}" }
 
 pub fn Plan.title(self) -> Text { "{@heading()}: {@quarrel.boasts.join(" / ")}" }
 
-fn Plan.words_at(self, place: Place) -> Text {
+// Only an address can be missing.
+fn Plan.words_at(self, place: Place) -> Text? {
   match place.part {
     :boast => @quarrel.boasts[place.index]
     :excuse => @prints[2 * place.index].words
     :heckle => @prints[2 * place.index + 1].words
+    :address => @addresses.first_where(address => Int(address.ink) == place.index)?.words
   }
 }
 
 // All that the sheet says, as a script.
 pub fn Plan.transcript(self) -> Text {
-  lines = places.map(place => "{place.key()}: {@words_at(place)}\n")
+  lines = places.filter_map(place => "{place.key()}: {try @words_at(place)}\n")
   "# {@heading()}\n{lines.join("")}"
 }

@@ -2,22 +2,28 @@
 import unicode
 import ./alphabet { Unpaintable, as_painted, spell, tidy }
 import ./course { Round }
+import ./plot { Ink }
 
 // The boaster's arm of an eddy holds an excuse, and its rival's holds a heckle.
-pub type Part = boast | excuse | heckle
+pub type Part = boast | excuse | heckle | address
 
-// `index` counts the boasts downstream, from 0.
+// `index` counts the boasts downstream, from 0. For an address, it's 0 for black and 1 for brown.
 pub data Place { part: Part, index: Int }
 
-pub fn Place.key(self) -> Text { "{@part.name} {@index + 1}" }
+pub fn Place.of_address(ink: Ink) -> Place { Place { part: :address, index: Int(ink) } }
+
+pub fn Place.key(self) -> Text {
+  if @part == :address { "{Ink.all[@index].name} address" } else { "{@part.name} {@index + 1}" }
+}
 
 fn Place.is_cry(self) -> Bool { @index >= Round.all.size }
 
 // The last two boasts are the cries, which have no eddy.
-pub const places: List<Place> = Round.all.flat_map(round => Part.all.map(part => Place {
-  part,
-  index: Int(round),
-})) + [Place { part: :boast, index: 6 }, Place { part: :boast, index: 7 }]
+pub const places: List<Place> = Round.all.flat_map(round => {
+  [Part.boast, Part.excuse, Part.heckle].map(part => Place { part, index: Int(round) })
+})
+  + [Place { part: :boast, index: 6 }, Place { part: :boast, index: 7 }]
+  + Ink.all.map(ink => Place.of_address(ink))
 
 pub type Problem =
   | not_utf8
@@ -37,8 +43,7 @@ pub fn BadLine.message(self) -> Text {
   reason: Text = match @problem {
     :not_utf8 => "this isn't UTF-8 text"
     :no_colon => "there's no colon between a key and its words"
-    :unknown_key =>
-      "unknown key: use boast 1 to boast 8, excuse 1 to excuse 6 or heckle 1 to heckle 6"
+    :unknown_key => "unknown key: use boast 1 to boast 8, excuse 1 to excuse 6, heckle 1 to heckle 6, black address or brown address"
     :key_used_again(place) => "the key {place.key()} is already used"
     :no_words => "there are no words after the key"
     :unpaintable(missing) => missing.message()
@@ -56,14 +61,15 @@ pub fn Line.too_long(self) -> BadLine { BadLine { number: @number, problem: :too
 
 pub fn Line.too_tall(self) -> BadLine { BadLine { number: @number, problem: :too_tall(@place) } }
 
-// No two lines are for the same place. `said` has every phrase of every line, as it's painted.
+// No two lines are for the same place. `said` has every phrase of the boasts and the arms, as it's
+// painted. It leaves out the addresses, which mustn't change what the seed says.
 pub data Script { lines: List<Line> = [], said: Set<Text> = Set() }
 
 pub fn Script.line_for(self, place: Place) -> read Line? {
   @lines.first_where(line => line.place == place)
 }
 
-// In an arm, diamonds only separate phrases.
+// In an arm or an address, diamonds only separate phrases.
 fn phrases(words: Str) -> List<Text> {
   words.split('*').map(phrase => as_painted(phrase.trim())).filter(phrase => not phrase.is_empty())
 }
@@ -89,7 +95,7 @@ fn Script.read_line(edit self, number: Int, bytes: [u8]) {
 
   _ = spell(words) catch missing { fail Problem.unpaintable(missing) }
   if place.is_cry() and words.has('!') { fail Problem.cry_with_mark }
-  @said.extend(phrases(words))
+  if place.part != :address { @said.extend(phrases(words)) }
   @lines.push(Line { number, place, words })
 }
 

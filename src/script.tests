@@ -2,7 +2,7 @@ fn said(file: Str) -> List<Text> {
   Script.parse(file).lines.map(line => "{line.number} {line.place.key()}={line.words}")
 }
 
-test "there are twenty keys, written exactly so" {
+test "there are twenty numbered keys, written exactly so" {
   for (part, count) in [("boast", 8), ("excuse", 6), ("heckle", 6)] {
     for number in -1..=10 {
       key = "{part} {number}"
@@ -15,6 +15,14 @@ test "there are twenty keys, written exactly so" {
   }
 
   for key in ["Boast 1", "boast  1", "boast\t1", "boast 01", "boast +1", "boast1", "boast", ""] {
+    expect said("{key}: ha") fails BadLine { number: 1, problem: :unknown_key }
+  }
+}
+
+test "each shop has a key for its address, written exactly so" {
+  expect said("brown address: 3 Café Row,  Oxford!\n  black address : Open 9:30 *")
+    == ["1 brown address=3 CAFÉ ROW, OXFORD!", "2 black address=OPEN 9:30 *"]
+  for key in ["address", "address 1", "black address 1", "Black address", "black  address"] {
     expect said("{key}: ha") fails BadLine { number: 1, problem: :unknown_key }
   }
 }
@@ -37,6 +45,8 @@ test "the first badly written line is refused, and every line is counted" {
     ("boast 2: Keen", Problem.key_used_again(Place { part: :boast, index: 1 })),
     ("boast 1: \u{a0}\r", Problem.no_words),
     ("heckle 1: * **", Problem.no_words),
+    ("black address:", Problem.no_words),
+    ("brown address: * **", Problem.no_words),
     ("excuse 1: Keen # really", Problem.unpaintable(Unpaintable { character: '#' })),
     ("boast 1: Việt", Problem.unpaintable(Unpaintable { character: 'Ệ' })),
     ("boast 7: Mine!", Problem.cry_with_mark),

@@ -76,6 +76,7 @@ pub fn Order.scripted(seed: Int) -> Order {
 
 // The script that any seed has to have room for.
 pub const hill_script = places
+  .filter(place => place.part != :address)
   .map(place => {
     words = if place.part != :boast {
       "Downhill only"
@@ -115,3 +116,9 @@ pub const bikes_script = [
   "heckle 5: Who came second?",
   "heckle 6: Ça alors! * You took the bus",
 ].join("\r\n")
+
+// Both shops' addresses, and one that runs more than halfway across the sheet.
+pub const shops_script = "# Where to find us\nbrown address: 3 Café Row,  Oxford\n  black address : 12 Towpath Lane * 01865 123456\n"
+
+pub const mill_script =
+  "black address: The Old Mill, 12 Towpath Lane, Oxford * Cash only * Open daily, 9:30 to 6\n"

@@ -60,8 +60,21 @@ grep -q 'SHARPER KNIVES / NEVER BLUNT / SPLITS ATOMS / .* / OURS / ÇA, NON</tit
 "$PROGRAM" --seed 14 --script blunt.txt --words > words.txt
 "$PROGRAM" --seed 14 --script words.txt | cmp - blunt.svg
 
+# Addresses add strokes at the end of their own layers, and change nothing else in the file. That
+# holds even for one that shares CASH ONLY with the seed.
+printf 'black address: The Old Mill * Cash only\nbrown address: 3 Café Row, Oxford\n' > shops.txt
+expect_exit 0 --seed 14 --script shops.txt -o shops.svg
+at_foot='^<path d="M[0-9]* 41[1-5][0-9][0-9]l'
+grep -v "$at_foot" shops.svg | cmp - brook.svg
+[ "$(grep -B1 '^</g>' shops.svg | grep -c "$at_foot")" = 2 ]
+expect_exit 0 --seed 14 --script shops.txt --layer brown -o brown.svg
+grep '<path' brown.svg > brown.paths
+sed -n '/<g id="brown"/,$p' shops.svg | grep '<path' | cmp - brown.paths
+"$PROGRAM" --seed 14 --script shops.txt --words > words.txt
+"$PROGRAM" --seed 14 --script words.txt | cmp - shops.svg
+
 # A huge line is refused by its number, however far down it is.
-for key in 'boast 3' 'heckle 3'; do
+for key in 'boast 3' 'heckle 3' 'brown address'; do
   { yes '# fish' | head -n 1000000; echo "$key: $long"; } > huge.txt
   expect_exit 2 --script huge.txt --out saved.svg
   grep -q "line 1000001: $key is too long" err

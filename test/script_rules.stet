@@ -6,10 +6,14 @@ import /src/plot { Ink }
 import ./layout_rules { check_layout, check_small_print, demand }
 import ./order { Order }
 
-// Whether the place that a line names has just its words, in the right ink. This goes by the signs
-// and the arms themselves, and not by how the plan lists them.
+// Whether the place that a line names has just its words, in the right ink. This goes by the signs,
+// the arms and the addresses themselves, and not by how the plan lists them.
 fn is_shown(plan: Plan, line: Str) -> Bool {
   (key, some(words)) = line.cut_text(": ") else return false
+  if key.strip_suffix(" address") is some(shop) {
+    return plan.addresses.any(address => address.ink.name == shop and address.words == words)
+  }
+
   (part, some(digits)) = key.cut(' ') else return false
   number = digits.to_int() else return false
   boaster: Ink = if number % 2 == 1 { :black } else { :brown }
@@ -39,13 +43,16 @@ fn is_shown(plan: Plan, line: Str) -> Bool {
 pub fn check_words(order: Order, plan: Plan) {
   transcript = plan.transcript()
   lines = transcript.lines()[1..]
-  demand(lines.size == 20 and lines.all(line => is_shown(plan, line)), :words_misreported)
+  count = 20 + order.script.count(" address: ")
+  demand(lines.size == count and lines.all(line => is_shown(plan, line)), :words_misreported)
   for line in order.script.lines() {
     demand(lines.any(shown => unicode.upper(shown) == unicode.upper(line)), :line_not_shown)
   }
 
   again = Order { ..order, script: transcript }.plan()
-  is_same = again.layout == plan.layout and again.prints == plan.prints
+  is_same = again.layout == plan.layout
+    and again.prints == plan.prints
+    and again.addresses == plan.addresses
   demand(is_same and again.title() == plan.title(), :words_draw_another_sheet)
 }
 

@@ -1,0 +1,40 @@
+// Sets the shops' addresses in one line at the foot of the sheet, below the river's mouth.
+import ./course { sheet_size }
+import ./geometry { Curve, at }
+import ./plot { Ink }
+import ./script { Line, Place, Script }
+import ./small_print { straight_line }
+
+const cap_height = 3.0
+const baseline_y = sheet_size.y - 5.0
+const left_margin = 10.0
+const right_margin = sheet_size.x - 10.0
+
+pub data Address { ink: Ink, words: Text, strokes: List<Curve> }
+
+// How far left and right the pen goes.
+fn span(strokes: [Curve]) -> (F64, F64) {
+  xs = strokes.flat_map(stroke => stroke.map(spot => spot.x))
+  (xs.min() else panic("an address is blank"), xs.max() else panic("an address is blank"))
+}
+
+// Sets all of a script's line against its ink's own margin, or refuses it.
+fn Address.of(ink: Ink, line: Line) -> Address {
+  lettering = straight_line(line.words, cap_height)
+  (left, right) = span(lettering)
+  if right - left > right_margin - left_margin { fail line.too_long() }
+  shift = at(if ink == :black { left_margin - left } else { right_margin - right }, baseline_y)
+  strokes = lettering.map(stroke => stroke.map(spot => spot + shift))
+  Address { ink, words: line.words, strokes }
+}
+
+// The addresses that a script has, black's first.
+pub fn addresses(script: Script) -> List<Address> {
+  var found = List<Address>()
+  for ink in Ink.all {
+    line = script.line_for(Place.of_address(ink)) else continue
+    found.push(Address.of(ink, line))
+  }
+
+  found
+}
