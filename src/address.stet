@@ -3,14 +3,14 @@ import ./course { sheet_size }
 import ./geometry { Curve, at }
 import ./plot { Ink }
 import ./script { Line, Place, Script }
-import ./small_print { straight_line }
+import ./small_print { straight_line, word_space }
 
 const cap_height = 3.0
 const baseline_y = sheet_size.y - 5.0
 const left_margin = 10.0
 const right_margin = sheet_size.x - 10.0
 
-pub data Address { ink: Ink, words: Text, strokes: List<Curve> }
+pub data Address { ink: Ink, line: Line, strokes: List<Curve> }
 
 // How far left and right the pen goes.
 fn span(strokes: [Curve]) -> (F64, F64) {
@@ -25,7 +25,7 @@ fn Address.of(ink: Ink, line: Line) -> Address {
   if right - left > right_margin - left_margin { fail line.too_long() }
   shift = at(if ink == :black { left_margin - left } else { right_margin - right }, baseline_y)
   strokes = lettering.map(stroke => stroke.map(spot => spot + shift))
-  Address { ink, words: line.words, strokes }
+  Address { ink, line, strokes }
 }
 
 // The addresses that a script has, black's first.
@@ -34,6 +34,12 @@ pub fn addresses(script: Script) -> List<Address> {
   for ink in Ink.all {
     line = script.line_for(Place.of_address(ink)) else continue
     found.push(Address.of(ink, line))
+  }
+
+  // The inks mustn't touch, and any nearer than a space, two addresses would read as one.
+  if found is [black, brown] {
+    gap = span(brown.strokes).0 - span(black.strokes).1
+    if gap < word_space(cap_height) { fail black.line.meets(brown.line) }
   }
 
   found

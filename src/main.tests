@@ -241,3 +241,11 @@ test "an address is refused like any other line" with scenarios {
   )
   expect_refusal("--seed 14 --script bad.txt", message, file)
 }
+
+test "two addresses that each fit alone are refused if they'd run into each other" with scenarios {
+  expect_refusal(
+    "--seed 14 --script bad.txt",
+    "line 3: this address would run into the one on line 1, so shorten one of them",
+    mill_script.replace("black", "brown") + "\n" + mill_script,
+  )
+}

@@ -31,7 +31,7 @@ fn Plan.words_at(self, place: Place) -> Text? {
     :boast => @quarrel.boasts[place.index]
     :excuse => @prints[2 * place.index].words
     :heckle => @prints[2 * place.index + 1].words
-    :address => @addresses.first_where(address => Int(address.ink) == place.index)?.words
+    :address => @addresses.first_where(address => Int(address.ink) == place.index)?.line.words
   }
 }
 

@@ -35,6 +35,7 @@ pub type Problem =
   | cry_with_mark
   | too_long(Place)
   | too_tall(Place)
+  | meets_address(earlier_line: Int)
 
 // `number` counts every line of the file, from 1.
 pub data BadLine { number: Int, problem: Problem }
@@ -50,6 +51,8 @@ pub fn BadLine.message(self) -> Text {
     :cry_with_mark => "a cry can't have a '!', since the last one is what they're fighting over"
     :too_long(place) => "{place.key()} is too long to paint readably"
     :too_tall(place) => "the arm for {place.key()} is too narrow here for tails or accents"
+    :meets_address(earlier_line) =>
+      "this address would run into the one on line {earlier_line}, so shorten one of them"
   }
 
   "line {@number}: {reason}"
@@ -60,6 +63,14 @@ pub data Line { number: Int, place: Place, words: Text }
 pub fn Line.too_long(self) -> BadLine { BadLine { number: @number, problem: :too_long(@place) } }
 
 pub fn Line.too_tall(self) -> BadLine { BadLine { number: @number, problem: :too_tall(@place) } }
+
+// Of two addresses, the later line is the one that's refused.
+pub fn Line.meets(self, other: Line) -> BadLine {
+  BadLine {
+    number: max(@number, other.number),
+    problem: :meets_address(min(@number, other.number)),
+  }
+}
 
 // No two lines are for the same place. `said` has every phrase of the boasts and the arms, as it's
 // painted. It leaves out the addresses, which mustn't change what the seed says.

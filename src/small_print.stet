@@ -121,6 +121,9 @@ pub fn straight_line(text: Str, height: F64) -> List<Curve> {
   strokes
 }
 
+// The space between two words of a straight line.
+pub fn word_space(height: F64) -> F64 { (letter_gap + word_gap) * height / cap_height }
+
 fn Print.along(ink: Ink, track: Curve, words: Text, text: Text, squash: F64) -> Print {
   claim if succeeds {
     result.ink == ink and result.words == words and result.text == text

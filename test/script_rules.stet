@@ -11,7 +11,7 @@ import ./order { Order }
 fn is_shown(plan: Plan, line: Str) -> Bool {
   (key, some(words)) = line.cut_text(": ") else return false
   if key.strip_suffix(" address") is some(shop) {
-    return plan.addresses.any(address => address.ink.name == shop and address.words == words)
+    return plan.addresses.any(address => address.ink.name == shop and address.line.words == words)
   }
 
   (part, some(digits)) = key.cut(' ') else return false
@@ -52,7 +52,8 @@ pub fn check_words(order: Order, plan: Plan) {
   again = Order { ..order, script: transcript }.plan()
   is_same = again.layout == plan.layout
     and again.prints == plan.prints
-    and again.addresses == plan.addresses
+    and again.addresses.map(address => (address.ink, address.strokes))
+      == plan.addresses.map(address => (address.ink, address.strokes))
   demand(is_same and again.title() == plan.title(), :words_draw_another_sheet)
 }
 
