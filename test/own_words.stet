@@ -1,5 +1,5 @@
 // Reads a script's words off finished drawings from the built program, $PROGRAM.
-import ./order { Order, bikes_script, hill_script }
+import ./order { Order, bikes_script, hill_script, mill_script, shops_script }
 import ./words { proofread }
 
 // The biggest letters, with accents and tails toward the shore, and holes in the cries.
@@ -16,6 +16,9 @@ const tall_script = """
   excuse 6: Rated 5* * Déjà vu, déjà bu *
   """
 
+// Every character, in an address that nearly fills the foot of the sheet.
+const alphabet_script = "brown address: Sphinx of black quartz, judge my vow! 0123456789 & O'Hara? $9.99 + £5 - 10% * 24/7: à é ô ñ ü å ç Ï."
+
 const orders: List<Order> = [
   Order {
     seed: 14,
@@ -26,7 +29,9 @@ const orders: List<Order> = [
   },
   Order { seed: 14, script: "boast 3: Never blunt\nheckle 6: Says who?\nboast 8: Ça, non\n" },
   Order { seed: 2, script: hill_script },
-  Order { seed: 372, script: tall_script },
+  Order { seed: 372, script: tall_script + "\n" + alphabet_script },
+  Order { seed: 14, script: shops_script },
+  Order { seed: 14, script: mill_script },
 ]
 
 fn main() -> u8 { proofread(orders) }

@@ -229,3 +229,14 @@ pub fn read_small_print(paper: Paper, print: Print, known: Str) -> Text {
 
   wording(best_run(finds, 0.18), 0.58)
 }
+
+// Reads whatever is at the foot of the sheet, from margin to margin, in 3 mm capitals that stand
+// 5 mm above the edge.
+pub fn read_address(paper: Paper, known: Str) -> Text {
+  stencils = characters(known).map(character => thin_stencil(character, 1.0))
+  finds = fitting(stencils, 279.0 / 3.0, (x, spot) => {
+    1.6 * paper.distance(at(9.0, 415.0) + (at(x, 0.0) + spot) * 3.0)
+  })
+
+  wording(best_run(finds, 0.18), 0.58)
+}
