@@ -20,6 +20,8 @@ fn span(strokes: [Curve]) -> (F64, F64) {
 
 // Sets all of a script's line against its ink's own margin, or refuses it.
 fn Address.of(ink: Ink, line: Line) -> Address {
+  claim if succeeds { result.ink == ink and result.line == line }
+
   lettering = straight_line(line.words, cap_height)
   (left, right) = span(lettering)
   if right - left > right_margin - left_margin { fail line.too_long() }
@@ -30,6 +32,18 @@ fn Address.of(ink: Ink, line: Line) -> Address {
 
 // The addresses that a script has, black's first.
 pub fn addresses(script: Script) -> List<Address> {
+  // Each of the script's addresses is set in its own shop's ink, and no other is.
+  claim if succeeds {
+    every ink: Ink {
+      if script.line_for(Place.of_address(ink)) is some(line) {
+        result.count(address => address.ink == ink) == 1
+          and result.any(address => address.ink == ink and address.line == line)
+      } else {
+        result.all(address => address.ink != ink)
+      }
+    }
+  }
+
   var found = List<Address>()
   for ink in Ink.all {
     line = script.line_for(Place.of_address(ink)) else continue
