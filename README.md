@@ -60,6 +60,17 @@ Those boasts take two lines, so one word can have about half as many. A cry stay
 each boast is bigger than the last, a long one shrinks all those before it, and short cries give the
 boldest sheet. Once in a while the swell leaves an arm too narrow for a tail or an accent.
 
+A script can also say where to find either shop, or both. The seed never invents an address.
+
+    black address: 12 Towpath Lane * 01865 123456
+    brown address: 3 Café Row, Oxford
+
+Each is a straight line of 3 mm capitals in its shop's ink, 5 mm above the bottom edge. Black's begins
+10 mm from the left edge, and brown's ends 10 mm from the right. An address takes the same characters
+as an arm, and no diamonds are added. The 277 mm between those margins hold roughly 115 characters.
+One address may have them all, but two have to share them, and leave a word's space between. The
+rest of the drawing stays as it was, and `--words` prints any addresses last.
+
 A line that's badly written or doesn't fit is refused by its number, with exit code 2, and nothing is
 printed or saved. `--words` refuses the same, and is a quick way to try a script.
 
@@ -69,7 +80,8 @@ The water is a height map, and the current lines are its contours (src/currents.
 is a steep ridge on that map, so the lines that meet it swerve along it and bunch until they look
 solid, and its drop shadow is a gentler slope (src/relief.stet). The water in each hole of a letter
 is a level pool, which has no contours, so the currents go round it (src/pool.stet). Only the small
-print, and the band with which each pen outlines its rival's bank, are drawn apart from the map.
+print, the addresses, and the band with which each pen outlines its rival's bank, are drawn apart
+from the map.
 src/plan.stet settles the words and where they go, and src/drawing.stet draws them.
 
 ## What's proved, checked and tested
@@ -87,6 +99,10 @@ src/plan.stet settles the words and where they go, and src/drawing.stet draws th
   that arm, whole and in the right ink. Reading the file, which curve the arm follows, that only
   diamonds come after the words, and that they're painted uncrowded are only tested. So is all that
   `--words` prints, and that it gives the same drawing again.
+- **An address goes to its own shop.** Once a script has been read, it's proved that each of its
+  addresses is given once to its own shop's ink, unless the script is refused, and that no other is.
+  Its lettering, where that stands, that the right pen draws it, which addresses are refused, and
+  that nothing else changes are only tested.
 - **`--words` refuses what drawing would.** Both start from the same plan, and it's proved that
   drawing a plan refuses nothing. It could still stop at one of the checks that are made on every run.
 - **Every boast is bigger than the last.** It's proved that each boast's sign is set in capitals a
@@ -105,14 +121,15 @@ The rest is only tested:
 | Where | What |
 |-|-|
 | test/words.stet, on nine finished sheets | The names, the boasts and the small print can be read back from their own pen's strokes, letter for letter. The signs' heights are right to 4%, and the boasts grow. The flourishes are there, and the inks share the last mark. |
-| test/own_words.stet, on four sheets with scripts | The same, for a script's words. On all thirteen, `--words` says what was read. |
-| test/holes.stet, on the same thirteen | No current, stub or speck is in a hole of any name or boast. No hole is filled in, or has lost its shadow. |
+| test/own_words.stet, on six sheets with scripts | The same, for a script's words. On all fifteen, `--words` says what was read, and the foot of each layer reads as its shop's address, or as nothing. |
+| test/holes.stet, on the same fifteen | No current, stub or speck is in a hole of any name or boast. No hole is filled in, or has lost its shadow. |
 | src/pool.tests, on every character | The same, for one character in straight currents: at its smallest in both inks, and at generated sizes and angles. The water away from a hole is left as it was. |
 | src/drawing.tests, on two sheets | Every current runs unbroken from the source to the mouth. |
-| test/sheet.py, on six finished sheets | Each layer has only pen strokes, in its own colour, and alone outlines its rival. The inks are apart. Each river has half the water, to 0.1% of the whole. The six lobes take turns, each reaches further and leaves less room than the last, and each has an eddy. |
+| test/sheet.py, on seven finished sheets | Each layer has only pen strokes, in its own colour, and alone outlines its rival. The inks are apart. Each river has half the water, to 0.1% of the whole. The six lobes take turns, each reaches further and leaves less room than the last, and each has an eddy. |
 | test/layout_rules.stet, on generated layouts | The sizes, the shoves and the water again. Lettering, accents, tails, flourishes and small print keep clear of the shore. The seed repeats no phrase. |
 | test/script_rules.stet, on generated scripts | Each line is in its place and its ink. `--words` matches the signs and the arms, and gives the same plan when it's the script. |
-| test/run.sh | Seed 14 is byte for byte as it was before scripts, with an empty one or with its own words. |
+| test/run.sh | Seed 14 is byte for byte as it was before scripts, with an empty one or with its own words. Addresses only add strokes at its foot. |
+| src/address.tests | An address's size, spacing and margins, and the widest one and the closest pair that are taken. Generated pairs keep clear of each other, the river and the edge. |
 | src/sign.tests, on every pair of characters | A sign's letters don't touch, even at their smallest and most squeezed. |
 | src/specimen.txt | The shape of every character, which was checked by eye. |
 

@@ -16,7 +16,7 @@ const tall_script = """
   excuse 6: Rated 5* * Déjà vu, déjà bu *
   """
 
-// Every character, in an address that nearly fills the foot of the sheet.
+// Every character, in an address that runs under both rivers.
 const alphabet_script = "brown address: Sphinx of black quartz, judge my vow! 0123456789 & O'Hara? $9.99 + £5 - 10% * 24/7: à é ô ñ ü å ç Ï."
 
 const orders: List<Order> = [
