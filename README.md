@@ -90,31 +90,38 @@ src/plan.stet settles the words and where they go, and src/drawing.stet draws th
   a drawing that failed would stop the program. The check is proved: strokes that pass it keep the
   middles of the two pens at least 0.55 mm apart, at every spot along every move. That drawings do
   pass it, and that the SVG holds the same strokes, is only tested.
-- **No sign loses a word.** It's proved that the layout gives each name and each boast a sign in its
-  own river's ink, whose lines have all of its words in order. The proof starts from the words as
-  `alphabet.spell` gives them, and stops at the layout. Making boasts from the options, spelling
-  them, painting them and refusing only words that are too long are tested.
-- **A script's words reach their places.** Once a script has been read, it's proved that each of its
-  boasts replaces the seed's, and that each of its excuses and heckles is the start of the text for
-  that arm, whole and in the right ink. Reading the file, which curve the arm follows, that only
-  diamonds come after the words, and that they're painted uncrowded are only tested. So is all that
-  `--words` prints, and that it gives the same drawing again.
-- **An address goes to its own shop.** Once a script has been read, it's proved that each of its
-  addresses is given once to its own shop's ink, unless the script is refused, and that no other is.
-  Its lettering, where that stands, that the right pen draws it, which addresses are refused, and
-  that nothing else changes are only tested.
-- **`--words` refuses what drawing would.** Both start from the same plan, and it's proved that
-  drawing a plan refuses nothing. It could still stop at one of the checks that are made on every run.
-- **Every boast is bigger than the last.** It's proved that each boast's sign is set in capitals a
-  tenth taller than the last (over 1.099 times), and that none is under 6.5 mm. That they're painted
-  at those heights, and that the letters also get wider, is only tested.
+- **No sign loses a word.** It's proved that each name and each boast gets a sign that's marked for
+  its own river's ink, and has all of its words in order.
+- **Every boast is bigger than the last.** It's proved that each boast's capitals are planned to be
+  at least a tenth taller than the last's (over 1.099 times), and that none is under 6.5 mm. That the
+  letters also get wider is only tested.
+- **A script's words reach their places.** It's proved that each of your boasts replaces the seed's.
+  It's also proved that an eddy's two texts start with your whole excuse and your whole heckle, marked
+  for the boaster's ink and the rival's. That each boast has its eddy, and that only diamonds follow
+  your words, is only tested.
+- **An address goes to its own shop.** It's proved that a shop with an address in the script gets
+  just that one, marked for its own ink, and that a shop without one gets none. That the rest of the
+  drawing stays as it was is only tested.
+- **`--words` refuses what drawing would.** Both start from the same plan of the sheet, and it's
+  proved that drawing a plan refuses nothing. It could still stop at one of the checks that are made
+  on every run.
 - **Putting the strokes in order for the pen loses none and repeats none.** This is proved.
 - **Small print keeps off the shore.** This is checked on every run, at the ends of each move of the
-  pen, and it's proved that every arm's print has passed the check. That each arm finds words that
-  pass it is only tested.
+  pen, and it's proved that no arm skips the check. That the check measures rightly, and that each
+  arm finds words that pass it, is only tested.
 - **Every stroke is on the sheet.** This is checked on every run.
-- **The same options and script give the same drawing.** The compiler checks that drawing uses no clock, file
-  or other outside input, and a script compares two runs.
+- **The same options and script give the same drawing.** The compiler checks that drawing uses no
+  clock, file or other outside input, and a test compares two runs.
+
+The four proofs about signs, boasts, scripts and addresses are about the plan, and not the paper. They
+share three gaps, which are only tested:
+
+- **Before the plan:** reading the options and the script, matching each key to its place, and
+  turning words into letters.
+- **Refusals:** that words which fit are accepted, and that those which don't are refused.
+- **After the plan:** that the words are drawn whole and uncrowded, in the right place, at the
+  planned size and by the pen that they're marked for, and that `--words` prints them and gives the
+  same drawing again.
 
 The rest is only tested:
 
