@@ -40,3 +40,49 @@ These break no rule, but could cost a user something.
   folder, links, a full disk, and `--words` piped into `--script`.
 
 Nothing was tried on a real plotter.
+
+## 2027-01-07, second review, at 08ccb37
+
+One new bug, in ordinary use. The carriage-return bug above is still there.
+
+### Bug: editing a boast in the saved words gets an untouched line of small print refused
+This is the way of working that README.md shows: save the seed's words, edit them and give them back.
+
+    two-rivers --words -o words.txt
+    sed 's/^boast 8:.*/boast 8: Us/' words.txt > a.txt
+    two-rivers --script a.txt -o a.svg
+
+    two-rivers --seed 5 --words -o words.txt
+    sed 's/^boast 5:.*/boast 5: Tour winners/' words.txt > b.txt
+    two-rivers --seed 5 --script b.txt -o b.svg
+
+- **The right answer:** a drawing. Each edit shortens a boast (OURS and SIMPLY THE BEST), and is taken
+  as a script on its own. Every other line is the program's own, for the same seed and shops. And
+  NOTES.md says that a refusal never blames words that the seed chose.
+- **What it did:** both exit with 2, and save nothing. The first says `line 16: heckle 5 is too long to
+  paint readably`, and the second says `line 6: excuse 2 is too long to paint readably`. Neither line
+  was edited or is in the edited boast's eddy, and nothing points to the edit.
+- **How often:** on seeds 1 to 1,000, with everyday slogans, it happened 97 times after changing one
+  of the first six boasts, 65 times after changing one cry, and 209 times after changing all six.
+  Each time, the edited lines alone were taken.
+- **How bad:** nothing is lost or drawn wrongly, and deleting the blamed line gets both examples
+  drawn, with other small print there. Rule 9 allows a refusal, if saved words count as the user's
+  own. If the owner reads it so, README.md should warn that a boast changes what every arm holds.
+
+### What was tried, and found sound
+- 160 finished sheets, most with scripted boasts, measured from the SVG alone. No current crosses or
+  touches the small print (the nearest is 0.28 mm, middle to middle), and each ink has all 35 of its
+  long lines unbroken from the source to the mouth.
+- 40 sheets with names and goods that look like keys, headings or the seed's phrases, or have
+  diamonds, curly apostrophes or separate accents. Each is well-formed XML, and its `--words` gave the
+  same drawing, byte for byte.
+- 3,000 scripts of long boasts, on one side or both. Six were refused, each for a line that's also
+  refused alone. 4,500 more seeds took the tallest two-line boasts, arms of wide letters, or the
+  NO HILL TOO STEEP script, with no refusal or panic.
+- Pictures of two sheets, with prices, times, a postcode, and flourishes above and below accents and tails.
+- The same bytes on one, two and four cores, and each `--layer` against the whole sheet.
+- Four runs saving to one file, runs killed while drawing, `-o` to a pipe or a device, a closed
+  standard output, a slow pipe as the script, and a script of two million comment lines.
+- The least and greatest seeds, and options that are repeated, lack a value or aren't UTF-8.
+
+Nothing was tried on a real plotter.
