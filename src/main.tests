@@ -249,3 +249,89 @@ test "two addresses that each fit alone are refused if they'd run into each othe
     mill_script.replace("black", "brown") + "\n" + mill_script,
   )
 }
+
+const ford_words = """
+  # MRS FORD'S v. HONEST WEIR
+  boast 1: SHARP KNIVES
+  excuse 1: CASH ONLY * MAY CONTAIN SILT
+  heckle 1: STOP PUSHING * HA
+  boast 2: SHARPER KNIVES
+  excuse 2: T&C * ASK FOR DETAILS * SOLD AS SEEN
+  heckle 2: BILGE * A LIKELY STORY
+  boast 3: SPLITS HAIRS
+  excuse 3: BUT NOT BREAD * ISH * DO NOT ASK * NO REFUNDS
+  heckle 3: PAH * THEIR MOTHER SHOPS HERE
+  boast 4: SPLITS ATOMS
+  excuse 4: STAND WELL BACK * NOT VALID UPSTREAM * ROUGHLY
+  heckle 4: WE SAID IT FIRST * THAT IS OUR SIDE
+  boast 5: A LIVING LEGEND
+  excuse 5: PARTS MAY BE MYTH * ALL SALES SINK * OUR SOURCES ARE PRIVATE
+  heckle 5: ALL MOUTH * SAYS WHO? * A MERE TRICKLE * LIES
+  boast 6: IMMORTAL
+  excuse 6: SO FAR * ASSETS ARE LIQUID * ONE PER CUSTOMER * CLOSED IN DROUGHTS
+  heckle 6: WE HAVE SEEN THE BACK ROOM * PROVE IT * OH, DRY UP
+  boast 7: OURS
+  boast 8: OURS
+
+  """
+
+const weir_words = """
+  # WEIR & NIECE v. OLD OTTER'S
+  boast 1: RIPE CHEESE
+  excuse 1: ALL SALES SINK * TERMS APPLY
+  heckle 1: SHALLOW * DRIVEL
+  boast 2: RIPER CHEESE
+  excuse 2: ROUGHLY * NO RELATION TO WEIR & NIECE
+  heckle 2: WE TAUGHT THEM THAT
+  boast 3: IT CAN WALK
+  excuse 3: LEAD SOLD SEPARATELY * NOT VALID UPSTREAM
+  heckle 3: WE HAVE SEEN THE BACK ROOM
+  boast 4: OURS VOTES
+  excuse 4: IT IS NOW MAYOR * CASH ONLY * OFFER ENDS AT THE SEA
+  heckle 4: CALL THAT CHEESE? * A MERE TRICKLE
+  boast 5: SIMPLY THE BEST
+  excuse 5: ONE PER CUSTOMER * NOT LEGALLY BINDING * CHEESE MAY VARY
+  heckle 5: ALL MOUTH * THEIR MOTHER SHOPS HERE * PAH
+  boast 6: BESTER
+  excuse 6: IT IS A WORD NOW * MAY CONTAIN SILT * DO NOT ASK * WHILE TIDES LAST
+  heckle 6: THAT IS OUR SIDE * SAYS WHO? * PROVE IT * OH, DRY UP
+  boast 7: MINE
+  boast 8: OURS
+
+  """
+
+test "the small print that I saved is still taken after I edit a boast or a cry" with scenarios {
+  (seed, saved, boast, edited) = each(
+    ("", ford_words, "8: OURS", "8: Us"),
+    ("--seed 5", weir_words, "5: SIMPLY THE BEST", "5: Tour winners"),
+  )
+  scenarios.run(main, autostart: false, () => {
+    expect words_for(seed, "") == saved
+    expect words_for(seed, saved.replace(boast, edited))
+      == saved.replace(boast, edited.upper_ascii())
+  })
+}
+
+test "saved small print that I've made much longer is refused" with scenarios {
+  expect_refusal(
+    "--script bad.txt",
+    "line 16: heckle 5 is too long to paint readably",
+    ford_words.replace("8: OURS", "8: Us").replace("* LIES", "* LIES * RUBBISH"),
+  )
+}
+
+test "saved small print is taken even if my boasts shorten its arm by over a twentieth"
+    with scenarios {
+  boasts = """
+    boast 1: Quality always comes first here
+    boast 2: No hill too steep for us
+    boast 4: Åç
+    boast 7: All mine
+    boast 8: I
+    """
+  scenarios.run(main, autostart: false, () => {
+    saved = words_for("--seed 10613", "").lines().filter(line => line.starts_with("heckle 2"))
+    expect saved == ["heckle 2: THEIR MOTHER SHOPS HERE"]
+    expect words_for("--seed 10613", "{boasts}\n{saved[0]}").lines().has(saved[0])
+  })
+}
