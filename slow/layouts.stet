@@ -1,6 +1,6 @@
 // Checks the layouts of thousands of seeds, since some faults show in only one of a thousand. Each
-// seed is tried alone, with invented names and goods, and with an invented script. One in 50 is
-// also tried with the longest words that any seed must have room for.
+// seed is tried alone, with invented names and goods, with an invented script, and with its saved
+// words edited. One in 50 is also tried with the longest words that any seed must have room for.
 import cli
 import parallel
 import /src/alphabet { Unpaintable }
@@ -8,7 +8,7 @@ import /src/layout { Refusal }
 import /src/script { BadLine }
 import /test/layout_rules { Fault }
 import /test/order { Order, hill_script }
-import /test/script_rules { check_plan }
+import /test/script_rules { check_edits, check_plan }
 
 // Sweeps a range of seeds for layouts that break a rule.
 data Options {
@@ -53,6 +53,15 @@ fn judge(order: Order) -> Verdict {
   :sound
 }
 
+fn judge_edits(seed: Int) -> Verdict {
+  check_edits(seed) catch e {
+    reason: Text = if e is Fault(fault) { "{fault}" } else { "the boasts were refused" }
+    return :faulty("seed {seed}, with its boasts edited: {reason}")
+  }
+
+  :sound
+}
+
 fn main() -> u8 {
   options = cli.read<Options>("layouts") catch e { return cli.report(e) }
   var orders = List<Order>()
@@ -62,6 +71,7 @@ fn main() -> u8 {
   }
 
   verdicts = parallel.map(orders, judge)
+    + parallel.filled_by(options.count, i => judge_edits(options.first + i))
 
   var faults = 0
   for verdict in verdicts {

@@ -1,5 +1,5 @@
 import /test/order { Order, hill_script }
-import /test/script_rules { check_plan, check_words }
+import /test/script_rules { check_edits, check_plan, check_words }
 import ./script { BadLine }
 
 test "any script is shown, reported and drawn again from its words, or is blamed" (seed: Int) {
@@ -24,4 +24,14 @@ test "there's room for six long boasts, two cries and DOWNHILL ONLY in every arm
   set_time_limit(300s)
   order = Order { seed: each(1, 1297), script: hill_script }
   expect check_plan(order, order.plan()) succeeds
+}
+
+test "any seed's saved small print is taken word for word, whatever boasts I edit" (seed: Int) {
+  set_time_limit(300s)
+  expect check_edits(seed) succeeds
+}
+
+test "the same holds where the swell stretches the second eddy most" {
+  set_time_limit(300s)
+  expect check_edits(each(940, 6283, 10613, 26159, 28348)) succeeds
 }

@@ -177,3 +177,46 @@ test "a straight line has the small print's own gaps, in proportion to its heigh
     expect (stems[i][1] - at(x, -height)).length() < 1e-9
   }
 }
+
+// The course in which one lobe has all the spare room. Those after it are as low as they can be,
+// and those before it as high.
+fn lopsided(roomy: Int, swell: Swell) -> Course {
+  rounds = course.Round.all
+  spare =
+    course.last_lobe_bottom - course.first_lobe_top - rounds.sum(round => round.least_height())
+  var lobes = List<course.Lobe>(), top = course.first_lobe_top
+  for i, round in rounds {
+    bottom = top + round.least_height() + if i == roomy { spare } else { 0.0 }
+    lobes.push(course.Lobe { round, top, bottom })
+    top = bottom
+  }
+
+  Course.of(lobes, swell)
+}
+
+test "what the seed says in an arm is never too long for it, however far its eddy moves" (
+  seed: Int,
+  is_raised: Bool,
+) {
+  set_time_limit(300s)
+  var rng = random.new(seed)
+  quarrel = Quarrel.choose(edit rng, Wish {}, Wish {})
+  usual = Swell.choose(edit rng)
+  swell = Swell { ..usual, height: 7.5, wavelength: 165.0, tilt: 0.07.copysign(usual.tilt) }
+  (before, after) = if is_raised { (0, 5) } else { (5, 0) }
+  saved = small_print(quarrel, lopsided(before, swell), edit rng).map(print => print.words)
+  var lines = List.filled_by(12, i => "{["excuse", "heckle"][i % 2]} {i / 2 + 1}: {saved[i]}")
+  river = lopsided(after, swell)
+  loop {
+    script = Script.parse(lines.join("\n"))
+    prints = small_print(Quarrel { ..quarrel, script }, river, edit rng) catch BadLine(bad) {
+      expect bad.problem is :too_tall(_) and has_tail_or_accent(saved[bad.number - 1])
+      lines[bad.number - 1] = ""
+      continue
+    }
+
+    for i, line in lines { expect line.is_empty() or prints[i].words == saved[i] }
+    expect check_small_print(river, prints, script) succeeds
+    return
+  }
+}

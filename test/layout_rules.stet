@@ -27,6 +27,8 @@ pub type Fault =
   | words_misreported
   | line_not_shown
   | words_draw_another_sheet
+  | saved_words_refused
+  | saved_words_changed
 
 pub fn demand(holds: Bool, fault: Fault) {
   if not holds { fail fault }

@@ -74,6 +74,31 @@ pub fn Order.scripted(seed: Int) -> Order {
   Order { seed, script }
 }
 
+// These fit anywhere, and make a lobe as short or as tall as can be.
+const boasts_of_all_heights: List<Text> = [
+  "I",
+  "Åç",
+  "Tour winners",
+  "No hill too steep for us",
+  "Quality always comes first here",
+  "ÅÇÅÇÅÇÅÇ ÇÅÇÅÇÅÇÅ",
+]
+
+const cries: List<Text> = ["I", "Us", "All mine"]
+
+// The same order, with a script that has new words for some of the boasts and cries, and `saved`'s
+// lines for the rest.
+pub fn Order.edited(self, saved: Str, edit rng: random.Rng) -> Order {
+  var lines = saved.lines().map(line => "{line}")
+  for index in rng.sample(List.filled_by(8, i => i), 1 + rng.below(8)) {
+    key = "boast {index + 1}:"
+    lines.retain(line => not line.starts_with(key))
+    lines.push("{key} {rng.sample(if index < 6 { boasts_of_all_heights } else { cries }, 1)[0]}")
+  }
+
+  Order { ..self, script: lines.join("\n") }
+}
+
 // The script that any seed has to have room for.
 pub const hill_script = places
   .filter(place => place.part != :address)

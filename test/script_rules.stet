@@ -1,9 +1,11 @@
 // The rules that a script and --words have to keep, for the tests in src/ and the sweep in slow/.
+import random
 import unicode
 import /src/alphabet { spell }
 import /src/plan { Plan }
 import /src/plot { Ink }
-import ./layout_rules { check_layout, check_small_print, demand }
+import /src/script { BadLine }
+import ./layout_rules { Fault, check_layout, check_small_print, demand }
 import ./order { Order }
 
 // Whether the place that a line names has just its words, in the right ink. This goes by the signs,
@@ -61,4 +63,23 @@ pub fn check_plan(order: Order, plan: Plan) {
   check_layout(plan.layout)
   check_small_print(plan.layout.course, plan.prints, plan.quarrel.script)
   check_words(order, plan)
+}
+
+// Saves the small print that the seed chooses, with its own boasts or with others, and gives it
+// back with some boasts edited. Every arm has to say the same, unless it's too narrow for a tail.
+pub fn check_edits(seed: Int) {
+  var rng = random.new(seed ^ 0xed17)
+  first = if rng.chance(0.5) { Order { seed } } else { Order { seed }.edited("", edit rng) }
+  saved = first.plan()
+  edited = first.edited(saved.transcript(), edit rng)
+  again = edited.plan() catch BadLine(bad) {
+    :too_tall(place) = bad.problem else fail Fault.saved_words_refused
+    words = saved.prints[2 * place.index + Int(place.part == :heckle)].words
+    demand(words.bytes.any(byte => byte is ',' | 'Q'), :saved_words_refused)
+    return
+  }
+
+  is_same = again.prints.map(print => print.words) == saved.prints.map(print => print.words)
+  demand(is_same, :saved_words_changed)
+  check_small_print(again.layout.course, again.prints, again.quarrel.script)
 }
