@@ -12,6 +12,9 @@ const cap_height = 2.35
 const letter_gap = 0.65
 const word_gap = 1.1
 
+// A script's line may be set in this share of its usual width. The letters only move closer.
+const tightest = 0.95
+
 // A stroke that came nearer to the boundary would touch the band of lines along it.
 const shore_clearance = 1.45
 
@@ -222,12 +225,16 @@ fn Print.of(
   panic("plain capitals fit any arm")
 }
 
+fn has_room(track: Curve, words: Str) -> Bool {
+  tightest * text_width(words) <= length(baseline(track))
+}
+
 // Fills an arm with all of a script's line, or refuses it.
 fn Print.written(ink: Ink, track: Curve, line: Line, river: Course) -> Print {
   claim if succeeds { result.is_clear_of(river.boundary) }
   claim if succeeds { result.says(ink, line.words) }
 
-  if text_width(line.words) > length(baseline(track)) { fail line.too_long() }
+  if not has_room(track, line.words) { fail line.too_long() }
   Print.fitted(ink, track, line.words, river) else fail line.too_tall()
 }
 

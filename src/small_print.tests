@@ -80,12 +80,52 @@ test "an arm that I write has my words in its ink, and then only diamonds" {
   expect check_small_print(river, prints) succeeds
 }
 
-test "an arm takes as much as it has room for, and refuses a letter more" {
-  (key, index) = each(("heckle 1", 1), ("excuse 6", 10))
+test "an arm takes as much as fits a twentieth tighter, and refuses a letter more" {
+  (key, index) = each(("heckle 1", 1), ("heckle 2", 3), ("excuse 6", 10))
+  letter = each("H", "I")
   room = length(baseline(printed(14, Wish {}).1[index].track))
-  most = "H".repeat(whole(room / text_width("H")))
-  expect printed(14, Wish {}, "{key}: {most}").1[index].words == most
-  expect printed(14, Wish {}, "\n{key}: {most}H") fails BadLine { number: 2, problem: :too_long(_) }
+  most = letter.repeat(whole(room / (0.95 * text_width(letter))))
+  expect printed(14, Wish {}, "{key}: {most}").1[index].text == most
+  expect printed(14, Wish {}, "\n{key}: {most}{letter}") fails BadLine {
+    number: 2,
+    problem: :too_long(_),
+  }
+}
+
+// How near the middles of two letters' strokes come.
+fn distance_between(first: [Curve], second: [Curve]) -> F64 {
+  var nearest = F64.infinity()
+  for (ends, others) in [(first, second), (second, first)] {
+    for spot in ends.flat_map(stroke => stroke) {
+      for other in others {
+        for i in 1..other.size {
+          nearest = min(nearest, geometry.distance_to_step(spot, other[i - 1], other[i]))
+        }
+      }
+    }
+  }
+
+  nearest
+}
+
+test "at their tightest, in the tightest curl, letters don't touch and words stay distinct" {
+  set_time_limit(300s)
+  characters = "ABCDEFGHIJKLMNOPQRSTUVWXYZ0123456789&!?.,:'-+/%$£*ÅÇÏÑ".char_list()
+  first = each(characters)
+  arm = course.Lobe { round: :first, top: 0.0, bottom: 40.0 }.eddy().inner_arm()
+  curl = resampled(arm[200..], 0.02)
+  count = skeleton(spell("{first}")[0][0]).size
+  for second in characters {
+    // The pen is 0.25 mm wide, and a space has to be over twice the usual gap between letters.
+    for (text, least) in [("{first}{second}", 0.3), ("{first} {second}", 2.0 * letter_gap)] {
+      var start = curl.size - whole(0.95 * text_width(text) / 0.02)
+      while length(baseline(curl[start - 1..])) < 0.95 * text_width(text) { start -= 1 }
+      for squash in [1.0, 0.72] {
+        strokes = Print.along(:black, curl[start..], text, text, squash).strokes
+        expect distance_between(strokes[..count], strokes[count..]) > least
+      }
+    }
+  }
 }
 
 test "my accents are refused, and not dropped, in an arm that's too narrow for them" {
