@@ -12,10 +12,11 @@
 6. Every mark is a stroke that a real pen can draw, and it's on the sheet.
 7. The same seed, shops and script give me the same drawing. An empty script is the same as none.
 8. No current crosses the hole of any character in a name or a boast, the cries included, or leaves a stub or a speck in one. A hole is paper that one character wholly encloses. Its character's own outline and drop shadow may show in it, and it's never filled in, or robbed of its shadow, to hide a current.
-9. Every word of my script is on the sheet, readable, in its place and its ink, or I'm refused. My words are never cut, crowded or swapped for the seed's.
+9. Every word of my script is on the sheet, readable, in its place and its ink, or I'm refused. My words are never cut, crowded or swapped for the seed's. An arm's line that would otherwise be too long may be set up to a twentieth tighter, which isn't crowded so long as its letters don't touch and its words stay distinct.
 10. `--words` says what the sheet says. Given back as the script, with the same seed and shops, it gives the same drawing, byte for byte.
 11. An address is on the sheet whole, readable and in its shop's ink, or I'm refused. The seed never invents one.
 12. An address changes nothing else. The title and every other stroke stay as they'd be without it, even if the seed's small print shares a phrase with it.
+13. Small print that I saved and left alone is never refused as too long because I edited a boast. With the same seed and shops it's taken word for word, unless its arm is now too narrow for a tail or an accent.
 
 ## Other rules
 - Black has the left bank and boasts first. Each shop's name is painted at its source.
@@ -27,6 +28,7 @@
 - A current goes round a hole unbroken, inside the letter's paint, and never stops short in open water. It may still pass between letters, and through the open side of a C or an E.
 - Where a character's serifs meet, as a small M's can, the paper that they close off counts as a hole.
 - Small print doesn't touch the shore. Where the swell narrows an arm, that arm's letters are shorter, by at most 28%. If that isn't enough, the seed does without phrases that have a tail or an accent, and a line of mine that has one is refused.
+- Boasts can shorten the second eddy's arms by more than a twentieth. An arm then starts about 5 mm sooner, but only for a line of the seed's own phrases that it would hold with the eddy higher or lower. Any other line that needs more than a twentieth is refused.
 - In each eddy, the boaster's arm holds its excuses and the rival's arm holds heckles.
 - I may repeat myself, but the seed's small print never repeats a phrase: its own, or one from my arms or my boasts. If I've used all that it had for an arm, it says something numbered, like SEE NOTE 3 or FIB NO. 3.
 - The seed's phrase about a shop is one phrase, even if the name or goods put a diamond in it. It's left out if any part of it is one of mine.
@@ -38,7 +40,7 @@
 - Each pen draws its address last.
 - If two addresses fit alone but not together, the refusal blames the later line and names the earlier.
 - Any seed has room for six boasts of NO HILL TOO STEEP FOR US, two cries of ALL MINE, and DOWNHILL ONLY in every arm.
-- A refusal names the first badly written line before anything that doesn't fit. It blames a line, a name or the goods, and never words that the seed chose.
+- A refusal names the first badly written line before anything that doesn't fit. It blames a line, a name or the goods, and never words that the seed chose, unless I saved them and they have a tail or an accent that no longer fits.
 - Goods with a character that can't be painted are refused, even if my script leaves them off the sheet.
 - `--words` and the SVG's title keep a curly apostrophe or a separate accent as I typed it. It's painted the same either way, and counts as the same phrase.
 - The SVG's title lists the shops and the boasts. Its cream background is only a style, and isn't plotted.

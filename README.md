@@ -58,7 +58,12 @@ Words take the same characters as names. Each place holds roughly this many:
 
 Those boasts take two lines, so one word can have about half as many. A cry stays on one line. Since
 each boast is bigger than the last, a long one shrinks all those before it, and short cries give the
-boldest sheet. Once in a while the swell leaves an arm too narrow for a tail or an accent.
+boldest sheet. An excuse or a heckle that's a little too long is set up to a twentieth tighter.
+
+Editing a boast moves the eddies, which changes their arms a little. With the same seed and shops,
+small print that you saved and left alone is never refused as too long. But once in a while the swell
+leaves an arm too narrow for a tail or an accent, and editing a boast can cause this, even in a line
+that you didn't touch. Reword that line, or delete it to let the seed choose again.
 
 A script can also say where to find either shop, or both. The seed never invents an address.
 

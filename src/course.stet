@@ -48,6 +48,16 @@ pub data Lobe { round: Round, top: F64, bottom: F64 }
 
 pub fn Lobe.middle_y(self) -> F64 { (@top + @bottom) / 2.0 }
 
+// A round's lobe as high as any boasts can put it, as low, and at every millimetre or so between.
+pub fn Round.possible_lobes(self) -> List<Lobe> {
+  highest = first_lobe_top + Round.all[..Int(self)].sum(round => round.least_height())
+  lowest = last_lobe_bottom - Round.all[Int(self)..].sum(round => round.least_height())
+  List.filled_by(41, i => {
+    top = mix(highest, lowest, F64(i) / 40.0)
+    Lobe { round: self, top, bottom: top + @least_height() }
+  })
+}
+
 // Black curls down from its upper edge and brown curls up from its lower one, so all turn
 // clockwise.
 pub fn Lobe.eddy(self) -> Eddy {

@@ -4,7 +4,7 @@ import random { Rng }
 import ./bragging { Quarrel }
 import ./course { Round }
 import ./plot { Ink }
-import ./script { Place, Script }
+import ./script { Line, Place, Script }
 
 table footnote_to(boast: Str) -> Str? {
   "STILL SWIMMING"  => "IN BUTTER"
@@ -137,6 +137,12 @@ fn heckles(quarrel: Quarrel, ink: Ink) -> List<Text> {
     "A LIKELY STORY",
     "PAH",
   ]
+}
+
+// Whether a line for one of an ink's arms has only phrases that the seed keeps for it.
+pub fn is_from_stock(quarrel: Quarrel, ink: Ink, line: Line) -> Bool {
+  stock = if line.place.part == :excuse { excuses(quarrel, ink) } else { heckles(quarrel, ink) }
+  Set.of(script.phrases(stock.join("*"))).has_all(Set.of(script.phrases(line.words)))
 }
 
 // What each river has left to say, in the order that it would like to.

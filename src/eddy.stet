@@ -50,10 +50,13 @@ fn Eddy.arm(self, turn: F64, first: F64) -> Curve {
   })
 }
 
-// The arm of the river that comes in at the mouth.
-pub fn Eddy.outer_arm(self) -> Curve { @arm(0.0, @last_angle() + 0.15) }
+// The arm of the river that comes in at the mouth. Either arm can start sooner, by the angle
+// `lead`.
+pub fn Eddy.outer_arm(self, lead: F64 = 0.0) -> Curve { @arm(0.0, @last_angle() + 0.15 + lead) }
 
-pub fn Eddy.inner_arm(self) -> Curve { @arm(pi, @last_angle() - early_exit) }
+pub fn Eddy.inner_arm(self, lead: F64 = 0.0) -> Curve {
+  @arm(pi, @last_angle() - early_exit + lead)
+}
 
 test "the boundary comes in at the mouth, and stays within the radius" {
   eddy = Eddy { centre: geometry.at(50.0, 50.0), radius: 20.0, arm_width: 6.0, mouth: -pi / 2.0 }

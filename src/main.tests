@@ -1,6 +1,6 @@
 // These tests run the real main on a simulated machine. Whole drawings are checked in test/.
 import server/scenarios { CommandResult, read_file, run_command, write_file }
-import /test/order { bikes_script, mill_script, shops_script }
+import /test/order { bikes_script, ford_words, mill_script, shops_script, tall_boasts }
 
 // Drawing and --words refuse alike, and print and save nothing.
 fn expect_refusal(arguments: Str, message: Str, file: [u8] = []) {
@@ -250,31 +250,6 @@ test "two addresses that each fit alone are refused if they'd run into each othe
   )
 }
 
-const ford_words = """
-  # MRS FORD'S v. HONEST WEIR
-  boast 1: SHARP KNIVES
-  excuse 1: CASH ONLY * MAY CONTAIN SILT
-  heckle 1: STOP PUSHING * HA
-  boast 2: SHARPER KNIVES
-  excuse 2: T&C * ASK FOR DETAILS * SOLD AS SEEN
-  heckle 2: BILGE * A LIKELY STORY
-  boast 3: SPLITS HAIRS
-  excuse 3: BUT NOT BREAD * ISH * DO NOT ASK * NO REFUNDS
-  heckle 3: PAH * THEIR MOTHER SHOPS HERE
-  boast 4: SPLITS ATOMS
-  excuse 4: STAND WELL BACK * NOT VALID UPSTREAM * ROUGHLY
-  heckle 4: WE SAID IT FIRST * THAT IS OUR SIDE
-  boast 5: A LIVING LEGEND
-  excuse 5: PARTS MAY BE MYTH * ALL SALES SINK * OUR SOURCES ARE PRIVATE
-  heckle 5: ALL MOUTH * SAYS WHO? * A MERE TRICKLE * LIES
-  boast 6: IMMORTAL
-  excuse 6: SO FAR * ASSETS ARE LIQUID * ONE PER CUSTOMER * CLOSED IN DROUGHTS
-  heckle 6: WE HAVE SEEN THE BACK ROOM * PROVE IT * OH, DRY UP
-  boast 7: OURS
-  boast 8: OURS
-
-  """
-
 const weir_words = """
   # WEIR & NIECE v. OLD OTTER'S
   boast 1: RIPE CHEESE
@@ -322,16 +297,19 @@ test "saved small print that I've made much longer is refused" with scenarios {
 
 test "saved small print is taken even if my boasts shorten its arm by over a twentieth"
     with scenarios {
-  boasts = """
-    boast 1: Quality always comes first here
-    boast 2: No hill too steep for us
-    boast 4: Åç
-    boast 7: All mine
-    boast 8: I
-    """
   scenarios.run(main, autostart: false, () => {
     saved = words_for("--seed 10613", "").lines().filter(line => line.starts_with("heckle 2"))
     expect saved == ["heckle 2: THEIR MOTHER SHOPS HERE"]
-    expect words_for("--seed 10613", "{boasts}\n{saved[0]}").lines().has(saved[0])
+    expect words_for("--seed 10613", "{tall_boasts}\n{saved[0]}").lines().has(saved[0])
   })
+}
+
+test "that arm has no more room for other words, or for more than the seed could put in it"
+    with scenarios {
+  words = each("Here their mother shops", "Their mother shops here * Ha")
+  expect_refusal(
+    "--seed 10613 --script bad.txt",
+    "line 6: heckle 2 is too long to paint readably",
+    "{tall_boasts}\nheckle 2: {words}",
+  )
 }

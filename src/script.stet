@@ -81,7 +81,7 @@ pub fn Script.line_for(self, place: Place) -> read Line? {
 }
 
 // In an arm or an address, diamonds only separate phrases.
-fn phrases(words: Str) -> List<Text> {
+pub fn phrases(words: Str) -> List<Text> {
   words.split('*').map(phrase => as_painted(phrase.trim())).filter(phrase => not phrase.is_empty())
 }
 

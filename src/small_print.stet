@@ -2,8 +2,8 @@
 import random { Rng }
 import ./alphabet { Glyph, spell }
 import ./bragging { Quarrel }
-import ./course { Course }
-import ./disclaimers { deal_excuses, deal_heckles, footnote, last_resort }
+import ./course { Course, Lobe, Swell }
+import ./disclaimers { deal_excuses, deal_heckles, footnote, is_from_stock, last_resort }
 import ./geometry { Curve, Vec, at, length, mix, resampled, whole }
 import ./plot { Ink }
 import ./script { Line, Part, Place, Script }
@@ -14,6 +14,9 @@ const word_gap = 1.1
 
 // A script's line may be set in this share of its usual width. The letters only move closer.
 const tightest = 0.95
+
+// The angle by which an arm starts sooner, if that's not enough for what the seed once put in it.
+const extra_lead = 0.3
 
 // A stroke that came nearer to the boundary would touch the band of lines along it.
 const shore_clearance = 1.45
@@ -244,6 +247,27 @@ fn baseline(track: [Vec]) -> Curve {
   })
 }
 
+fn arm(lobe: Lobe, part: Part, swell: Swell, lead: F64 = 0.0) -> Curve {
+  eddy = lobe.eddy()
+  swell.carry(if part == :excuse { eddy.outer_arm(lead) } else { eddy.inner_arm(lead) })
+}
+
+// The boasts move an eddy, and the swell then stretches its arms differently. The second eddy's can
+// lose up to a tenth of their length, which is more than tighter setting makes up. So an arm starts
+// sooner if it lacks room for a line that the seed could have chosen for it, under other boasts.
+fn arm_for(line: Line, quarrel: Quarrel, ink: Ink, lobe: Lobe, swell: Swell) -> Curve {
+  part = line.place.part
+  usual = arm(lobe, part, swell)
+  if has_room(usual, line.words) { return usual }
+
+  // The tenth of a millimetre allows for an arm that's longest between two of these lobes.
+  needed = text_width(line.words) - 0.1
+  could_be_saved = lobe.round.possible_lobes()
+      .any(other => needed <= length(baseline(arm(other, part, swell))))
+    and is_from_stock(quarrel, ink, line)
+  if could_be_saved { arm(lobe, part, swell, extra_lead) } else { usual }
+}
+
 spec fn keeps_to(script: Script, place: Place, ink: Ink, print: Print) -> Bool {
   if script.line_for(place) is some(line) { print.says(ink, line.words) } else { true }
 }
@@ -273,11 +297,11 @@ pub fn small_print(quarrel: Quarrel, river: Course, edit rng: Rng) -> List<Print
       place = Place { part, index }
       is_own = part == :excuse
       ink = if is_own { lobe.round.ink } else { lobe.round.ink.rival() }
-      track =
-        river.swell.carry(if is_own { lobe.eddy().outer_arm() } else { lobe.eddy().inner_arm() })
       if quarrel.script.line_for(place) is some(line) {
+        track = arm_for(line, quarrel, ink, lobe, river.swell)
         prints.push(Print.written(ink, track, line, river))
       } else {
+        track = arm(lobe, part, river.swell)
         opening = if is_own { footnote(quarrel, index) } else { none }
         edit stocks = if is_own { excuses } else { heckles }
         spare = last_resort(quarrel.script, place)

@@ -234,11 +234,9 @@ fn lopsided(roomy: Int, swell: Swell) -> Course {
   Course.of(lobes, swell)
 }
 
-test "what the seed says in an arm is never too long for it, however far its eddy moves" (
-  seed: Int,
-  is_raised: Bool,
-) {
-  set_time_limit(300s)
+// Saves the seed's small print with every eddy at one end of its range, in the strongest swell, and
+// gives it back with them at the other.
+fn expect_taken_after_move(seed: Int, is_raised: Bool) {
   var rng = random.new(seed)
   quarrel = Quarrel.choose(edit rng, Wish {}, Wish {})
   usual = Swell.choose(edit rng)
@@ -259,4 +257,18 @@ test "what the seed says in an arm is never too long for it, however far its edd
     expect check_small_print(river, prints, script) succeeds
     return
   }
+}
+
+test "what the seed says in an arm is never too long for it, however far its eddy moves" (
+  seed: Int,
+  is_raised: Bool,
+) {
+  set_time_limit(300s)
+  expect_taken_after_move(seed, is_raised)
+}
+
+test "an arm that starts sooner keeps off the shore, even where it's narrowest" {
+  set_time_limit(300s)
+  (seed, is_raised) = each((2, true), (58, false), (314, false), (2101, true))
+  expect_taken_after_move(seed, is_raised)
 }

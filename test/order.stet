@@ -147,3 +147,38 @@ pub const shops_script = "# Where to find us\nbrown address: 3 Café Row,  Oxfor
 
 pub const mill_script =
   "black address: The Old Mill, 12 Towpath Lane, Oxford * Cash only * Open daily, 9:30 to 6\n"
+
+// The default seed's own words.
+pub const ford_words = """
+  # MRS FORD'S v. HONEST WEIR
+  boast 1: SHARP KNIVES
+  excuse 1: CASH ONLY * MAY CONTAIN SILT
+  heckle 1: STOP PUSHING * HA
+  boast 2: SHARPER KNIVES
+  excuse 2: T&C * ASK FOR DETAILS * SOLD AS SEEN
+  heckle 2: BILGE * A LIKELY STORY
+  boast 3: SPLITS HAIRS
+  excuse 3: BUT NOT BREAD * ISH * DO NOT ASK * NO REFUNDS
+  heckle 3: PAH * THEIR MOTHER SHOPS HERE
+  boast 4: SPLITS ATOMS
+  excuse 4: STAND WELL BACK * NOT VALID UPSTREAM * ROUGHLY
+  heckle 4: WE SAID IT FIRST * THAT IS OUR SIDE
+  boast 5: A LIVING LEGEND
+  excuse 5: PARTS MAY BE MYTH * ALL SALES SINK * OUR SOURCES ARE PRIVATE
+  heckle 5: ALL MOUTH * SAYS WHO? * A MERE TRICKLE * LIES
+  boast 6: IMMORTAL
+  excuse 6: SO FAR * ASSETS ARE LIQUID * ONE PER CUSTOMER * CLOSED IN DROUGHTS
+  heckle 6: WE HAVE SEEN THE BACK ROOM * PROVE IT * OH, DRY UP
+  boast 7: OURS
+  boast 8: OURS
+
+  """
+
+// On seed 10613, these move the second eddy to where its inner arm is 6% shorter.
+pub const tall_boasts = """
+  boast 1: Quality always comes first here
+  boast 2: No hill too steep for us
+  boast 4: Åç
+  boast 7: All mine
+  boast 8: I
+  """

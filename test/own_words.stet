@@ -1,5 +1,7 @@
 // Reads a script's words off finished drawings from the built program, $PROGRAM.
-import ./order { Order, bikes_script, hill_script, mill_script, shops_script }
+import ./order {
+  Order, bikes_script, ford_words, hill_script, mill_script, shops_script, tall_boasts,
+}
 import ./words { proofread }
 
 // The biggest letters, with accents and tails toward the shore, and holes in the cries.
@@ -32,6 +34,13 @@ const orders: List<Order> = [
   Order { seed: 372, script: tall_script + "\n" + alphabet_script },
   Order { seed: 14, script: shops_script },
   Order { seed: 14, script: mill_script },
+
+  // Arms that are set a little tighter, that are at their tightest, and that start sooner.
+  Order { script: ford_words.replace("8: OURS", "8: Us") },
+  Order {
+    script: "heckle 1: Wow, mama, waxy .\nexcuse 2: Q, a.k.a. Mww Wm: 1.1 mm wide, was my o..",
+  },
+  Order { seed: 10613, script: tall_boasts + "\nheckle 2: Their mother shops here" },
 ]
 
 fn main() -> u8 { proofread(orders) }
