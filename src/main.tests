@@ -313,3 +313,21 @@ test "that arm has no more room for other words, or for more than the seed could
     "{tall_boasts}\nheckle 2: {words}",
   )
 }
+
+test "a drawing isn't saved over its script, though --words may be" with scenarios {
+  set_time_limit(120s)
+  mine = "# My only copy\nblack address: 12 Towpath Lane\n"
+  saved = brook_words + "black address: 12 TOWPATH LANE\n"
+  scenarios.run(main, autostart: false, () => {
+    write_file("words.txt", mine)
+    expect run_command("--seed 14 --script words.txt -o ./words.txt") == CommandResult {
+      exit_code: 2,
+      stderr: "two-rivers: the drawing would overwrite the script, so save it to another file\n",
+    }
+
+    expect read_file("words.txt") == mine
+    expect run_command("--seed 14 --script words.txt --words") == CommandResult { stdout: saved }
+    expect run_command("--seed 14 --script words.txt --words -o words.txt") == CommandResult {}
+    expect read_file("words.txt") == saved
+  })
+}
