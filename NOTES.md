@@ -17,6 +17,7 @@
 11. An address is on the sheet whole, readable and in its shop's ink, or I'm refused. The seed never invents one.
 12. An address changes nothing else. The title and every other stroke stay as they'd be without it, even if the seed's small print shares a phrase with it.
 13. Small print that I saved and left alone is never refused as too long because I edited a boast. With the same seed and shops it's taken word for word, unless its arm is now too narrow for a tail or an accent.
+14. A drawing never overwrites the script that it was made from, by any path or link. `--words` may save over it.
 
 ## Other rules
 - Black has the left bank and boasts first. Each shop's name is painted at its source.
@@ -41,6 +42,7 @@
 - If two addresses fit alone but not together, the refusal blames the later line and names the earlier.
 - Any seed has room for six boasts of NO HILL TOO STEEP FOR US, two cries of ALL MINE, and DOWNHILL ONLY in every arm.
 - A refusal names the first badly written line before anything that doesn't fit. It blames a line, a name or the goods, and never words that the seed chose, unless I saved them and they have a tail or an accent that no longer fits.
+- A script's own faults are reported before that the drawing would overwrite it. A hard link counts as the same file.
 - Goods with a character that can't be painted are refused, even if my script leaves them off the sheet.
 - `--words` and the SVG's title keep a curly apostrophe or a separate accent as I typed it. It's painted the same either way, and counts as the same phrase.
 - The SVG's title lists the shops and the boasts. Its cream background is only a style, and isn't plotted.

@@ -79,6 +79,10 @@ rest of the drawing stays as it was, and `--words` prints any addresses last.
 A line that's badly written or doesn't fit is refused by its number, with exit code 2, and nothing is
 printed or saved. `--words` refuses the same, and is a quick way to try a script.
 
+A drawing is refused in the same way if `-o` leads to its script, by any path or link. `--words` may
+save over the script that it read. Use `-o` and not the shell's `>` for that, and never send a drawing
+to the script with `>`: the shell empties the file before the program starts.
+
 ## How it's drawn
 
 The water is a height map, and the current lines are its contours (src/currents.stet). Each letter

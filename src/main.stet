@@ -1,7 +1,7 @@
 // The command: reads the options, and prints or saves the drawing or its words.
 import cli
 import io
-import random
+import random { Rng }
 import system
 import unicode
 import ./alphabet { Unpaintable }
@@ -49,16 +49,26 @@ fn Options.read_script(self) -> List<u8> {
   if @script is some(file) { io.read(file.path()) } else { [] }
 }
 
-// With no ports, nothing but the options and the script can change the drawing.
-fn page(options: Options, script_file: [u8]) -> Text uses nothing {
-  var rng = random.new(options.seed)
+// --words may replace the script that it read, and a pipe or a device holds no words to lose.
+fn Options.would_draw_over_script(self) -> Bool {
+  (some(script_file), some(out)) = (@script, @out) else return false
+  not @words
+    and io.stat(script_file.path())?.kind == :file
+    and io.is_same_file(script_file.path(), out.path())
+}
+
+// These two use no ports, so nothing but the options and the script can change the drawing.
+fn plan_for(options: Options, script_file: [u8], edit rng: Rng) -> Plan uses nothing {
   quarrel = Quarrel.choose(
     edit rng,
     Wish { name: options.black, goods: options.black_sells },
     Wish { name: options.brown, goods: options.brown_sells },
     Script.parse(script_file),
   )
-  planned = Plan.of(quarrel, edit rng)
+  Plan.of(quarrel, edit rng)
+}
+
+fn page(options: Options, planned: Plan, edit rng: Rng) -> Text uses nothing {
   if options.words { return planned.transcript() }
   inks: List<Ink> = if options.layer is some(ink) { [ink] } else { [:black, :brown] }
   svg.document(drawing.draw(planned, edit rng), inks, planned.title())
@@ -70,7 +80,8 @@ fn main() -> u8 {
     return io.report(2, "two-rivers: the script can't be read: {e}")
   }
 
-  text = page(options, script_file) catch e {
+  var rng = random.new(options.seed)
+  planned = plan_for(options, script_file, edit rng) catch e {
     message = match e {
       Unpaintable(missing) => missing.message()
       BadLine(bad) => bad.message()
@@ -82,6 +93,15 @@ fn main() -> u8 {
     return io.report(2, "two-rivers: {system.unquoted_line(message)}")
   }
 
+  is_clash = options.would_draw_over_script() catch e { return io.report(3, "two-rivers: {e}") }
+  if is_clash {
+    return io.report(
+      2,
+      "two-rivers: the drawing would overwrite the script, so save it to another file",
+    )
+  }
+
+  text = page(options, planned, edit rng)
   io.save_or_print(options.out?.path(), add => add(text)) catch e {
     return io.report(3, "two-rivers: {e}")
   }

@@ -315,7 +315,6 @@ test "that arm has no more room for other words, or for more than the seed could
 }
 
 test "a drawing isn't saved over its script, though --words may be" with scenarios {
-  set_time_limit(120s)
   mine = "# My only copy\nblack address: 12 Towpath Lane\n"
   saved = brook_words + "black address: 12 TOWPATH LANE\n"
   scenarios.run(main, autostart: false, () => {
