@@ -330,3 +330,19 @@ test "a drawing isn't saved over its script, though --words may be" with scenari
     expect read_file("words.txt") == saved
   })
 }
+
+test "a script's lines may end in a lone carriage return or a line separator" with scenarios {
+  scenarios.run(main, autostart: false, () => {
+    file = "# For the fair\rblack address: 12 Towpath Lane\u{2028}brown address: 3 Mill Street\r"
+    expect words_for("--seed 14", file)
+      == brook_words + "black address: 12 TOWPATH LANE\nbrown address: 3 MILL STREET\n"
+  })
+}
+
+test "a refusal counts lines that end in different ways" with scenarios {
+  expect_refusal(
+    "--seed 14 --script bad.txt",
+    "line 5: the key boast 3 is already used",
+    "# For the fair\r\nboast 3: Fast\r\rboast 4: Faster\nboast 3: Fastest\r",
+  )
+}
