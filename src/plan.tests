@@ -35,3 +35,9 @@ test "the same holds where the swell stretches the second eddy most" {
   set_time_limit(300s)
   expect check_edits(each(940, 6283, 10613, 26159, 28348)) succeeds
 }
+
+test "a line end in a name or the goods doesn't break a line of the words" {
+  odd = "a{each("\n", "\r", "\u{b}", "\u{c}", "\u{85}", "\u{2028}", "\u{2029}")}b"
+  order = Order { black: odd, brown: "{odd} 2", black_sells: odd }
+  expect check_words(order, order.plan()) succeeds
+}

@@ -73,3 +73,44 @@ test "any bytes after a key are read, or refused on a line that's there" (rest: 
 
   expect not spell(script.lines[0].words).is_empty()
 }
+
+const endings: List<Text> = ["\n", "\r", "\r\n", "\u{b}", "\u{c}", "\u{85}", "\u{2028}", "\u{2029}"]
+
+test "any mix of line ends gives each line its own words and number" (lines: List<(u8, u8)>) {
+  var file = "", meant = List<Text>()
+  for i, (kind, pick) in lines {
+    ending = endings[Int(pick) % endings.size]
+    if kind % 3 == 0 and meant.size < places.size {
+      // Å ends in the same byte as U+0085, and ’ starts like U+2028.
+      key = places[meant.size].key()
+      file += "{key}: l’Å"
+      meant.push("{i + 1} {key}=L’Å")
+    } else if kind % 3 == 1 or (file.ends_with("\r") and ending == "\n") {
+      file += "# boast 1: …"
+    }
+
+    file += ending
+  }
+
+  expect said(file) == meant
+  expect Script.parse(concat([file, [u8(0x85)]])) fails BadLine { problem: :not_utf8, .. }
+  _ = said(file + "oops") catch bad {
+    expect bad == BadLine { number: lines.size + 1, problem: :no_colon }
+    return
+  }
+
+  panic("the last line wasn't refused")
+}
+
+test "two line ends in a row count as two, unless they're CR and LF" {
+  (first, second) = (each(endings), each(endings))
+  number = if first + second == "\r\n" { 2 } else { 3 }
+  expect said("# Ours{first}{second}boast 1: Hi") == ["{number} boast 1=HI"]
+}
+
+test "no other character ends a line" {
+  for code in 0..0x3100 {
+    character = "{Char.of(u32(code)) else panic("these are all characters")}"
+    expect said("#{character}boast 1: Hi").is_empty() != endings.has(character)
+  }
+}
