@@ -35,6 +35,8 @@ the same form. So you can save the seed's words, edit them and give them back:
     out/two-rivers --seed 14 --script words.txt -o river.svg
 
 A script is UTF-8 text. Its lines can be in any order, and the seed fills in any that you leave out.
+A line ends at a line feed, a carriage return, the pair CR LF, a vertical tab, a form feed, U+0085,
+U+2028 or U+2029, and one file may mix them.
 
     # For the cycle fair
     boast 1: Fast bikes

@@ -110,10 +110,38 @@ fn Script.read_line(edit self, number: Int, bytes: [u8]) {
   @lines.push(Line { number, place, words })
 }
 
+// How many bytes of a line end are at the start of `rest`, or 0 if it doesn't start with one.
+fn line_end_size(rest: [u8]) -> Int {
+  match rest {
+    ['\r', '\n', ..] => 2
+    ['\n' | '\r' | 0x0B | 0x0C, ..] => 1  // with the vertical tab and the form feed
+    [0xC2, 0x85, ..] => 2                 // U+0085
+    [0xE2, 0x80, 0xA8 | 0xA9, ..] => 3    // U+2028 and U+2029
+    else => 0
+  }
+}
+
+// This splits bytes, so that a line that isn't UTF-8 can be refused by its number.
+fn split_lines(file: [u8]) -> List<[u8]> {
+  var lines = List<[u8]>(), start = 0, at = 0
+  while at < file.size {
+    size = line_end_size(file[at..])
+    if size > 0 {
+      lines.push(file[start..at])
+      start = at + size
+    }
+
+    at += max(size, 1)
+  }
+
+  lines.push(file[start..])
+  lines
+}
+
 // Fails at the first line that's badly written.
 pub fn Script.parse(file: [u8]) -> Script {
   var script = Script {}
-  for i, bytes in (file.strip_prefix("\u{feff}") else file).split('\n').list() {
+  for i, bytes in split_lines(file.strip_prefix("\u{feff}") else file) {
     script.read_line(i + 1, bytes) catch problem { fail BadLine { number: i + 1, problem } }
   }
 

@@ -67,7 +67,7 @@ test "bytes that aren't UTF-8 are refused, even in a comment" {
 
 test "any bytes after a key are read, or refused on a line that's there" (rest: List<u8>) {
   script = Script.parse(concat(["boast 1:", rest])) catch bad {
-    expect 1 <= bad.number <= 1 + rest.count(byte => byte == '\n')
+    expect 1 <= bad.number <= 1 + endings.sum(ending => rest.utf8_lossy().count(ending))
     return
   }
 
