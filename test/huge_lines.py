@@ -4,7 +4,9 @@
 With the argument --memory, it also prints what each run took, and expects under 100 MB. That
 depends on the machine, so it's for running by hand.
 """
+import itertools
 import os
+import string
 import subprocess
 import sys
 import tempfile
@@ -39,9 +41,37 @@ def too_long(number, key):
     return f"line {number}: {key} is too long to paint readably"
 
 
+def megabyte_of(words):
+    return words * (1_050_000 // len(words.encode()))
+
+
+def shapes():
+    """The most words, letters, strokes or phrases that a megabyte can hold."""
+    yield "two-letter words", megabyte_of("ab ")
+    yield "one-letter words", megabyte_of("i ")
+    yield "one word", megabyte_of("8")
+    yield "accents", megabyte_of("å ße\u0301’")
+    yield "one phrase repeated", megabyte_of("a*")
+    phrases = itertools.product(string.ascii_lowercase + string.digits + "&?.,:'-+/%$", repeat=4)
+    yield "different phrases", "*".join(map("".join, itertools.islice(phrases, 210_000)))
+
+
 def cases():
-    for key in ["boast 1", "excuse 1", "black address"]:
-        yield key, f"{key}: {'ab ' * 350_000}", too_long(1, key)
+    for key in ["boast 1", "boast 8", "excuse 2", "heckle 6", "black address"]:
+        for shape, words in shapes():
+            yield f"{key}, {shape}", f"{key}: {words}", too_long(1, key)
+
+    # All of a huge line is still read, so the same line is blamed as if it were short.
+    huge = megabyte_of("ab ")
+    no_letter = "the sign painter has no letter for"
+    yield "a bad last letter", f"boast 1: {huge}(", f"line 1: {no_letter} '(' (U+0028)"
+    yield "a pile of accents", "boast 1: q" + megabyte_of("\u0301\u0327"), (
+        f"line 1: {no_letter} '\u0327' (U+0327)"
+    )
+    yield "a bad line after", f"excuse 1: {huge}\nboast 2:", "line 2: there are no words after the key"
+    yield "a boast after", f"heckle 1: {huge}\nboast 7: {'m' * 30}", too_long(2, "boast 7")
+    yield "the wider of two", f"boast 2: {'i' * 300_000}\nboast 1: {'w' * 250_000}", too_long(2, "boast 1")
+    yield "the longer of two", f"boast 1: {'w' * 20_000}\nboast 2: {huge}", too_long(2, "boast 2")
 
 
 sys.exit(0 if all([is_refused(*case) for case in cases()]) else 1)
