@@ -43,6 +43,7 @@
 - Any seed has room for six boasts of NO HILL TOO STEEP FOR US, two cries of ALL MINE, and DOWNHILL ONLY in every arm.
 - A refusal names the first badly written line before anything that doesn't fit. It blames a line, a name or the goods, and never words that the seed chose, unless I saved them and they have a tail or an accent that no longer fits.
 - A script's own faults are reported before that the drawing would overwrite it. A hard link counts as the same file.
+- A 1 MB line is refused in about a second and under 100 MB. All of it is still read and measured, so a bad character at its end is still named.
 - Goods with a character that can't be painted are refused, even if my script leaves them off the sheet.
 - `--words` and the SVG's title keep a curly apostrophe or a separate accent as I typed it. It's painted the same either way, and counts as the same phrase.
 - The SVG's title lists the shops and the boasts. Its cream background is only a style, and isn't plotted.

@@ -3,7 +3,7 @@ import ./course { sheet_size }
 import ./geometry { Curve, at }
 import ./plot { Ink }
 import ./script { Line, Place, Script }
-import ./small_print { straight_line, word_space }
+import ./small_print { straight_line, straight_width, word_space }
 
 const cap_height = 3.0
 const baseline_y = sheet_size.y - 5.0
@@ -22,6 +22,8 @@ fn span(strokes: [Curve]) -> (F64, F64) {
 fn Address.of(ink: Ink, line: Line) -> Address {
   claim if succeeds { result.ink == ink and result.line == line }
 
+  // A line that's wider than the whole sheet is refused before it's given any strokes.
+  if straight_width(line.words, cap_height) > sheet_size.x { fail line.too_long() }
   lettering = straight_line(line.words, cap_height)
   (left, right) = span(lettering)
   if right - left > right_margin - left_margin { fail line.too_long() }

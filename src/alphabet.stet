@@ -20,7 +20,7 @@ pub table Ending | code: Str {
 }
 
 pub data Serif { spot: Vec, ending: Ending, weight: Weight }
-pub data Glyph { lines: List<Line>, serifs: List<Serif> }
+pub data Shape { lines: List<Line>, serifs: List<Serif> }
 
 // In a recipe, "|" lifts the brush, and "x,y" moves it there in a straight line. With "h" or "v" in
 // front, it makes a quarter turn that sets off horizontally or vertically, and with "c" a Bézier
@@ -111,7 +111,7 @@ fn path(from: Vec, word: Str) -> Curve {
   bend(from, from.mix(corner, 0.6), to.mix(corner, 0.6), to, steps)
 }
 
-fn Glyph.follow(edit self, steps: Str, shift: Vec) {
+fn Shape.follow(edit self, steps: Str, shift: Vec) {
   for stroke in steps.split('|') {
     var weight = Weight.shaded, brush: Vec? = none
     for word in stroke.words() {
@@ -133,13 +133,13 @@ fn Glyph.follow(edit self, steps: Str, shift: Vec) {
 }
 
 // How far left and right the skeleton goes.
-pub fn Glyph.span(self) -> (F64, F64) {
+fn Shape.span(self) -> (F64, F64) {
   xs = @lines.flat_map(line => line.curve.map(spot => spot.x)) + @serifs.map(serif => serif.spot.x)
   (xs.min() else panic("a glyph is blank"), xs.max() else panic("a glyph is blank"))
 }
 
 // How far an accent rises above the capitals, and how far a tail hangs below the baseline.
-pub fn Glyph.overhang(self) -> (F64, F64) {
+fn Shape.overhang(self) -> (F64, F64) {
   var above = 0.0, below = 0.0
   for line in @lines {
     for spot in line.curve {
@@ -149,6 +149,44 @@ pub fn Glyph.overhang(self) -> (F64, F64) {
 
   (above, below)
 }
+
+// A letter alone, and then with each accent.
+fn variants(steps: Str) -> List<Shape> {
+  var plain = Shape { lines: [], serifs: [] }
+  plain.follow(steps, at(0.0, 0.0))
+  (left, right) = plain.span()
+  [plain] + accents.map(accent => {
+    var shape = plain
+    shape.follow(
+      accent_recipe(accent) else panic("an accent has a recipe"),
+      at((left + right) / 2.0, 0.0),
+    )
+    shape
+  })
+}
+
+// All that have a recipe are among these.
+const characters: List<Char> =
+  List.filled_by(0x400, code => code).filter_map(code => Char.of(u32(code)))
+
+const letters: List<Char> = characters.filter(character => recipe(character) is not none)
+const accents: List<Char> = characters.filter(character => accent_recipe(character) is not none)
+
+// Every shape is made and measured once, so that even a huge text is cheap to spell and to measure.
+pub const shapes: List<Shape> =
+  letters.filter_map(letter => recipe(letter)).flat_map(steps => variants(steps))
+
+const spans: List<(F64, F64)> = shapes.map(shape => shape.span())
+const overhangs: List<(F64, F64)> = shapes.map(shape => shape.overhang())
+
+// A letter and any accent, as a position in `shapes`.
+pub data Glyph { index: u16 }
+
+pub fn Glyph.shape(self) -> read Shape { shapes[@index] }
+
+pub fn Glyph.span(self) -> (F64, F64) { spans[@index] }
+
+pub fn Glyph.overhang(self) -> (F64, F64) { overhangs[@index] }
 
 pub type Word = List<Glyph>
 pub type Unpaintable { pub character: Char }
@@ -168,16 +206,12 @@ fn glyphs(word: Str) -> Word {
   var found = List<Glyph>(), has_room_for_accent = false
   for character in as_painted(word).chars {
     for piece in unicode.nfd("{character}").chars {
-      if recipe(piece) is some(steps) {
-        var glyph = Glyph { lines: [], serifs: [] }
-        glyph.follow(steps, at(0.0, 0.0))
-        found.push(glyph)
+      if letters.find(piece) is some(letter) {
+        found.push(Glyph { index: u16(letter * (1 + accents.size)) })
         has_room_for_accent = true
-      } else if accent_recipe(piece) is some(steps) and has_room_for_accent {
+      } else if accents.find(piece) is some(accent) and has_room_for_accent {
         has_room_for_accent = false
-        edit letter = found[found.size - 1]
-        (left, right) = letter.span()
-        letter.follow(steps, at((left + right) / 2.0, 0.0))
+        found[found.size - 1].index += u16(1 + accent)
       } else {
         fail Unpaintable { character }
       }

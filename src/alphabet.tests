@@ -4,8 +4,8 @@ test "every character has a skeleton of its own, which stays near its line" {
   all = glyphs(repertoire)
   expect all.size == repertoire.char_count()
   for glyph in all {
-    expect all.count(other => other == glyph) == 1
-    expect glyph.lines.all(line => line.curve.all(spot => -21.0 <= spot.y <= 100.0))
+    expect all.count(other => other.shape() == glyph.shape()) == 1
+    expect glyph.shape().lines.all(line => line.curve.all(spot => -21.0 <= spot.y <= 100.0))
   }
 }
 
@@ -18,7 +18,7 @@ test "an accent is painted on its letter" (word: u8) {
   accented = ["à", "é", "ô", "ñ", "ü", "å", "ç"][Int(word) % 7]
   plain = ["a", "e", "o", "n", "u", "a", "c"][Int(word) % 7]
   expect glyphs(accented).size == 1
-  expect glyphs(accented)[0].lines.size > glyphs(plain)[0].lines.size
+  expect glyphs(accented)[0].shape().lines.size > glyphs(plain)[0].shape().lines.size
 }
 
 test "a character with no skeleton is refused, and not dropped" {
@@ -40,6 +40,22 @@ test "a refusal names the capital that was typed, and not a part of it" {
           continue
         }
       }
+    }
+  }
+}
+
+test "every recipe is in the alphabet, and each letter takes each accent" {
+  for code in 0..0x3000 {
+    character = Char.of(u32(code)) else panic("these are all characters")
+    expect letters.has(character) == (recipe(character) is not none)
+    expect accents.has(character) == (accent_recipe(character) is not none)
+  }
+
+  for letter in letters {
+    expect glyphs("{letter}")[0].shape() == variants(try recipe(letter))[0]
+    for i, accent in accents {
+      expect glyphs("{letter}{accent}").map(glyph => glyph.shape())
+        == [variants(try recipe(letter))[1 + i]]
     }
   }
 }

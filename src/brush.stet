@@ -1,6 +1,6 @@
 // Fleshes out the skeletons with a sign painter's brush. Nothing is inked here. The result is a
 // grid of depths: how far inside the paint each spot lies, or if it's negative, how far outside.
-import ./alphabet { Glyph, Line, Serif, Weight }
+import ./alphabet { Glyph, Line, Serif, Shape, Weight, shapes }
 import ./geometry { Vec, at, mix, nearest_share }
 import ./grid { Grid }
 import ./plot { Ink }
@@ -51,9 +51,9 @@ fn serif_box(serif: Serif) -> (Vec, Vec) {
 }
 
 // The boxes that a glyph's paint is made of, each as its middle and how far it reaches from there.
-fn patches(glyph: Glyph) -> List<(Vec, Vec)> {
-  var found = glyph.serifs.map(serif => serif_box(serif))
-  for line in glyph.lines {
+fn patches(shape: Shape) -> List<(Vec, Vec)> {
+  var found = shape.serifs.map(serif => serif_box(serif))
+  for line in shape.lines {
     for i in 1..line.curve.size {
       steps = if line.curve.size == 2 { 8 } else { 1 }
       for step in 0..=steps {
@@ -74,9 +74,9 @@ fn band_at(y: F64) -> Int { (y / 20.0).to_int_clamped(0, band_count - 1) }
 // its head. In a band with no paint, left is beyond right.
 pub data Outline { left: F64, right: F64, lefts: [F64; band_count], rights: [F64; band_count] }
 
-pub fn Outline.of(glyph: Glyph) -> Outline {
+fn Outline.around(shape: Shape) -> Outline {
   var lefts = [F64.infinity(); band_count], rights = [-F64.infinity(); band_count]
-  for (centre, half) in patches(glyph) {
+  for (centre, half) in patches(shape) {
     // The bands overlap, so that a letter also keeps clear of what's just above or below it.
     for band in band_at(centre.y - half.y - 8.0)..=band_at(centre.y + half.y + 8.0) {
       lefts[band] = min(lefts[band], centre.x - half.x)
@@ -87,6 +87,10 @@ pub fn Outline.of(glyph: Glyph) -> Outline {
   left = lefts.min() else panic("there are bands")
   Outline { left, right: rights.max() else panic("there are bands"), lefts, rights }
 }
+
+const outlines: List<Outline> = shapes.map(shape => Outline.around(shape))
+
+pub fn Outline.of(glyph: Glyph) -> Outline { outlines[glyph.index] }
 
 // How far the next letter can tuck in under or over this one, as the A does after a W.
 pub fn Outline.kern(self, next: Outline) -> F64 {
@@ -214,7 +218,7 @@ pub fn even_out(edit depths: Grid) {
 }
 
 pub fn paint_glyph(edit depths: Grid, glyph: Glyph, setting: Setting) {
-  for line in glyph.lines { paint_line(edit depths, line, setting) }
+  for line in glyph.shape().lines { paint_line(edit depths, line, setting) }
   outline = Outline.of(glyph)
-  for serif in glyph.serifs { paint_serif(edit depths, serif, outline, setting) }
+  for serif in glyph.shape().serifs { paint_serif(edit depths, serif, outline, setting) }
 }

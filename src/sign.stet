@@ -18,21 +18,21 @@ const tail_gap = 0.04
 pub const least_stretch = 0.76
 pub const most_stretch = 1.1
 
-fn gap_between(letter: Outline, next: Outline) -> F64 { letter_gap - letter.kern(next) / 100.0 }
+fn gap_between(letter: Glyph, next: Glyph) -> F64 {
+  letter_gap - Outline.of(letter).kern(Outline.of(next)) / 100.0
+}
 
 // Where each glyph of a line starts, and where the line ends, in capital heights.
 fn positions(words: [Word]) -> (List<F64>, F64) {
   var starts = List<F64>(), x = -word_gap
   for word in words {
-    outlines = word.map(glyph => Outline.of(glyph))
     var ends = List<F64>()
-    for i, outline in outlines {
-      x += if i == 0 { word_gap } else { gap_between(outlines[i - 1], outline) }
+    for i, glyph in word {
+      outline = Outline.of(glyph)
+      x += if i == 0 { word_gap } else { gap_between(word[i - 1], glyph) }
 
       // Two letters that both tuck in around an apostrophe or a stop have to clear each other too.
-      if i >= 2 {
-        x = max(x, ends[i - 2] + gap_between(outlines[i - 2], outline))
-      }
+      if i >= 2 { x = max(x, ends[i - 2] + gap_between(word[i - 2], glyph)) }
 
       starts.push(x - outline.left / 100.0)
       x += (outline.right - outline.left) / 100.0

@@ -81,7 +81,7 @@ fn padded(words: Str, room: F64) -> Text {
 // pen.
 fn skeleton(glyph: Glyph) -> List<Curve> {
   var strokes = List<Curve>()
-  for line in glyph.lines {
+  for line in glyph.shape().lines {
     if edit strokes.last() is some(stroke) and stroke.last() == line.curve.first() {
       stroke += line.curve[1..]
     } else {
@@ -89,7 +89,7 @@ fn skeleton(glyph: Glyph) -> List<Curve> {
     }
   }
 
-  for serif in glyph.serifs {
+  for serif in glyph.shape().serifs {
     if serif.ending == :dot {
       strokes.push(
         [at(-3.0, 0.0), at(0.0, 3.0), at(3.0, 0.0), at(0.0, -3.0), at(-3.0, 0.0)].map(
@@ -126,6 +126,9 @@ pub fn straight_line(text: Str, height: F64) -> List<Curve> {
 
   strokes
 }
+
+// The width of a straight line, to within a letter's gap.
+pub fn straight_width(text: Str, height: F64) -> F64 { text_width(text) * height / cap_height }
 
 // The space between two words of a straight line.
 pub fn word_space(height: F64) -> F64 { (letter_gap + word_gap) * height / cap_height }

@@ -61,7 +61,7 @@ def cases():
         for shape, words in shapes():
             yield f"{key}, {shape}", f"{key}: {words}", too_long(1, key)
 
-    # All of a huge line is still read, so the same line is blamed as if it were short.
+    # All of a huge line is still read and measured, so the right line and fault are blamed.
     huge = megabyte_of("ab ")
     no_letter = "the sign painter has no letter for"
     yield "a bad last letter", f"boast 1: {huge}(", f"line 1: {no_letter} '(' (U+0028)"

@@ -52,9 +52,8 @@ fn overhangs(shown: Sign, swell: Swell) -> List<Vec> {
   shadow = at(-1.0, 1.0) * (0.2 + 0.065 * shown.cap_height)
   var spots = List<Vec>()
   for (glyph, setting) in shown.letters() {
-    for spot in glyph.lines.flat_map(
-      line => line.curve.filter(spot => not (0.0 <= spot.y <= 100.0))
-    ) {
+    for spot in glyph.shape().lines
+        .flat_map(line => line.curve.filter(spot => not (0.0 <= spot.y <= 100.0))) {
       rise = mix(hairline, 100.0 - hairline, spot.y / 100.0)
       across = spot.x * setting.stretch + (rise - 50.0) * setting.face.slant
       painted = setting.origin + at(across, -rise) * (shown.cap_height / 100.0)

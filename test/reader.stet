@@ -202,8 +202,8 @@ const small_print_height = 2.35
 fn thin_stencil(character: Str, squash: F64) -> Stencil {
   letter = glyph(character)
   (left, right) = letter.span()
-  spots = letter.lines.flat_map(line => resampled(line.curve, 4.0))
-    + letter.serifs.filter(serif => serif.ending == :dot).map(serif => serif.spot)
+  spots = letter.shape().lines.flat_map(line => resampled(line.curve, 4.0))
+    + letter.shape().serifs.filter(serif => serif.ending == :dot).map(serif => serif.spot)
   Stencil.of(character, spots.map(spot => {
     y = mix(spot.y.clamp(0.0, 100.0), spot.y, 0.65)  // Tails and accents are drawn short.
     at(spot.x - (left + right) / 2.0, -mix(50.0, y, squash)) / 100.0
