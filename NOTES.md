@@ -1,7 +1,8 @@
 # Notes
 
 ## Open questions
-1. What should happen when each address fits the 277 mm alone, but the two would run into each other? They share one line, and the inks may never touch. So for now they're refused unless they leave a word's space (2.2 mm) between them. Would you rather have a wider gap, or a second line?
+1. Is it right that an arm starts about 5 mm sooner when edited boasts leave it more than a twentieth too short for a line that the seed chose? That's rare, and only in the second eddy. The other ways are to set the line up to a tenth tighter, which is crowded, or to refuse it, which breaks rule 13.
+2. Should a drawing also be refused when the shell sends it to the script, as with `>> words.txt` or `1<> words.txt`? For now only `-o` is checked. Checking would need leave to read wherever the output goes, and couldn't help with `>`, which empties the script before the program starts.
 
 ## Rules that must always hold
 1. The two inks never touch or cross, even in the tightest curl.
@@ -39,10 +40,10 @@
 - `--words` keeps diamonds that I typed at the end of an arm, and leaves off those that the program added.
 - An address's 3 mm, 5 mm, 10 mm and 277 mm are measured to the middle of the pen's line. Its capitals stand on the 5 mm, so a comma or a tail hangs up to about half a millimetre lower.
 - Each pen draws its address last.
-- If two addresses fit alone but not together, the refusal blames the later line and names the earlier.
+- Two addresses share one line, and must leave a word's space (2.2 mm). If they fit alone but not together, the refusal blames the later line and names the earlier.
 - Any seed has room for six boasts of NO HILL TOO STEEP FOR US, two cries of ALL MINE, and DOWNHILL ONLY in every arm.
 - A refusal names the first badly written line before anything that doesn't fit. It blames a line, a name or the goods, and never words that the seed chose, unless I saved them and they have a tail or an accent that no longer fits.
-- A script's own faults are reported before that the drawing would overwrite it. A hard link counts as the same file.
+- If a script has a fault and `-o` also leads to it, the fault is what's reported. A hard link counts as the same file.
 - A 1 MB line is refused in about a second and under 100 MB. All of it is still read and measured, so a bad character at its end is still named.
 - Goods with a character that can't be painted are refused, even if my script leaves them off the sheet.
 - `--words` and the SVG's title keep a curly apostrophe or a separate accent as I typed it. It's painted the same either way, and counts as the same phrase.

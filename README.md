@@ -34,6 +34,9 @@ the same form. So you can save the seed's words, edit them and give them back:
     out/two-rivers --seed 14 --words -o words.txt
     out/two-rivers --seed 14 --script words.txt -o river.svg
 
+The heading that `--words` prints, with the shops' names, is only a comment, and editing it changes
+nothing. A script doesn't hold the seed, the names or the goods, so give the same ones again as options.
+
 A script is UTF-8 text. Its lines can be in any order, and the seed fills in any that you leave out.
 A line ends at a line feed, a carriage return, the pair CR LF, a vertical tab, a form feed, U+0085,
 U+2028 or U+2029, and one file may mix them.
@@ -139,13 +142,17 @@ The rest is only tested:
 | Where | What |
 |-|-|
 | test/words.stet, on nine finished sheets | The names, the boasts and the small print can be read back from their own pen's strokes, letter for letter. The signs' heights are right to 4%, and the boasts grow. The flourishes are there, and the inks share the last mark. |
-| test/own_words.stet, on six sheets with scripts | The same, for a script's words. On all fifteen, `--words` says what was read, and the foot of each layer reads as its shop's address, or as nothing. |
-| test/holes.stet, on the same fifteen | No current, stub or speck is in a hole of any name or boast. No hole is filled in, or has lost its shadow. |
+| test/own_words.stet, on nine sheets with scripts | The same, for a script's words, even in arms that are set tighter or start sooner. On all eighteen, `--words` says what was read, and the foot of each layer reads as its shop's address, or as nothing. |
+| test/holes.stet, on the same eighteen | No current, stub or speck is in a hole of any name or boast. No hole is filled in, or has lost its shadow. |
 | src/pool.tests, on every character | The same, for one character in straight currents: at its smallest in both inks, and at generated sizes and angles. The water away from a hole is left as it was. |
 | src/drawing.tests, on two sheets | Every current runs unbroken from the source to the mouth. |
 | test/sheet.py, on seven finished sheets | Each layer has only pen strokes, in its own colour, and alone outlines its rival. The inks are apart. Each river has half the water, to 0.1% of the whole. The six lobes take turns, each reaches further and leaves less room than the last, and each has an eddy. |
 | test/layout_rules.stet, on generated layouts | The sizes, the shoves and the water again. Lettering, accents, tails, flourishes and small print keep clear of the shore. The seed repeats no phrase. |
-| test/script_rules.stet, on generated scripts | Each line is in its place and its ink. `--words` matches the signs and the arms, and gives the same plan when it's the script. |
+| test/script_rules.stet, on generated scripts | Each line is in its place and its ink. `--words` matches the signs and the arms, and gives the same plan when it's the script. Saved small print is taken word for word after boasts are edited. |
+| src/small_print.tests | The seed's small print is never too long for its arm, however far the eddy moves in the strongest swell. At their tightest, no two characters touch, and words stay distinct. |
+| src/script.tests | Any mix of line ends gives each line its own words and number. |
+| test/keeps_script.sh | A drawing isn't saved over its script, by any pair of paths or links. |
+| test/huge_lines.py | A 1 MB line of any shape is refused quickly, with the right message. Run by hand with `--memory`, it also checks that this takes under 100 MB. |
 | test/run.sh | Seed 14 is byte for byte as it was before scripts, with an empty one or with its own words. Addresses only add strokes at its foot. |
 | src/address.tests | An address's size, spacing and margins, and the widest one and the closest pair that are taken. Generated pairs keep clear of each other, the river and the edge. |
 | src/sign.tests, on every pair of characters | A sign's letters don't touch, even at their smallest and most squeezed. |
@@ -168,7 +175,7 @@ Some faults show in only one seed of a thousand. After changing the swell, the l
 lettering, run the sweeps in slow/, which are too long for the gate. Each prints the options of any
 drawing that breaks a rule, and then exits with 1. `--first` and `--count` choose other seeds.
 
-    # 10,000 seeds' layouts, each also with invented shops and a script: about 11 minutes on four cores
+    # 10,000 seeds' layouts, each also with invented shops, a script and edits: about 11 minutes on four cores
     stet build slow/layouts.stet -o tmp/layouts && tmp/layouts
 
     # 200 finished sheets, read and measured as above: about half an hour
