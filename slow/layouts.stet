@@ -7,7 +7,8 @@ import /src/alphabet { Unpaintable }
 import /src/layout { Refusal }
 import /src/script { BadLine }
 import /test/layout_rules { Fault }
-import /test/order { Order, hill_script }
+import /test/order { Order }
+import /test/samples { hill_script }
 import /test/script_rules { check_edits, check_plan }
 
 // Sweeps a range of seeds for layouts that break a rule.

@@ -1,6 +1,9 @@
 // These tests run the real main on a simulated machine. Whole drawings are checked in test/.
 import server/scenarios { CommandResult, read_file, run_command, write_file }
-import /test/order { bikes_script, ford_words, mill_script, shops_script, tall_boasts }
+import /test/samples {
+  bikes_script, bikes_words, brook_words, ford_words, mill_script, shops_script, tall_boasts,
+  weir_words,
+}
 
 // Drawing and --words refuse alike, and print and save nothing.
 fn expect_refusal(arguments: Str, message: Str, file: [u8] = []) {
@@ -69,31 +72,6 @@ test "a blank name is refused" with scenarios {
     expect refused.exit_code == 2 and refused.stderr.contains("can't be blank")
   })
 }
-
-const brook_words = """
-  # THE BROOK SISTERS v. MRS SOOT'S
-  boast 1: SHARP KNIVES
-  excuse 1: T&C * OFFER ENDS AT THE SEA
-  heckle 1: SAYS WHO? * LIES
-  boast 2: SHARPER KNIVES
-  excuse 2: NO REFUNDS * ISH * ONE PER CUSTOMER
-  heckle 2: BILGE * A LIKELY STORY
-  boast 3: SPLITS HAIRS
-  excuse 3: BUT NOT BREAD * CASH ONLY * ASSETS ARE LIQUID
-  heckle 3: CALL THAT KNIVES? * OH, DRY UP
-  boast 4: SPLITS ATOMS
-  excuse 4: STAND WELL BACK * ALL SALES SINK * WHILE TIDES LAST
-  heckle 4: A MERE TRICKLE * OUT OF THEIR DEPTH
-  boast 5: SIMPLY THE BEST
-  excuse 5: MAY CONTAIN SILT * NOT VALID UPSTREAM * VOID WHEN WET
-  heckle 5: WE TAUGHT THEM THAT * WE SAID IT FIRST * PAH
-  boast 6: BESTER
-  excuse 6: IT IS A WORD NOW * CLOSED IN DROUGHTS * SUBJECT TO CURRENT PRICES
-  heckle 6: STOP PUSHING * DRIVEL * WE HAVE SEEN THE BACK ROOM
-  boast 7: OURS
-  boast 8: MINE
-
-  """
 
 test "--words prints or saves all that the sheet says, whatever the layer" with scenarios {
   scenarios.run(main, autostart: false, () => {
@@ -165,31 +143,6 @@ test "seed 14's own words, or none, change nothing" with scenarios {
   })
 }
 
-const bikes_words = """
-  # SPOKE & SONS v. VELO VERA
-  boast 1: FAST BIKES
-  excuse 1: DOWNHILL ONLY
-  heckle 1: HA
-  boast 2: FASTER BIKES
-  excuse 2: BRAKES SOLD SEPARATELY
-  heckle 2: SO IS A SNAIL
-  boast 3: NO HILL TOO STEEP
-  excuse 3: PUSHING ALLOWED * GRADIENT 1:50
-  heckle 3: TRY OURS * HA
-  boast 4: WE FLATTEN HILLS
-  excuse 4: MOLEHILLS, SO FAR
-  heckle 4: AND YOUR TYRES
-  boast 5: TOUR WINNERS
-  excuse 5: TOUR OF THE CAR PARK * UNDER FIVES
-  heckle 5: WHO CAME SECOND?
-  boast 6: DÉJÀ HOME
-  excuse 6: WE NEVER LEFT * CAFÉ STOP NOT INCLUDED
-  heckle 6: ÇA ALORS! * YOU TOOK THE BUS
-  boast 7: RIDE
-  boast 8: FLY
-
-  """
-
 test "two bicycle shops get all of their own words" with scenarios {
   scenarios.run(main, autostart: false, () => {
     shops = `--seed 14 --black "Spoke & Sons" --brown "Velo Vera" --black-sells bicycles`
@@ -249,31 +202,6 @@ test "two addresses that each fit alone are refused if they'd run into each othe
     mill_script.replace("black", "brown") + "\n" + mill_script,
   )
 }
-
-const weir_words = """
-  # WEIR & NIECE v. OLD OTTER'S
-  boast 1: RIPE CHEESE
-  excuse 1: ALL SALES SINK * TERMS APPLY
-  heckle 1: SHALLOW * DRIVEL
-  boast 2: RIPER CHEESE
-  excuse 2: ROUGHLY * NO RELATION TO WEIR & NIECE
-  heckle 2: WE TAUGHT THEM THAT
-  boast 3: IT CAN WALK
-  excuse 3: LEAD SOLD SEPARATELY * NOT VALID UPSTREAM
-  heckle 3: WE HAVE SEEN THE BACK ROOM
-  boast 4: OURS VOTES
-  excuse 4: IT IS NOW MAYOR * CASH ONLY * OFFER ENDS AT THE SEA
-  heckle 4: CALL THAT CHEESE? * A MERE TRICKLE
-  boast 5: SIMPLY THE BEST
-  excuse 5: ONE PER CUSTOMER * NOT LEGALLY BINDING * CHEESE MAY VARY
-  heckle 5: ALL MOUTH * THEIR MOTHER SHOPS HERE * PAH
-  boast 6: BESTER
-  excuse 6: IT IS A WORD NOW * MAY CONTAIN SILT * DO NOT ASK * WHILE TIDES LAST
-  heckle 6: THAT IS OUR SIDE * SAYS WHO? * PROVE IT * OH, DRY UP
-  boast 7: MINE
-  boast 8: OURS
-
-  """
 
 test "the small print that I saved is still taken after I edit a boast or a cry" with scenarios {
   (seed, saved, boast, edited) = each(

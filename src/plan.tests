@@ -1,4 +1,5 @@
-import /test/order { Order, hill_script }
+import /test/order { Order }
+import /test/samples { hill_script }
 import /test/script_rules { check_edits, check_plan, check_words }
 import ./script { BadLine }
 

@@ -98,87 +98,3 @@ pub fn Order.edited(self, saved: Str, edit rng: random.Rng) -> Order {
 
   Order { ..self, script: lines.join("\n") }
 }
-
-// The script that any seed has to have room for.
-pub const hill_script = places
-  .filter(place => place.part != :address)
-  .map(place => {
-    words = if place.part != :boast {
-      "Downhill only"
-    } else if place.index < 6 {
-      "No hill too steep for us"
-    } else {
-      "All mine"
-    }
-
-    "{place.key()}: {words}\n"
-  })
-  .join("")
-
-// Two bicycle shops' words, as they came from Windows.
-pub const bikes_script = [
-  "\u{feff}# For the cycle fair",
-  "boast 8: Fly",
-  "boast 7: Ride",
-  "",
-  "boast 1: Fast bikes",
-  "  boast 2 :   Faster    bikes  ",
-  "boast 3: No hill too steep",
-  "boast 4: We flatten hills",
-  "boast 5: Tour winners",
-  "boast 6: Déjà home",
-  "   # The small print",
-  "excuse 1: Downhill only",
-  "excuse 2: Brakes sold separately",
-  "excuse 3: Pushing allowed * Gradient 1:50",
-  "excuse 4: Molehills, so far",
-  "excuse 5: Tour of the car park * Under fives",
-  "excuse 6: We never left * Café stop not included",
-  "heckle 1: Ha",
-  "heckle 2: So is a snail",
-  "heckle 3: Try ours * Ha",
-  "heckle 4: And your tyres",
-  "heckle 5: Who came second?",
-  "heckle 6: Ça alors! * You took the bus",
-].join("\r\n")
-
-// Both shops' addresses, and one that runs more than halfway across the sheet.
-pub const shops_script = "# Where to find us\nbrown address: 3 Café Row,  Oxford\n  black address : 12 Towpath Lane * 01865 123456\n"
-
-pub const mill_script =
-  "black address: The Old Mill, 12 Towpath Lane, Oxford * Cash only * Open daily, 9:30 to 6\n"
-
-// The default seed's own words.
-pub const ford_words = """
-  # MRS FORD'S v. HONEST WEIR
-  boast 1: SHARP KNIVES
-  excuse 1: CASH ONLY * MAY CONTAIN SILT
-  heckle 1: STOP PUSHING * HA
-  boast 2: SHARPER KNIVES
-  excuse 2: T&C * ASK FOR DETAILS * SOLD AS SEEN
-  heckle 2: BILGE * A LIKELY STORY
-  boast 3: SPLITS HAIRS
-  excuse 3: BUT NOT BREAD * ISH * DO NOT ASK * NO REFUNDS
-  heckle 3: PAH * THEIR MOTHER SHOPS HERE
-  boast 4: SPLITS ATOMS
-  excuse 4: STAND WELL BACK * NOT VALID UPSTREAM * ROUGHLY
-  heckle 4: WE SAID IT FIRST * THAT IS OUR SIDE
-  boast 5: A LIVING LEGEND
-  excuse 5: PARTS MAY BE MYTH * ALL SALES SINK * OUR SOURCES ARE PRIVATE
-  heckle 5: ALL MOUTH * SAYS WHO? * A MERE TRICKLE * LIES
-  boast 6: IMMORTAL
-  excuse 6: SO FAR * ASSETS ARE LIQUID * ONE PER CUSTOMER * CLOSED IN DROUGHTS
-  heckle 6: WE HAVE SEEN THE BACK ROOM * PROVE IT * OH, DRY UP
-  boast 7: OURS
-  boast 8: OURS
-
-  """
-
-// On seed 10613, these move the second eddy to where its inner arm is 6% shorter.
-pub const tall_boasts = """
-  boast 1: Quality always comes first here
-  boast 2: No hill too steep for us
-  boast 4: Åç
-  boast 7: All mine
-  boast 8: I
-  """

@@ -1,7 +1,6 @@
 // Reads a script's words off finished drawings from the built program, $PROGRAM.
-import ./order {
-  Order, bikes_script, ford_words, hill_script, mill_script, shops_script, tall_boasts,
-}
+import ./order { Order }
+import ./samples { bikes_script, ford_words, hill_script, mill_script, shops_script, tall_boasts }
 import ./words { proofread }
 
 // The biggest letters, with accents and tails toward the shore, and holes in the cries.

@@ -1,0 +1,164 @@
+// Scripts for the tests to give the program, and the words that it should print for some sheets.
+import /src/script { places }
+
+// The script that any seed has to have room for.
+pub const hill_script = places
+  .filter(place => place.part != :address)
+  .map(place => {
+    words = if place.part != :boast {
+      "Downhill only"
+    } else if place.index < 6 {
+      "No hill too steep for us"
+    } else {
+      "All mine"
+    }
+
+    "{place.key()}: {words}\n"
+  })
+  .join("")
+
+// Two bicycle shops' words, as they came from Windows.
+pub const bikes_script = [
+  "\u{feff}# For the cycle fair",
+  "boast 8: Fly",
+  "boast 7: Ride",
+  "",
+  "boast 1: Fast bikes",
+  "  boast 2 :   Faster    bikes  ",
+  "boast 3: No hill too steep",
+  "boast 4: We flatten hills",
+  "boast 5: Tour winners",
+  "boast 6: Déjà home",
+  "   # The small print",
+  "excuse 1: Downhill only",
+  "excuse 2: Brakes sold separately",
+  "excuse 3: Pushing allowed * Gradient 1:50",
+  "excuse 4: Molehills, so far",
+  "excuse 5: Tour of the car park * Under fives",
+  "excuse 6: We never left * Café stop not included",
+  "heckle 1: Ha",
+  "heckle 2: So is a snail",
+  "heckle 3: Try ours * Ha",
+  "heckle 4: And your tyres",
+  "heckle 5: Who came second?",
+  "heckle 6: Ça alors! * You took the bus",
+].join("\r\n")
+
+// Both shops' addresses, and one that runs more than halfway across the sheet.
+pub const shops_script = "# Where to find us\nbrown address: 3 Café Row,  Oxford\n  black address : 12 Towpath Lane * 01865 123456\n"
+
+pub const mill_script =
+  "black address: The Old Mill, 12 Towpath Lane, Oxford * Cash only * Open daily, 9:30 to 6\n"
+
+// On seed 10613, these move the second eddy to where its inner arm is 6% shorter.
+pub const tall_boasts = """
+  boast 1: Quality always comes first here
+  boast 2: No hill too steep for us
+  boast 4: Åç
+  boast 7: All mine
+  boast 8: I
+  """
+
+// The default seed's own words.
+pub const ford_words = """
+  # MRS FORD'S v. HONEST WEIR
+  boast 1: SHARP KNIVES
+  excuse 1: CASH ONLY * MAY CONTAIN SILT
+  heckle 1: STOP PUSHING * HA
+  boast 2: SHARPER KNIVES
+  excuse 2: T&C * ASK FOR DETAILS * SOLD AS SEEN
+  heckle 2: BILGE * A LIKELY STORY
+  boast 3: SPLITS HAIRS
+  excuse 3: BUT NOT BREAD * ISH * DO NOT ASK * NO REFUNDS
+  heckle 3: PAH * THEIR MOTHER SHOPS HERE
+  boast 4: SPLITS ATOMS
+  excuse 4: STAND WELL BACK * NOT VALID UPSTREAM * ROUGHLY
+  heckle 4: WE SAID IT FIRST * THAT IS OUR SIDE
+  boast 5: A LIVING LEGEND
+  excuse 5: PARTS MAY BE MYTH * ALL SALES SINK * OUR SOURCES ARE PRIVATE
+  heckle 5: ALL MOUTH * SAYS WHO? * A MERE TRICKLE * LIES
+  boast 6: IMMORTAL
+  excuse 6: SO FAR * ASSETS ARE LIQUID * ONE PER CUSTOMER * CLOSED IN DROUGHTS
+  heckle 6: WE HAVE SEEN THE BACK ROOM * PROVE IT * OH, DRY UP
+  boast 7: OURS
+  boast 8: OURS
+
+  """
+
+// Seed 5's own words.
+pub const weir_words = """
+  # WEIR & NIECE v. OLD OTTER'S
+  boast 1: RIPE CHEESE
+  excuse 1: ALL SALES SINK * TERMS APPLY
+  heckle 1: SHALLOW * DRIVEL
+  boast 2: RIPER CHEESE
+  excuse 2: ROUGHLY * NO RELATION TO WEIR & NIECE
+  heckle 2: WE TAUGHT THEM THAT
+  boast 3: IT CAN WALK
+  excuse 3: LEAD SOLD SEPARATELY * NOT VALID UPSTREAM
+  heckle 3: WE HAVE SEEN THE BACK ROOM
+  boast 4: OURS VOTES
+  excuse 4: IT IS NOW MAYOR * CASH ONLY * OFFER ENDS AT THE SEA
+  heckle 4: CALL THAT CHEESE? * A MERE TRICKLE
+  boast 5: SIMPLY THE BEST
+  excuse 5: ONE PER CUSTOMER * NOT LEGALLY BINDING * CHEESE MAY VARY
+  heckle 5: ALL MOUTH * THEIR MOTHER SHOPS HERE * PAH
+  boast 6: BESTER
+  excuse 6: IT IS A WORD NOW * MAY CONTAIN SILT * DO NOT ASK * WHILE TIDES LAST
+  heckle 6: THAT IS OUR SIDE * SAYS WHO? * PROVE IT * OH, DRY UP
+  boast 7: MINE
+  boast 8: OURS
+
+  """
+
+// Seed 14's own words.
+pub const brook_words = """
+  # THE BROOK SISTERS v. MRS SOOT'S
+  boast 1: SHARP KNIVES
+  excuse 1: T&C * OFFER ENDS AT THE SEA
+  heckle 1: SAYS WHO? * LIES
+  boast 2: SHARPER KNIVES
+  excuse 2: NO REFUNDS * ISH * ONE PER CUSTOMER
+  heckle 2: BILGE * A LIKELY STORY
+  boast 3: SPLITS HAIRS
+  excuse 3: BUT NOT BREAD * CASH ONLY * ASSETS ARE LIQUID
+  heckle 3: CALL THAT KNIVES? * OH, DRY UP
+  boast 4: SPLITS ATOMS
+  excuse 4: STAND WELL BACK * ALL SALES SINK * WHILE TIDES LAST
+  heckle 4: A MERE TRICKLE * OUT OF THEIR DEPTH
+  boast 5: SIMPLY THE BEST
+  excuse 5: MAY CONTAIN SILT * NOT VALID UPSTREAM * VOID WHEN WET
+  heckle 5: WE TAUGHT THEM THAT * WE SAID IT FIRST * PAH
+  boast 6: BESTER
+  excuse 6: IT IS A WORD NOW * CLOSED IN DROUGHTS * SUBJECT TO CURRENT PRICES
+  heckle 6: STOP PUSHING * DRIVEL * WE HAVE SEEN THE BACK ROOM
+  boast 7: OURS
+  boast 8: MINE
+
+  """
+
+// Seed 14's words for `bikes_script`.
+pub const bikes_words = """
+  # SPOKE & SONS v. VELO VERA
+  boast 1: FAST BIKES
+  excuse 1: DOWNHILL ONLY
+  heckle 1: HA
+  boast 2: FASTER BIKES
+  excuse 2: BRAKES SOLD SEPARATELY
+  heckle 2: SO IS A SNAIL
+  boast 3: NO HILL TOO STEEP
+  excuse 3: PUSHING ALLOWED * GRADIENT 1:50
+  heckle 3: TRY OURS * HA
+  boast 4: WE FLATTEN HILLS
+  excuse 4: MOLEHILLS, SO FAR
+  heckle 4: AND YOUR TYRES
+  boast 5: TOUR WINNERS
+  excuse 5: TOUR OF THE CAR PARK * UNDER FIVES
+  heckle 5: WHO CAME SECOND?
+  boast 6: DÉJÀ HOME
+  excuse 6: WE NEVER LEFT * CAFÉ STOP NOT INCLUDED
+  heckle 6: ÇA ALORS! * YOU TOOK THE BUS
+  boast 7: RIDE
+  boast 8: FLY
+
+  """
