@@ -1,8 +1,8 @@
 // These tests run the real main on a simulated machine. Whole drawings are checked in test/.
 import server/scenarios { CommandResult, read_file, run_command, write_file }
 import /test/samples {
-  bikes_script, bikes_words, brook_words, ford_words, mill_script, shops_script, tall_boasts,
-  weir_words,
+  bikes_script, bikes_words, brook_words, fibs_script, fibs_words, ford_words, mill_script,
+  mother_script, mother_words, pike_words, shops_script, tall_boasts, weir_words,
 }
 
 // Drawing and --words refuse alike, and print and save nothing.
@@ -50,6 +50,13 @@ test "goods that only black was given are blamed on black" with scenarios {
   )
 }
 
+test "goods that only brown was given are blamed on brown" with scenarios {
+  expect_refusal(
+    "--seed 14 --brown-sells {"M".repeat(40)}",
+    "what the brown shop sells is too long to paint readably",
+  )
+}
+
 test "a refusal blames the one option that's too long, whatever else is given" with scenarios {
   options = [
     ("--black", "the black shop's name"),
@@ -79,6 +86,22 @@ test "--words prints or saves all that the sheet says, whatever the layer" with 
     expect run_command("--seed 14 --words --layer brown") == CommandResult { stdout: brook_words }
     expect run_command("--seed 14 --words -o words.txt") == CommandResult {}
     expect read_file("words.txt") == brook_words
+  })
+}
+
+test "words that can't be saved give exit code 3" with scenarios {
+  scenarios.run(main, autostart: false, () => {
+    expect run_command("--seed 14 --words -o missing/words.txt") == CommandResult {
+      exit_code: 3,
+      stderr: "two-rivers: \"missing/words.txt\": no such file or folder\n",
+    }
+  })
+}
+
+test "the seed gives a named shop another rival, and both sell the one trade given" with scenarios {
+  scenarios.run(main, autostart: false, () => {
+    expect run_command(`--seed 32 --black "Pike & Sons" --brown-sells fish --words`)
+      == CommandResult { stdout: pike_words }
   })
 }
 
@@ -161,6 +184,20 @@ test "the seed fills in around a few lines" with scenarios {
   })
 }
 
+test "the seed numbers its fibs when I've used its heckles, and skips my number" with scenarios {
+  scenarios.run(main, autostart: false, () => {
+    expect words_for("--seed 14", fibs_script) == fibs_words
+  })
+}
+
+test "a line is refused if its arm is too narrow for its accents" with scenarios {
+  expect_refusal(
+    "--seed 1297 --script bad.txt",
+    "line 1: the arm for heckle 4 is too narrow here for tails or accents",
+    "heckle 4: {"Åç".repeat(14)}\n",
+  )
+}
+
 test "--words gives any addresses last, black's first, and the rest as it was" with scenarios {
   scenarios.run(main, autostart: false, () => {
     expect words_for("--seed 14", shops_script)
@@ -229,6 +266,7 @@ test "saved small print is taken even if my boasts shorten its arm by over a twe
     saved = words_for("--seed 10613", "").lines().filter(line => line.starts_with("heckle 2"))
     expect saved == ["heckle 2: THEIR MOTHER SHOPS HERE"]
     expect words_for("--seed 10613", "{tall_boasts}\n{saved[0]}").lines().has(saved[0])
+    expect words_for("--seed 10613", mother_script) == mother_words
   })
 }
 

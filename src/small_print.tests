@@ -1,6 +1,7 @@
 import math
 import /test/layout_rules { check_small_print }
 import /test/order { Order }
+import /test/samples { fibs_script }
 import ./bragging { Wish }
 import ./course { Swell }
 import ./layout { Layout }
@@ -182,15 +183,7 @@ test "a phrase is the same however it's typed, and even if a name puts a diamond
 }
 
 test "the seed finds something new to say when I've used all of its short phrases" {
-  file = """
-    excuse 2: Lies * Shallow * Prove it * Ha
-    excuse 3: Says who? * All mouth * Drivel * Bilge * Pah
-    excuse 4: Stop pushing * Oh, dry up * A likely story
-    excuse 5: A mere trickle * See you in court * Fib no. 1
-    excuse 6: That is our side * We said it first * Call that knives?
-    heckle 6: Out of their depth
-    """
-  (river, prints) = printed(14, Wish {}, file)
+  (river, prints) = printed(14, Wish {}, fibs_script)
   expect prints[1].words == "FIB NO. 7"
   expect check_small_print(river, prints) succeeds
 }

@@ -1,6 +1,6 @@
 // Reads a script's words off finished drawings from the built program, $PROGRAM.
 import ./order { Order }
-import ./samples { bikes_script, ford_words, hill_script, mill_script, shops_script, tall_boasts }
+import ./samples { bikes_script, ford_words, hill_script, mill_script, mother_script, shops_script }
 import ./words { proofread }
 
 // The biggest letters, with accents and tails toward the shore, and holes in the cries.
@@ -39,7 +39,7 @@ const orders: List<Order> = [
   Order {
     script: "heckle 1: Wow, mama, waxy .\nexcuse 2: Q, a.k.a. Mww Wm: 1.1 mm wide, was my o..",
   },
-  Order { seed: 10613, script: tall_boasts + "\nheckle 2: Their mother shops here" },
+  Order { seed: 10613, script: mother_script },
 ]
 
 fn main() -> u8 { proofread(orders) }

@@ -59,6 +59,19 @@ pub const tall_boasts = """
   boast 8: I
   """
 
+// The seed could have chosen this heckle for that arm, so the arm starts sooner to hold it.
+pub const mother_script = tall_boasts + "\nheckle 2: Their mother shops here"
+
+// On seed 14, this uses up every heckle that's short enough for the first two eddies.
+pub const fibs_script = """
+  excuse 2: Lies * Shallow * Prove it * Ha
+  excuse 3: Says who? * All mouth * Drivel * Bilge * Pah
+  excuse 4: Stop pushing * Oh, dry up * A likely story
+  excuse 5: A mere trickle * See you in court * Fib no. 1
+  excuse 6: That is our side * We said it first * Call that knives?
+  heckle 6: Out of their depth
+  """
+
 // The default seed's own words.
 pub const ford_words = """
   # MRS FORD'S v. HONEST WEIR
@@ -160,5 +173,83 @@ pub const bikes_words = """
   heckle 6: ÇA ALORS! * YOU TOOK THE BUS
   boast 7: RIDE
   boast 8: FLY
+
+  """
+
+// Seed 14's words for `fibs_script`.
+pub const fibs_words = """
+  # THE BROOK SISTERS v. MRS SOOT'S
+  boast 1: SHARP KNIVES
+  excuse 1: T&C * OFFER ENDS AT THE SEA
+  heckle 1: FIB NO. 7
+  boast 2: SHARPER KNIVES
+  excuse 2: LIES * SHALLOW * PROVE IT * HA
+  heckle 2: FIB NO. 2
+  boast 3: SPLITS HAIRS
+  excuse 3: SAYS WHO? * ALL MOUTH * DRIVEL * BILGE * PAH
+  heckle 3: WE TAUGHT THEM THAT
+  boast 4: SPLITS ATOMS
+  excuse 4: STOP PUSHING * OH, DRY UP * A LIKELY STORY
+  heckle 4: WE HAVE SEEN THE BACK ROOM
+  boast 5: SIMPLY THE BEST
+  excuse 5: A MERE TRICKLE * SEE YOU IN COURT * FIB NO. 1
+  heckle 5: THEY WATER IT DOWN * WET BEHIND THE WEIRS
+  boast 6: BESTER
+  excuse 6: THAT IS OUR SIDE * WE SAID IT FIRST * CALL THAT KNIVES?
+  heckle 6: OUT OF THEIR DEPTH
+  boast 7: OURS
+  boast 8: MINE
+
+  """
+
+// Seed 10613's words for `mother_script`.
+pub const mother_words = """
+  # THE FORD SISTERS v. MRS UMBER'S
+  boast 1: QUALITY ALWAYS COMES FIRST HERE
+  excuse 1: T&C * ISH * MAY CONTAIN SILT
+  heckle 1: WE SAID IT FIRST
+  boast 2: NO HILL TOO STEEP FOR US
+  excuse 2: ROUGHLY * DEPOSITS HELD AT THE BANK
+  heckle 2: THEIR MOTHER SHOPS HERE
+  boast 3: YOU WILL WEEP
+  excuse 3: AT THE BILL * NO REFUNDS * ONE PER CUSTOMER
+  heckle 3: DRIVEL * WET BEHIND THE WEIRS
+  boast 4: ÅÇ
+  excuse 4: CASH ONLY * CLOSED IN DROUGHTS * ASSETS ARE LIQUID
+  heckle 4: HA * OUT OF THEIR DEPTH * PAH * BILGE
+  boast 5: SIMPLY THE BEST
+  excuse 5: SOLD AS SEEN * NOT LEGALLY BINDING * OUR SOURCES ARE PRIVATE
+  heckle 5: OH, DRY UP * SHALLOW * SAYS WHO? * ALL MOUTH
+  boast 6: BESTER
+  excuse 6: IT IS A WORD NOW * NOT VALID UPSTREAM * SUBJECT TO CURRENT PRICES
+  heckle 6: PROVE IT * CALL THAT PICKLES? * A MERE TRICKLE
+  boast 7: ALL MINE
+  boast 8: I
+
+  """
+
+// Seed 32's words, when black is Pike & Sons and brown sells fish.
+pub const pike_words = """
+  # PIKE & SONS v. SEPIA & CO.
+  boast 1: FRESH FISH
+  excuse 1: T&C * DO NOT ASK * CASH ONLY
+  heckle 1: BILGE * ALL MOUTH
+  boast 2: FRESHER FISH
+  excuse 2: NOT LEGALLY BINDING * VOID WHEN WET
+  heckle 2: HA * OUT OF THEIR DEPTH
+  boast 3: STILL SWIMMING
+  excuse 3: IN BUTTER * SUBJECT TO CURRENT PRICES * ISH
+  heckle 3: DRIVEL * WET BEHIND THE WEIRS
+  boast 4: NOT YET CAUGHT
+  excuse 4: BRING A NET * ASK FOR DETAILS * ASSETS ARE LIQUID
+  heckle 4: PROVE IT * SEPIA & CO. OWES US MONEY
+  boast 5: SIMPLY THE BEST
+  excuse 5: NO REFUNDS * FISH MAY VARY * ONE PER CUSTOMER * ROUGHLY
+  heckle 5: THEY WATER IT DOWN * PAH * LIES * OH, DRY UP
+  boast 6: BESTER
+  excuse 6: IT IS A WORD NOW * NOT VALID UPSTREAM * TERMS APPLY * ALL SALES SINK
+  heckle 6: THAT IS OUR SIDE * WE TAUGHT THEM THAT * SAYS WHO?
+  boast 7: OURS
+  boast 8: MINE
 
   """
