@@ -3,7 +3,7 @@ import ./course { sheet_size }
 import ./geometry { Curve, at }
 import ./plot { Ink }
 import ./script { Line, Place, Script }
-import ./small_print { straight_line, straight_width, word_space }
+import ./single_stroke { straight_line, straight_width, word_space }
 
 const cap_height = 3.0
 const baseline_y = sheet_size.y - 5.0

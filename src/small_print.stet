@@ -1,16 +1,13 @@
-// Writes the small print along the arms of the eddies, in single strokes.
+// Writes the small print along the arms of the eddies.
 import random { Rng }
-import ./alphabet { Glyph, spell }
+import ./alphabet { spell }
 import ./bragging { Quarrel }
 import ./course { Course, Lobe, Swell }
 import ./disclaimers { deal_excuses, deal_heckles, footnote, is_from_stock, last_resort }
-import ./geometry { Curve, Vec, at, length, mix, resampled, whole }
+import ./geometry { Curve, Vec, length }
 import ./plot { Ink }
 import ./script { Line, Part, Place, Script }
-
-const cap_height = 2.35
-const letter_gap = 0.65
-const word_gap = 1.1
+import ./single_stroke { curved_line, room_along, text_width, word_gap }
 
 // A script's line may be set in this share of its usual width. The letters only move closer.
 const tightest = 0.95
@@ -30,15 +27,6 @@ pub data Print {
   track: Curve,
   squash: F64,
   strokes: List<Curve>,
-}
-
-fn width(glyph: Glyph) -> F64 {
-  (left, right) = glyph.span()
-  (right - left) * cap_height / 100.0
-}
-
-fn text_width(text: Str) -> F64 {
-  spell(text).sum(word => word.sum(glyph => width(glyph) + letter_gap) + word_gap) - word_gap
 }
 
 // The indexes of phrases that leave the least of `room` empty. Each phrase is tried as the first,
@@ -77,97 +65,6 @@ fn padded(words: Str, room: F64) -> Text {
   text
 }
 
-// A glyph's strokes, in its own units. Lines that meet end to end are drawn without lifting the
-// pen.
-fn skeleton(glyph: Glyph) -> List<Curve> {
-  var strokes = List<Curve>()
-  for line in glyph.shape().lines {
-    if edit strokes.last() is some(stroke) and stroke.last() == line.curve.first() {
-      stroke += line.curve[1..]
-    } else {
-      strokes.push(line.curve)
-    }
-  }
-
-  for serif in glyph.shape().serifs {
-    if serif.ending == :dot {
-      strokes.push(
-        [at(-3.0, 0.0), at(0.0, 3.0), at(3.0, 0.0), at(0.0, -3.0), at(-3.0, 0.0)].map(
-          step => serif.spot + step
-        )
-      )
-    }
-  }
-
-  strokes
-}
-
-// Tails and accents are drawn short, since an arm has little room above and below its letters.
-fn tucked(y: F64) -> F64 { mix(y.clamp(0.0, 100.0), y, 0.65) }
-
-// The same lettering in a straight line, enlarged until its capitals are `height` tall. It stands
-// on y = 0, and runs right from about x = 0.
-pub fn straight_line(text: Str, height: F64) -> List<Curve> {
-  var strokes = List<Curve>(), passed = 0.0
-  for word in spell(text) {
-    for glyph in word {
-      left = glyph.span().0
-      for stroke in skeleton(glyph) {
-        strokes.push(stroke.map(spot => {
-          at(passed / cap_height + (spot.x - left) / 100.0, -tucked(spot.y) / 100.0) * height
-        }))
-      }
-
-      passed += width(glyph) + letter_gap
-    }
-
-    passed += word_gap
-  }
-
-  strokes
-}
-
-// The width of a straight line, to within a letter's gap.
-pub fn straight_width(text: Str, height: F64) -> F64 { text_width(text) * height / cap_height }
-
-// The space between two words of a straight line.
-pub fn word_space(height: F64) -> F64 { (letter_gap + word_gap) * height / cap_height }
-
-fn Print.along(ink: Ink, track: Curve, words: Text, text: Text, squash: F64) -> Print {
-  claim if succeeds {
-    result.ink == ink and result.words == words and result.text == text
-  }
-
-  // Letters are spaced along their feet, on the inside of the curl, so that they fan out and don't
-  // collide.
-  feet = resampled(baseline(track), 0.05)
-  spread = length(feet) / text_width(text)
-  var strokes = List<Curve>(), passed = 0.0
-  for word in spell(text) {
-    for glyph in word {
-      advance = width(glyph) + letter_gap
-      index = whole((passed + advance / 2.0) * spread / length(feet) * F64(feet.size - 1))
-      forward = (feet[index + 1] - feet[index - 1]).normalize_or_zero()
-      centre = (glyph.span().0 + glyph.span().1) / 2.0
-      for stroke in skeleton(glyph) {
-        strokes.push(
-          stroke.map(
-            spot => feet[index]
-              + at(spot.x - centre, -mix(50.0, tucked(spot.y), squash)).rotate(forward)
-                * (cap_height / 100.0)
-          )
-        )
-      }
-
-      passed += advance
-    }
-
-    passed += word_gap
-  }
-
-  Print { ink, words, text, track, squash, strokes }
-}
-
 fn Print.is_clear_of(self, boundary: [Vec]) -> Bool {
   @strokes.all(stroke => {
     reach = length(stroke) + shore_clearance
@@ -189,9 +86,10 @@ fn Print.fitted(ink: Ink, track: Curve, words: Text, river: Course) -> Print? {
   claim if succeeds and result is some(print) { print.is_clear_of(river.boundary) }
   claim if succeeds and result is some(print) { print.says(ink, words) }
 
-  text = padded(words, length(baseline(track)))
+  text = padded(words, room_along(track))
   for percent in [100, 96, 92, 88, 84, 80, 76, 72] {
-    print = Print.along(ink, track, words, text, F64(percent) / 100.0)
+    squash = F64(percent) / 100.0
+    print = Print { ink, words, text, track, squash, strokes: curved_line(text, track, squash) }
     if print.is_clear_of(river.boundary) { return print }
   }
 
@@ -214,7 +112,7 @@ fn Print.of(
 ) -> Print {
   claim if succeeds { result.is_clear_of(river.boundary) }
 
-  room = length(baseline(track))
+  room = room_along(track)
   first: List<Text> = if opening is some(text) { [text] } else { [] }
   for is_narrow in [false, true] {
     phrases = choose_phrases(
@@ -231,9 +129,7 @@ fn Print.of(
   panic("plain capitals fit any arm")
 }
 
-fn has_room(track: Curve, words: Str) -> Bool {
-  tightest * text_width(words) <= length(baseline(track))
-}
+fn has_room(track: Curve, words: Str) -> Bool { tightest * text_width(words) <= room_along(track) }
 
 // Fills an arm with all of a script's line, or refuses it.
 fn Print.written(ink: Ink, track: Curve, line: Line, river: Course) -> Print {
@@ -242,12 +138,6 @@ fn Print.written(ink: Ink, track: Curve, line: Line, river: Course) -> Print {
 
   if not has_room(track, line.words) { fail line.too_long() }
   Print.fitted(ink, track, line.words, river) else fail line.too_tall()
-}
-
-fn baseline(track: [Vec]) -> Curve {
-  List.filled_by(track.size - 1, i => {
-    track[i] + (track[i + 1] - track[i]).normalize_or_zero().perpendicular() * (cap_height / 2.0)
-  })
 }
 
 fn arm(lobe: Lobe, part: Part, swell: Swell, lead: F64 = 0.0) -> Curve {
@@ -266,7 +156,7 @@ fn arm_for(line: Line, quarrel: Quarrel, ink: Ink, lobe: Lobe, swell: Swell) -> 
   // The tenth of a millimetre allows for an arm that's longest between two of these lobes.
   needed = text_width(line.words) - 0.1
   could_be_saved = lobe.round.possible_lobes()
-      .any(other => needed <= length(baseline(arm(other, part, swell))))
+      .any(other => needed <= room_along(arm(other, part, swell)))
     and is_from_stock(quarrel, ink, line)
   if could_be_saved { arm(lobe, part, swell, extra_lead) } else { usual }
 }

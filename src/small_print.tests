@@ -4,6 +4,7 @@ import /test/order { Order }
 import /test/samples { fibs_script }
 import ./bragging { Wish }
 import ./course { Swell }
+import ./geometry { whole }
 import ./layout { Layout }
 import ./script { BadLine, Script }
 
@@ -26,7 +27,7 @@ test "both arms of every eddy have words that fit, clear of the shore, and none 
   set_time_limit(120s)
   (river, prints) = printed(seed, Wish {})
   expect check_small_print(river, prints) succeeds
-  expect prints.all(print => text_width(print.text) <= length(baseline(print.track)))
+  expect prints.all(print => text_width(print.text) <= room_along(print.track))
 }
 
 test "commas and last letters keep off the shore where the swell narrows an arm" {
@@ -55,9 +56,8 @@ test "every arm finds something to say in the strongest swell" (seed: Int) {
     for arm in [lobe.eddy().outer_arm(), lobe.eddy().inner_arm()] {
       // Each phrase nearly fills the arm, so that its letters are tried all the way along.
       track = swell.carry(arm)
-      var stock = ["Ç", "W"].map(letter => {
-        letter.repeat(whole(length(baseline(track)) / text_width(letter)))
-      })
+      var stock =
+        ["Ç", "W"].map(letter => { letter.repeat(whole(room_along(track) / text_width(letter))) })
 
       expect Print.of(:black, track, none, edit stock, "", river).text.char_count() > 8
       expect stock.size == 1
@@ -74,7 +74,7 @@ test "an arm that I write has my words in its ink, and then only diamonds" {
   expect prints[2].ink == :brown and prints[2].words == "5* * ÇA *"
   for print in [prints[11], prints[2]] {
     expect print.text == print.words + " *".repeat((print.text.size - print.words.size) / 2)
-    room = length(baseline(print.track))
+    room = room_along(print.track)
     expect text_width(print.text) <= room < text_width(print.text + " *")
   }
 
@@ -84,48 +84,12 @@ test "an arm that I write has my words in its ink, and then only diamonds" {
 test "an arm takes as much as fits a twentieth tighter, and refuses a letter more" {
   (key, index) = each(("heckle 1", 1), ("heckle 2", 3), ("excuse 6", 10))
   letter = each("H", "I")
-  room = length(baseline(printed(14, Wish {}).1[index].track))
+  room = room_along(printed(14, Wish {}).1[index].track)
   most = letter.repeat(whole(room / (0.95 * text_width(letter))))
   expect printed(14, Wish {}, "{key}: {most}").1[index].text == most
   expect printed(14, Wish {}, "\n{key}: {most}{letter}") fails BadLine {
     number: 2,
     problem: :too_long(_),
-  }
-}
-
-// How near the middles of two letters' strokes come.
-fn distance_between(first: [Curve], second: [Curve]) -> F64 {
-  var nearest = F64.infinity()
-  for (ends, others) in [(first, second), (second, first)] {
-    for spot in ends.flat_map(stroke => stroke) {
-      for other in others {
-        for i in 1..other.size {
-          nearest = min(nearest, geometry.distance_to_step(spot, other[i - 1], other[i]))
-        }
-      }
-    }
-  }
-
-  nearest
-}
-
-test "at their tightest, in the tightest curl, letters don't touch and words stay distinct" {
-  set_time_limit(300s)
-  characters = "ABCDEFGHIJKLMNOPQRSTUVWXYZ0123456789&!?.,:'-+/%$£*ÅÇÏÑ".char_list()
-  first = each(characters)
-  arm = course.Lobe { round: :first, top: 0.0, bottom: 40.0 }.eddy().inner_arm()
-  curl = resampled(arm[200..], 0.02)
-  count = skeleton(spell("{first}")[0][0]).size
-  for second in characters {
-    // The pen is 0.25 mm wide, and a space has to be over twice the usual gap between letters.
-    for (text, least) in [("{first}{second}", 0.3), ("{first} {second}", 2.0 * letter_gap)] {
-      var start = curl.size - whole(0.95 * text_width(text) / 0.02)
-      while length(baseline(curl[start - 1..])) < 0.95 * text_width(text) { start -= 1 }
-      for squash in [1.0, 0.72] {
-        strokes = Print.along(:black, curl[start..], text, text, squash).strokes
-        expect distance_between(strokes[..count], strokes[count..]) > least
-      }
-    }
   }
 }
 
@@ -138,7 +102,7 @@ test "my accents are refused, and not dropped, in an arm that's too narrow for t
   var refused = 0
   for lobe in river.lobes {
     track = swell.carry(lobe.eddy().outer_arm())
-    words = "ÅÇ".repeat(whole(length(baseline(track)) / text_width("ÅÇ")))
+    words = "ÅÇ".repeat(whole(room_along(track) / text_width("ÅÇ")))
     line = Script.parse("excuse 1: {words}").lines[0]
     print = Print.written(:black, track, line, river) catch BadLine(bad) {
       expect bad == line.too_tall()
@@ -195,19 +159,8 @@ test "the smallest arm has room for DOWNHILL ONLY in the strongest swell, wherev
     swell = Swell { height: 7.5, wavelength: 165.0, phase, drift: 0.011, tilt: 0.0 }
     for tilt in [-0.07, 0.07] {
       track = Swell { ..swell, tilt }.carry(lobe.eddy().inner_arm())
-      expect text_width("DOWNHILL ONLY") + 1.0 < length(baseline(track))
+      expect text_width("DOWNHILL ONLY") + 1.0 < room_along(track)
     }
-  }
-}
-
-test "a straight line has the small print's own gaps, in proportion to its height" {
-  (height, letters, words) = each((2.35, 0.65, 1.75), (4.7, 1.3, 3.5))
-  stems = straight_line("II I", height)
-  expect stems.size == 3
-  for i, x in [0.0, letters, letters + words] {
-    expect stems[i].size == 2
-    expect (stems[i][0] - at(x, 0.0)).length() < 1e-9
-    expect (stems[i][1] - at(x, -height)).length() < 1e-9
   }
 }
 
