@@ -1,13 +1,14 @@
-// Writes the small print along the arms of the eddies.
+// Fits the small print, the script's or the seed's, into the arms of the eddies.
 import random { Rng }
 import ./alphabet { spell }
 import ./bragging { Quarrel }
 import ./course { Course, Lobe, Swell }
 import ./disclaimers { deal_excuses, deal_heckles, footnote, is_from_stock, last_resort }
 import ./geometry { Curve, Vec, length }
+import ./phrase_choice { choose_phrases }
 import ./plot { Ink }
 import ./script { Line, Part, Place, Script }
-import ./single_stroke { curved_line, room_along, text_width, word_gap }
+import ./single_stroke { curved_line, room_along, text_width }
 
 // A script's line may be set in this share of its usual width. The letters only move closer.
 const tightest = 0.95
@@ -27,33 +28,6 @@ pub data Print {
   track: Curve,
   squash: F64,
   strokes: List<Curve>,
-}
-
-// The indexes of phrases that leave the least of `room` empty. Each phrase is tried as the first,
-// followed by any later ones that fit.
-fn fullest(widths: [F64], room: F64) -> List<Int> {
-  var best = List<Int>(), least_left = room
-  for first in 0..widths.size {
-    var chosen = List<Int>(), left = room
-    for i in first..widths.size {
-      if widths[i] <= left {
-        chosen.push(i)
-        left -= widths[i]
-      }
-    }
-
-    if left < least_left { (best, least_left) = (chosen, left) }
-  }
-
-  best
-}
-
-// The opening, and then the phrases from the stock that best fill `room`.
-fn choose_phrases(opening: [Text], stock: [Text], room: F64) -> List<Text> {
-  gap = text_width("*") + 2.0 * word_gap
-  left = room + gap - opening.sum(phrase => text_width(phrase) + gap)
-  chosen = fullest(stock.map(phrase => text_width(phrase) + gap), left)
-  opening + chosen.reversed().map(i => stock[i])
 }
 
 // Fills the rest of the room with diamonds.
@@ -80,9 +54,9 @@ spec fn Print.says(self, ink: Ink, words: Str) -> Bool {
   @ink == ink and @words == words and @text.starts_with(words)
 }
 
-// A strong swell narrows an arm, so its letters are made shorter until they fit. Returns none if
-// they'd be too short to read.
-fn Print.fitted(ink: Ink, track: Curve, words: Text, river: Course) -> Print? {
+// Fills an arm with words, whoever chose them. A strong swell narrows an arm, so its letters are
+// made shorter until they fit. Returns none if they'd be too short to read.
+fn Print.from_any_words(ink: Ink, track: Curve, words: Text, river: Course) -> Print? {
   claim if succeeds and result is some(print) { print.is_clear_of(river.boundary) }
   claim if succeeds and result is some(print) { print.says(ink, words) }
 
@@ -102,7 +76,7 @@ fn has_tail_or_accent(phrase: Str) -> Bool {
 
 // Fills an arm with the opening, and with phrases that it takes from the stock. The narrowest arms
 // have to do without any that have a tail or an accent. If nothing fits, the arm says `spare`.
-fn Print.of(
+fn Print.from_seed(
   ink: Ink,
   track: Curve,
   opening: Str?,
@@ -121,7 +95,7 @@ fn Print.of(
       room,
     )
     words: Text = if phrases.is_empty() { spare } else { phrases.join(" * ") }
-    print = Print.fitted(ink, track, words, river) else continue
+    print = Print.from_any_words(ink, track, words, river) else continue
     stock.retain(phrase => not phrases.has(phrase))
     return print
   }
@@ -132,12 +106,12 @@ fn Print.of(
 fn has_room(track: Curve, words: Str) -> Bool { tightest * text_width(words) <= room_along(track) }
 
 // Fills an arm with all of a script's line, or refuses it.
-fn Print.written(ink: Ink, track: Curve, line: Line, river: Course) -> Print {
+fn Print.from_script(ink: Ink, track: Curve, line: Line, river: Course) -> Print {
   claim if succeeds { result.is_clear_of(river.boundary) }
   claim if succeeds { result.says(ink, line.words) }
 
   if not has_room(track, line.words) { fail line.too_long() }
-  Print.fitted(ink, track, line.words, river) else fail line.too_tall()
+  Print.from_any_words(ink, track, line.words, river) else fail line.too_tall()
 }
 
 fn arm(lobe: Lobe, part: Part, swell: Swell, lead: F64 = 0.0) -> Curve {
@@ -192,13 +166,13 @@ pub fn small_print(quarrel: Quarrel, river: Course, edit rng: Rng) -> List<Print
       ink = if is_own { lobe.round.ink } else { lobe.round.ink.rival() }
       if quarrel.script.line_for(place) is some(line) {
         track = arm_for(line, quarrel, ink, lobe, river.swell)
-        prints.push(Print.written(ink, track, line, river))
+        prints.push(Print.from_script(ink, track, line, river))
       } else {
         track = arm(lobe, part, river.swell)
         opening = if is_own { footnote(quarrel, index) } else { none }
         edit stocks = if is_own { excuses } else { heckles }
         spare = last_resort(quarrel.script, place)
-        prints.push(Print.of(ink, track, opening, edit stocks.of(ink), spare, river))
+        prints.push(Print.from_seed(ink, track, opening, edit stocks.of(ink), spare, river))
       }
     }
   }

@@ -15,9 +15,6 @@ fn printed(seed: Int, black: Wish, file: Str = "") -> (Course, List<Print>) {
   (river, small_print(quarrel, river, edit rng))
 }
 
-expect fullest([6.0, 5.0, 7.0, 4.5], 10.0) == [1, 3]
-expect fullest([11.0], 10.0).is_empty()
-
 test "a boast's footnote opens its own arm of its eddy" {
   prints = printed(1, Wish { goods: "fish" }).1
   expect prints[4].ink == :black and prints[4].text.starts_with("IN BUTTER")
@@ -59,7 +56,7 @@ test "every arm finds something to say in the strongest swell" (seed: Int) {
       var stock =
         ["Ç", "W"].map(letter => { letter.repeat(whole(room_along(track) / text_width(letter))) })
 
-      expect Print.of(:black, track, none, edit stock, "", river).text.char_count() > 8
+      expect Print.from_seed(:black, track, none, edit stock, "", river).text.char_count() > 8
       expect stock.size == 1
     }
   }
@@ -104,7 +101,7 @@ test "my accents are refused, and not dropped, in an arm that's too narrow for t
     track = swell.carry(lobe.eddy().outer_arm())
     words = "ÅÇ".repeat(whole(room_along(track) / text_width("ÅÇ")))
     line = Script.parse("excuse 1: {words}").lines[0]
-    print = Print.written(:black, track, line, river) catch BadLine(bad) {
+    print = Print.from_script(:black, track, line, river) catch BadLine(bad) {
       expect bad == line.too_tall()
       refused += 1
       continue
