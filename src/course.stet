@@ -4,7 +4,7 @@
 // Lobes are laid out in level rows. The `Swell` then lifts and drops them, lettering and all.
 import math { pi, tau }
 import random { Rng }
-import ./eddy { Eddy }
+import ./eddy { Coil, Eddy }
 import ./geometry { Curve, Vec, at, bend, ease, mix, resampled, whole }
 import ./last_mark
 import ./plot { Ink }
@@ -47,16 +47,6 @@ pub fn Round.least_height(self) -> F64 { 1.4 * @radius + 8.5 }
 pub data Lobe { round: Round, top: F64, bottom: F64 }
 
 pub fn Lobe.middle_y(self) -> F64 { (@top + @bottom) / 2.0 }
-
-// A round's lobe as high as any boasts can put it, as low, and at every millimetre or so between.
-pub fn Round.possible_lobes(self) -> List<Lobe> {
-  highest = first_lobe_top + Round.all[..Int(self)].sum(round => round.least_height())
-  lowest = last_lobe_bottom - Round.all[Int(self)..].sum(round => round.least_height())
-  List.filled_by(41, i => {
-    top = mix(highest, lowest, F64(i) / 40.0)
-    Lobe { round: self, top, bottom: top + @least_height() }
-  })
-}
 
 // Black curls down from its upper edge and brown curls up from its lower one, so all turn
 // clockwise.
@@ -119,6 +109,9 @@ pub fn Swell.drop(self, spot: Vec) -> F64 {
 pub fn Swell.greatest_drop(self) -> F64 { @height + @tilt.abs() * middle }
 
 pub fn Swell.carry(self, curve: [Vec]) -> Curve { curve.map(spot => spot + at(0.0, @drop(spot))) }
+
+// The curve that the middles of an arm's letters follow on the sheet.
+pub fn Swell.track(self, coil: Coil) -> Curve { @carry(coil.middle()) }
 
 pub data Course { lobes: List<Lobe>, swell: Swell, boundary: Curve }
 

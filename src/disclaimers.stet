@@ -4,7 +4,7 @@ import random { Rng }
 import ./bragging { Quarrel }
 import ./course { Round }
 import ./plot { Ink }
-import ./script { Line, Place, Script }
+import ./script { Part, Place, Script }
 
 table footnote_to(boast: Str) -> Str? {
   "STILL SWIMMING"  => "IN BUTTER"
@@ -139,10 +139,9 @@ fn heckles(quarrel: Quarrel, ink: Ink) -> List<Text> {
   ]
 }
 
-// Whether a line for one of an ink's arms has only phrases that the seed keeps for it.
-pub fn is_from_stock(quarrel: Quarrel, ink: Ink, line: Line) -> Bool {
-  stock = if line.place.part == :excuse { excuses(quarrel, ink) } else { heckles(quarrel, ink) }
-  Set.of(script.phrases(stock.join("*"))).has_all(Set.of(script.phrases(line.words)))
+// All that the seed has for one ink's excuses, or for its heckles.
+pub fn stock_phrases(quarrel: Quarrel, part: Part, ink: Ink) -> List<Text> {
+  if part == :excuse { excuses(quarrel, ink) } else { heckles(quarrel, ink) }
 }
 
 // What each river has left to say, in the order that it would like to.

@@ -36,26 +36,29 @@ pub fn Eddy.boundary(self) -> Curve {
   @strand(0.0, @last_angle()).reversed() + @strand(pi, @last_angle() - early_exit)[1..]
 }
 
-// The line along the middle of the arm that lies just inside a strand, as far in as letters can
-// turn.
-fn Eddy.arm(self, turn: F64, first: F64) -> Curve {
-  last = 1.2 * pi
-  List.filled_by(301, i => {
-    angle = mix(first, last, F64(i) / 300.0)
-    @spot(
-      angle,
-      @radius_at(angle) - @arm_width / 2.0 - 0.12 * @arm_width * (pi / angle).powi(3),
-      turn,
-    )
-  })
+// The outer arm is that of the river that comes in at the mouth.
+pub type Side = outer | inner
+
+// The stretch of an arm that can hold letters. It lies just inside a strand, and winds in from the
+// angle `start`.
+pub data Coil { eddy: Eddy, turn: F64, start: F64 }
+
+pub fn Eddy.coil(self, side: Side) -> Coil {
+  match side {
+    :outer => Coil { eddy: self, turn: 0.0, start: @last_angle() + 0.15 }
+    :inner => Coil { eddy: self, turn: pi, start: @last_angle() - early_exit }
+  }
 }
 
-// The arm of the river that comes in at the mouth. Either arm can start sooner, by the angle
-// `lead`.
-pub fn Eddy.outer_arm(self, lead: F64 = 0.0) -> Curve { @arm(0.0, @last_angle() + 0.15 + lead) }
-
-pub fn Eddy.inner_arm(self, lead: F64 = 0.0) -> Curve {
-  @arm(pi, @last_angle() - early_exit + lead)
+// The line along a coil's middle, as far in as letters can turn.
+pub fn Coil.middle(self) -> Curve {
+  last = 1.2 * pi
+  width = @eddy.arm_width
+  List.filled_by(301, i => {
+    angle = mix(@start, last, F64(i) / 300.0)
+    radius = @eddy.radius_at(angle) - width / 2.0 - 0.12 * width * (pi / angle).powi(3)
+    @eddy.spot(angle, radius, @turn)
+  })
 }
 
 test "the boundary comes in at the mouth, and stays within the radius" {

@@ -7,6 +7,9 @@ const cap_height = 2.35
 const letter_gap = 0.65
 pub const word_gap = 1.1
 
+// A curved line may be set in this share of its usual width. The letters only move closer.
+const tightest = 0.95
+
 fn width(glyph: Glyph) -> F64 {
   (left, right) = glyph.span()
   (right - left) * cap_height / 100.0
@@ -84,6 +87,10 @@ fn baseline(track: [Vec]) -> Curve {
 }
 
 pub fn room_along(track: [Vec]) -> F64 { length(baseline(track)) }
+
+pub fn has_room(track: [Vec], text: Str) -> Bool {
+  tightest * text_width(text) <= room_along(track)
+}
 
 // A line that's spread or tightened to fill a track. `squash` is the share of their full height
 // that its letters have.

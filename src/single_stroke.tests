@@ -31,7 +31,7 @@ test "at their tightest, in the tightest curl, letters don't touch and words sta
   set_time_limit(300s)
   characters = "ABCDEFGHIJKLMNOPQRSTUVWXYZ0123456789&!?.,:'-+/%$£*ÅÇÏÑ".char_list()
   first = each(characters)
-  arm = course.Lobe { round: :first, top: 0.0, bottom: 40.0 }.eddy().inner_arm()
+  arm = course.Lobe { round: :first, top: 0.0, bottom: 40.0 }.eddy().coil(:inner).middle()
   curl = resampled(arm[200..], 0.02)
   count = skeleton(spell("{first}")[0][0]).size
   for second in characters {

@@ -2,19 +2,15 @@
 import random { Rng }
 import ./alphabet { spell }
 import ./bragging { Quarrel }
-import ./course { Course, Lobe, Swell }
-import ./disclaimers { deal_excuses, deal_heckles, footnote, is_from_stock, last_resort }
+import ./course { Course }
+import ./disclaimers { deal_excuses, deal_heckles, footnote, last_resort }
+import ./eddy { Side }
 import ./geometry { Curve, Vec, length }
 import ./phrase_choice { choose_phrases }
 import ./plot { Ink }
+import ./rescue { track_for_line }
 import ./script { Line, Part, Place, Script }
-import ./single_stroke { curved_line, room_along, text_width }
-
-// A script's line may be set in this share of its usual width. The letters only move closer.
-const tightest = 0.95
-
-// The angle by which an arm starts sooner, if that's not enough for what the seed once put in it.
-const extra_lead = 0.3
+import ./single_stroke { curved_line, has_room, room_along, text_width }
 
 // A stroke that came nearer to the boundary would touch the band of lines along it.
 const shore_clearance = 1.45
@@ -103,8 +99,6 @@ fn Print.from_seed(
   panic("plain capitals fit any arm")
 }
 
-fn has_room(track: Curve, words: Str) -> Bool { tightest * text_width(words) <= room_along(track) }
-
 // Fills an arm with all of a script's line, or refuses it.
 fn Print.from_script(ink: Ink, track: Curve, line: Line, river: Course) -> Print {
   claim if succeeds { result.is_clear_of(river.boundary) }
@@ -112,27 +106,6 @@ fn Print.from_script(ink: Ink, track: Curve, line: Line, river: Course) -> Print
 
   if not has_room(track, line.words) { fail line.too_long() }
   Print.from_any_words(ink, track, line.words, river) else fail line.too_tall()
-}
-
-fn arm(lobe: Lobe, part: Part, swell: Swell, lead: F64 = 0.0) -> Curve {
-  eddy = lobe.eddy()
-  swell.carry(if part == :excuse { eddy.outer_arm(lead) } else { eddy.inner_arm(lead) })
-}
-
-// The boasts move an eddy, and the swell then stretches its arms differently. The second eddy's can
-// lose up to a tenth of their length, which is more than tighter setting makes up. So an arm starts
-// sooner if it lacks room for a line that the seed could have chosen for it, under other boasts.
-fn arm_for(line: Line, quarrel: Quarrel, ink: Ink, lobe: Lobe, swell: Swell) -> Curve {
-  part = line.place.part
-  usual = arm(lobe, part, swell)
-  if has_room(usual, line.words) { return usual }
-
-  // The tenth of a millimetre allows for an arm that's longest between two of these lobes.
-  needed = text_width(line.words) - 0.1
-  could_be_saved = lobe.round.possible_lobes()
-      .any(other => needed <= room_along(arm(other, part, swell)))
-    and is_from_stock(quarrel, ink, line)
-  if could_be_saved { arm(lobe, part, swell, extra_lead) } else { usual }
 }
 
 spec fn keeps_to(script: Script, place: Place, ink: Ink, print: Print) -> Bool {
@@ -164,11 +137,12 @@ pub fn small_print(quarrel: Quarrel, river: Course, edit rng: Rng) -> List<Print
       place = Place { part, index }
       is_own = part == :excuse
       ink = if is_own { lobe.round.ink } else { lobe.round.ink.rival() }
+      side: Side = if is_own { :outer } else { :inner }
       if quarrel.script.line_for(place) is some(line) {
-        track = arm_for(line, quarrel, ink, lobe, river.swell)
+        track = track_for_line(line, quarrel, ink, lobe, side, river.swell)
         prints.push(Print.from_script(ink, track, line, river))
       } else {
-        track = arm(lobe, part, river.swell)
+        track = river.swell.track(lobe.eddy().coil(side))
         opening = if is_own { footnote(quarrel, index) } else { none }
         edit stocks = if is_own { excuses } else { heckles }
         spare = last_resort(quarrel.script, place)

@@ -50,9 +50,9 @@ test "every arm finds something to say in the strongest swell" (seed: Int) {
   swell = Swell { ..usual, height: 7.5, wavelength: 165.0, tilt: 0.07.copysign(usual.tilt) }
   river = Layout.of(quarrel, swell).course
   for lobe in river.lobes {
-    for arm in [lobe.eddy().outer_arm(), lobe.eddy().inner_arm()] {
+    for side in eddy.Side.all {
       // Each phrase nearly fills the arm, so that its letters are tried all the way along.
-      track = swell.carry(arm)
+      track = swell.track(lobe.eddy().coil(side))
       var stock =
         ["Ç", "W"].map(letter => { letter.repeat(whole(room_along(track) / text_width(letter))) })
 
@@ -98,7 +98,7 @@ test "my accents are refused, and not dropped, in an arm that's too narrow for t
   river = Layout.of(quarrel, swell).course
   var refused = 0
   for lobe in river.lobes {
-    track = swell.carry(lobe.eddy().outer_arm())
+    track = swell.track(lobe.eddy().coil(:outer))
     words = "ÅÇ".repeat(whole(room_along(track) / text_width("ÅÇ")))
     line = Script.parse("excuse 1: {words}").lines[0]
     print = Print.from_script(:black, track, line, river) catch BadLine(bad) {
@@ -155,7 +155,7 @@ test "the smallest arm has room for DOWNHILL ONLY in the strongest swell, wherev
     phase = math.tau * F64(step) / 64.0
     swell = Swell { height: 7.5, wavelength: 165.0, phase, drift: 0.011, tilt: 0.0 }
     for tilt in [-0.07, 0.07] {
-      track = Swell { ..swell, tilt }.carry(lobe.eddy().inner_arm())
+      track = Swell { ..swell, tilt }.track(lobe.eddy().coil(:inner))
       expect text_width("DOWNHILL ONLY") + 1.0 < room_along(track)
     }
   }

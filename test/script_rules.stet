@@ -27,9 +27,9 @@ fn is_shown(plan: Plan, line: Str) -> Bool {
   river = plan.layout.course
   eddy = river.lobes[number - 1].eddy()
   (ink, arm) = if part == "excuse" {
-    (boaster, eddy.outer_arm())
+    (boaster, eddy.coil(:outer).middle())
   } else {
-    (boaster.rival(), eddy.inner_arm())
+    (boaster.rival(), eddy.coil(:inner).middle())
   }
 
   track = river.swell.carry(arm)
