@@ -2,7 +2,7 @@
 import ./course { sheet_size }
 import ./geometry { Curve, at }
 import ./plot { Ink }
-import ./script { Line, Place, Script }
+import ./script { Line, Script }
 import ./single_stroke { straight_line, straight_width, word_space }
 
 const cap_height = 3.0
@@ -37,7 +37,7 @@ pub fn addresses(script: Script) -> List<Address> {
   // Each of the script's addresses is set in its own shop's ink, and no other is.
   claim if succeeds {
     every ink: Ink {
-      if script.line_for(Place.of_address(ink)) is some(line) {
+      if script.line_for(:address(ink)) is some(line) {
         result.count(address => address.ink == ink) == 1
           and result.any(address => address.ink == ink and address.line == line)
       } else {
@@ -48,7 +48,7 @@ pub fn addresses(script: Script) -> List<Address> {
 
   var found = List<Address>()
   for ink in Ink.all {
-    line = script.line_for(Place.of_address(ink)) else continue
+    line = script.line_for(:address(ink)) else continue
     found.push(Address.of(ink, line))
   }
 

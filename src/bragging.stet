@@ -3,7 +3,7 @@
 import random { Rng }
 import ./alphabet { tidy }
 import ./plot { Ink }
-import ./script { Line, Place, Script }
+import ./script { Line, Script }
 
 // Each trade has a plain boast, the same boast bettered, a comeback, and an answer to that.
 table Trade | goods: Str | plain: Str | better: Str | comeback: Str     | answer: Str {
@@ -93,9 +93,7 @@ pub data Shop { name: Text, goods: Text }
 pub data Quarrel { black: Shop, brown: Shop, boasts: List<Text>, script: Script }
 
 // The line that the user wrote in place of the seed's boast, if any.
-pub fn Quarrel.line_for_boast(self, index: Int) -> read Line? {
-  @script.line_for(Place { part: :boast, index })
-}
+pub fn Quarrel.line_for_boast(self, index: Int) -> read Line? { @script.line_for(:boast(index)) }
 
 pub fn Quarrel.shop(self, ink: Ink) -> read Shop {
   if ink == :black { @black } else { @brown }
@@ -132,7 +130,7 @@ pub fn Quarrel.choose(
   // Each boast that the script has is used as it's written.
   claim identical(result.script, script) and result.boasts.size == 8
   claim every index, boast in result.boasts {
-    if script.line_for(Place { part: :boast, index }) is some(line) { boast == line.words }
+    if script.line_for(:boast(index)) is some(line) { boast == line.words }
   }
 
   usual_goods = pick(edit rng, Trade.all).goods
@@ -160,11 +158,7 @@ pub fn Quarrel.choose(
     cry.1,
   ]
   boasts = List.filled_by(usual.size, index => {
-    if script.line_for(Place { part: :boast, index }) is some(line) {
-      line.words
-    } else {
-      usual[index]
-    }
+    if script.line_for(:boast(index)) is some(line) { line.words } else { usual[index] }
   })
 
   Quarrel { black, brown, boasts, script }

@@ -74,7 +74,7 @@ pub fn Water.of(river: Course, prints: [Print], edit rng: Rng) -> Water {
   offshore = Grid.signed_distances(water_frame(0.4), river.boundary, near)
   soft = soft_distances(river.boundary)
   from_print = Ink.all.map(ink => {
-    tracks = prints.filter(print => print.ink == ink).map(print => print.track)
+    tracks = prints.filter(print => print.arm.ink() == ink).map(print => print.track)
     Grid.distances(water_frame(0.4), tracks, near)
   })
 

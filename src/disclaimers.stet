@@ -1,10 +1,10 @@
-// What the small print says. In each eddy, the shop that boasted takes it back, and its rival
-// heckles.
+// What the seed has to say in the small print.
 import random { Rng }
 import ./bragging { Quarrel }
 import ./course { Round }
+import ./place { Arm, Remark }
 import ./plot { Ink }
-import ./script { Part, Place, Script }
+import ./script { Script }
 
 table footnote_to(boast: Str) -> Str? {
   "STILL SWIMMING"  => "IN BUTTER"
@@ -64,18 +64,19 @@ table footnote_to(boast: Str) -> Str? {
   else              => none
 }
 
-// The seed has footnotes only for its own boasts.
-pub fn footnote(quarrel: Quarrel, index: Int) -> Str? {
-  if quarrel.line_for_boast(index) is not none { return none }
+// The seed has footnotes only for its own boasts, and puts each in the boaster's arm.
+pub fn footnote(quarrel: Quarrel, arm: Arm) -> Str? {
+  index = Int(arm.round)
+  if not arm.remark.is_by_boaster or quarrel.line_for_boast(index) is not none { return none }
   note = try footnote_to(quarrel.boasts[index])
   if quarrel.script.is_echoed_by(note) { none } else { note }
 }
 
 // Something new for an arm to say, even if the script has used up its stock. No two eddies can get
 // the same number.
-pub fn last_resort(script: Script, place: Place) -> Text {
-  start = if place.part == :excuse { "SEE NOTE" } else { "FIB NO." }
-  var number = place.index + 1
+pub fn last_resort(script: Script, arm: Arm) -> Text {
+  start = arm.remark.last_resort
+  var number = Int(arm.round) + 1
   while script.is_echoed_by("{start} {number}") { number += Round.all.size }
   "{start} {number}"
 }
@@ -140,35 +141,33 @@ fn heckles(quarrel: Quarrel, ink: Ink) -> List<Text> {
 }
 
 // All that the seed has for one ink's excuses, or for its heckles.
-pub fn stock_phrases(quarrel: Quarrel, part: Part, ink: Ink) -> List<Text> {
-  if part == :excuse { excuses(quarrel, ink) } else { heckles(quarrel, ink) }
+pub fn stock_phrases(quarrel: Quarrel, remark: Remark, ink: Ink) -> List<Text> {
+  match remark {
+    :excuse => excuses(quarrel, ink)
+    :heckle => heckles(quarrel, ink)
+  }
 }
 
-// What each river has left to say, in the order that it would like to.
-pub data Stock { black: List<Text>, brown: List<Text> }
+// What each river has left to say in each kind of arm, in the order that it would like to.
+pub type Stock { piles: Map<(Remark, Ink), List<Text>> }
 
-pub fn Stock.of(edit self, ink: Ink) -> edit List<Text> {
-  if ink == :black { @black } else { @brown }
+pub fn Stock.pile(edit self, remark: Remark, ink: Ink) -> edit List<Text> {
+  @piles.get_or_insert((remark, ink), [])
 }
 
-// No stock phrase is in both rivers' lists, or in the script, so none is said twice on a sheet.
-fn deal(edit rng: Rng, script: Script, phrases: fn(Ink) -> List<Text>) -> Stock {
-  var stock = Stock { black: [], brown: [] }
-  var order = List.filled_by(phrases(:black).size, i => i)
-  rng.shuffle(edit order)
-  for turn, index in order {
-    ink = Ink.all[turn % 2]
-    phrase = phrases(ink)[index]
-    if not script.is_echoed_by(phrase) { stock.of(ink).push(phrase) }
+// No stock phrase is in both rivers' piles, or in the script, so none is said twice on a sheet.
+pub fn Stock.deal(edit rng: Rng, quarrel: Quarrel) -> Stock {
+  var stock = Stock { piles: Map() }
+  for remark in Remark.all {
+    phrases = Ink.all.map(ink => stock_phrases(quarrel, remark, ink))
+    var order = List.filled_by(phrases[0].size, i => i)
+    rng.shuffle(edit order)
+    for turn, index in order {
+      ink = Ink.all[turn % 2]
+      phrase = phrases[Int(ink)][index]
+      if not quarrel.script.is_echoed_by(phrase) { stock.pile(remark, ink).push(phrase) }
+    }
   }
 
   stock
-}
-
-pub fn deal_excuses(edit rng: Rng, quarrel: Quarrel) -> Stock {
-  deal(edit rng, quarrel.script, ink => excuses(quarrel, ink))
-}
-
-pub fn deal_heckles(edit rng: Rng, quarrel: Quarrel) -> Stock {
-  deal(edit rng, quarrel.script, ink => heckles(quarrel, ink))
 }

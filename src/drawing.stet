@@ -50,7 +50,7 @@ pub fn draw(planned: Plan, edit rng: Rng) -> Plot {
   layers = Ink.all.map(ink => {
     // Level 0 is the boundary itself, which is left as bare paper.
     curves = lines.filter(line => F64(line.level) * push(ink) > 0.0).map(line => line.curve)
-      + prints.filter(print => print.ink == ink).flat_map(print => print.strokes)
+      + prints.filter(print => print.arm.ink() == ink).flat_map(print => print.strokes)
       + far_shore(river, ink)
     address = planned.addresses.filter(shown => shown.ink == ink).flat_map(shown => shown.strokes)
 

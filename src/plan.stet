@@ -5,10 +5,9 @@ import ./alphabet { spell }
 import ./bragging { Quarrel }
 import ./course { Swell }
 import ./layout { Layout }
-import ./script { Place, places }
+import ./place { Place, places }
 import ./small_print { Print, small_print }
 
-// The prints are in order downstream, with each eddy's excuse before its heckle.
 pub data Plan { quarrel: Quarrel, layout: Layout, prints: List<Print>, addresses: List<Address> }
 
 pub fn Plan.of(take quarrel: Quarrel, edit rng: Rng) -> Plan {
@@ -26,12 +25,11 @@ fn Plan.heading(self) -> Text { "{@quarrel.black.name} v. {@quarrel.brown.name}"
 pub fn Plan.title(self) -> Text { "{@heading()}: {@quarrel.boasts.join(" / ")}" }
 
 // Only an address can be missing.
-fn Plan.words_at(self, place: Place) -> Text? {
-  match place.part {
-    :boast => @quarrel.boasts[place.index]
-    :excuse => @prints[2 * place.index].words
-    :heckle => @prints[2 * place.index + 1].words
-    :address => @addresses.first_where(address => Int(address.ink) == place.index)?.line.words
+pub fn Plan.words_at(self, place: Place) -> Text? {
+  match place {
+    :boast(index) => @quarrel.boasts[index]
+    :arm(arm) => @prints.first_where(print => print.arm == arm)?.words
+    :address(ink) => @addresses.first_where(address => address.ink == ink)?.line.words
   }
 }
 

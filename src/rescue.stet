@@ -4,12 +4,12 @@
 // lose up to a tenth of their length, which is more than tighter setting makes up. So an arm starts
 // sooner if it lacks room for a line that the seed could have chosen for it, under other boasts.
 import ./bragging { Quarrel }
-import ./course { Lobe, Round, Swell, first_lobe_top, last_lobe_bottom }
+import ./course { Course, Lobe, Round, Swell, first_lobe_top, last_lobe_bottom }
 import ./disclaimers { stock_phrases }
-import ./eddy { Coil, Side }
+import ./eddy { Coil }
 import ./geometry { Curve, mix }
-import ./plot { Ink }
-import ./script { Line, phrases }
+import ./place { Arm }
+import ./script { phrases }
 import ./single_stroke { has_room, room_along, text_width }
 
 // The angle by which such an arm starts sooner. It gains about 5 mm.
@@ -32,9 +32,11 @@ fn possible_lobes(round: Round) -> List<Lobe> {
 }
 
 // Whether an arm could hold some words at their usual width, with its eddy higher or lower.
-fn could_fit(words: Str, round: Round, side: Side, swell: Swell) -> Bool {
+fn could_fit(words: Str, arm: Arm, swell: Swell) -> Bool {
   needed = text_width(words) - room_between_steps
-  possible_lobes(round).any(lobe => needed <= room_along(swell.track(lobe.eddy().coil(side))))
+  possible_lobes(arm.round).any(lobe => {
+    needed <= room_along(swell.track(lobe.eddy().coil(arm.remark.side)))
+  })
 }
 
 // A shop's name or goods may put a diamond in one of the stock's phrases, so those are split too.
@@ -43,20 +45,14 @@ fn is_from_stock(words: Str, stock: [Text]) -> Bool {
   phrases(words).all(phrase => known.has(phrase))
 }
 
-// The track for a script's line: its arm's usual one, or one that starts sooner.
-pub fn track_for_line(
-  line: Line,
-  quarrel: Quarrel,
-  ink: Ink,
-  lobe: Lobe,
-  side: Side,
-  swell: Swell,
-) -> Curve {
-  coil = lobe.eddy().coil(side)
-  usual = swell.track(coil)
-  if has_room(usual, line.words) { return usual }
+// The track for a script's words in an arm: the usual one, or one that starts sooner.
+pub fn track_for(words: Str, arm: Arm, quarrel: Quarrel, river: Course) -> Curve {
+  coil = arm.coil(river)
+  usual = river.swell.track(coil)
+  if has_room(usual, words) { return usual }
 
-  could_be_saved = could_fit(line.words, lobe.round, side, swell)
-    and is_from_stock(line.words, stock_phrases(quarrel, line.place.part, ink))
-  if could_be_saved { swell.track(Coil { ..coil, start: coil.start + head_start }) } else { usual }
+  could_be_saved = could_fit(words, arm, river.swell)
+    and is_from_stock(words, stock_phrases(quarrel, arm.remark, arm.ink()))
+  if not could_be_saved { return usual }
+  river.swell.track(Coil { ..coil, start: coil.start + head_start })
 }

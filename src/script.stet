@@ -1,29 +1,7 @@
 // A script says what goes in each place on the sheet, in lines like "boast 3: No hill too steep".
 import unicode
 import ./alphabet { Unpaintable, as_painted, spell, tidy }
-import ./course { Round }
-import ./plot { Ink }
-
-// The boaster's arm of an eddy holds an excuse, and its rival's holds a heckle.
-pub type Part = boast | excuse | heckle | address
-
-// `index` counts the boasts downstream, from 0. For an address, it's 0 for black and 1 for brown.
-pub data Place { part: Part, index: Int }
-
-pub fn Place.of_address(ink: Ink) -> Place { Place { part: :address, index: Int(ink) } }
-
-pub fn Place.key(self) -> Text {
-  if @part == :address { "{Ink.all[@index].name} address" } else { "{@part.name} {@index + 1}" }
-}
-
-fn Place.is_cry(self) -> Bool { @index >= Round.all.size }
-
-// The last two boasts are the cries, which have no eddy.
-pub const places: List<Place> = Round.all.flat_map(round => {
-  [Part.boast, Part.excuse, Part.heckle].map(part => Place { part, index: Int(round) })
-})
-  + [Place { part: :boast, index: 6 }, Place { part: :boast, index: 7 }]
-  + Ink.all.map(ink => Place.of_address(ink))
+import ./place { Place, places }
 
 pub type Problem =
   | not_utf8
@@ -100,13 +78,13 @@ fn Script.read_line(edit self, number: Int, bytes: [u8]) {
   if @line_for(place) is not none { fail Problem.key_used_again(place) }
 
   words = tidy(typed)
-  if words.is_empty() or (place.part != :boast and phrases(words).is_empty()) {
+  if words.is_empty() or (place is not :boast(_) and phrases(words).is_empty()) {
     fail Problem.no_words
   }
 
   _ = spell(words) catch missing { fail Problem.unpaintable(missing) }
   if place.is_cry() and words.has('!') { fail Problem.cry_with_mark }
-  if place.part != :address { @said.extend(phrases(words)) }
+  if place is not :address(_) { @said.extend(phrases(words)) }
   @lines.push(Line { number, place, words })
 }
 

@@ -42,7 +42,7 @@ test "the first badly written line is refused, and every line is counted" {
   (line, problem): (Str, Problem) = each(
     ("boast 1 Keen", Problem.no_colon),
     ("cry 1: Keen", Problem.unknown_key),
-    ("boast 2: Keen", Problem.key_used_again(Place { part: :boast, index: 1 })),
+    ("boast 2: Keen", Problem.key_used_again(:boast(1))),
     ("boast 1: \u{a0}\r", Problem.no_words),
     ("heckle 1: * **", Problem.no_words),
     ("black address:", Problem.no_words),

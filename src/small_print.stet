@@ -3,13 +3,12 @@ import random { Rng }
 import ./alphabet { spell }
 import ./bragging { Quarrel }
 import ./course { Course }
-import ./disclaimers { deal_excuses, deal_heckles, footnote, last_resort }
-import ./eddy { Side }
+import ./disclaimers { Stock, footnote, last_resort }
 import ./geometry { Curve, Vec, length }
 import ./phrase_choice { choose_phrases }
-import ./plot { Ink }
-import ./rescue { track_for_line }
-import ./script { Line, Part, Place, Script }
+import ./place { Arm, arms }
+import ./rescue { track_for }
+import ./script { Line, Script }
 import ./single_stroke { curved_line, has_room, room_along, text_width }
 
 // A stroke that came nearer to the boundary would touch the band of lines along it.
@@ -18,7 +17,7 @@ const shore_clearance = 1.45
 // `text` is the words, and then the diamonds that fill the arm. `track` is the line that the
 // middles of the letters follow, and `squash` is the share of their full height that they have.
 pub data Print {
-  ink: Ink,
+  arm: Arm,
   words: Text,
   text: Text,
   track: Curve,
@@ -45,21 +44,21 @@ fn Print.is_clear_of(self, boundary: [Vec]) -> Bool {
   })
 }
 
-// Whether an arm is in this ink, and has these words whole at its start.
-spec fn Print.says(self, ink: Ink, words: Str) -> Bool {
-  @ink == ink and @words == words and @text.starts_with(words)
+// Whether a print is for this arm, and has these words whole at its start.
+spec fn Print.says(self, arm: Arm, words: Str) -> Bool {
+  @arm == arm and @words == words and @text.starts_with(words)
 }
 
 // Fills an arm with words, whoever chose them. A strong swell narrows an arm, so its letters are
 // made shorter until they fit. Returns none if they'd be too short to read.
-fn Print.from_any_words(ink: Ink, track: Curve, words: Text, river: Course) -> Print? {
+fn Print.from_any_words(arm: Arm, track: Curve, words: Text, river: Course) -> Print? {
   claim if succeeds and result is some(print) { print.is_clear_of(river.boundary) }
-  claim if succeeds and result is some(print) { print.says(ink, words) }
+  claim if succeeds and result is some(print) { print.says(arm, words) }
 
   text = padded(words, room_along(track))
   for percent in [100, 96, 92, 88, 84, 80, 76, 72] {
     squash = F64(percent) / 100.0
-    print = Print { ink, words, text, track, squash, strokes: curved_line(text, track, squash) }
+    print = Print { arm, words, text, track, squash, strokes: curved_line(text, track, squash) }
     if print.is_clear_of(river.boundary) { return print }
   }
 
@@ -73,7 +72,7 @@ fn has_tail_or_accent(phrase: Str) -> Bool {
 // Fills an arm with the opening, and with phrases that it takes from the stock. The narrowest arms
 // have to do without any that have a tail or an accent. If nothing fits, the arm says `spare`.
 fn Print.from_seed(
-  ink: Ink,
+  arm: Arm,
   track: Curve,
   opening: Str?,
   edit stock: List<Text>,
@@ -81,6 +80,7 @@ fn Print.from_seed(
   river: Course,
 ) -> Print {
   claim if succeeds { result.is_clear_of(river.boundary) }
+  claim if succeeds { result.arm == arm }
 
   room = room_along(track)
   first: List<Text> = if opening is some(text) { [text] } else { [] }
@@ -91,7 +91,7 @@ fn Print.from_seed(
       room,
     )
     words: Text = if phrases.is_empty() { spare } else { phrases.join(" * ") }
-    print = Print.from_any_words(ink, track, words, river) else continue
+    print = Print.from_any_words(arm, track, words, river) else continue
     stock.retain(phrase => not phrases.has(phrase))
     return print
   }
@@ -100,16 +100,36 @@ fn Print.from_seed(
 }
 
 // Fills an arm with all of a script's line, or refuses it.
-fn Print.from_script(ink: Ink, track: Curve, line: Line, river: Course) -> Print {
+fn Print.from_script(arm: Arm, track: Curve, line: Line, river: Course) -> Print {
   claim if succeeds { result.is_clear_of(river.boundary) }
-  claim if succeeds { result.says(ink, line.words) }
+  claim if succeeds { result.says(arm, line.words) }
 
   if not has_room(track, line.words) { fail line.too_long() }
-  Print.from_any_words(ink, track, line.words, river) else fail line.too_tall()
+  Print.from_any_words(arm, track, line.words, river) else fail line.too_tall()
 }
 
-spec fn keeps_to(script: Script, place: Place, ink: Ink, print: Print) -> Bool {
-  if script.line_for(place) is some(line) { print.says(ink, line.words) } else { true }
+spec fn Print.keeps_to(self, script: Script) -> Bool {
+  if script.line_for(:arm(@arm)) is some(line) { @says(@arm, line.words) } else { true }
+}
+
+// An excuse is in the boaster's ink, and a heckle is in its rival's.
+spec fn Print.has_right_ink(self) -> Bool {
+  (@arm.ink() == @arm.round.ink) == (@arm.remark == :excuse)
+}
+
+// Fills an arm with the script's line for it, or with the seed's words if there's none.
+fn fill(arm: Arm, quarrel: Quarrel, edit stock: Stock, river: Course) -> Print {
+  claim if succeeds { result.is_clear_of(river.boundary) }
+  claim if succeeds { result.arm == arm and result.keeps_to(quarrel.script) }
+
+  if quarrel.script.line_for(:arm(arm)) is some(line) {
+    return Print.from_script(arm, track_for(line.words, arm, quarrel, river), line, river)
+  }
+
+  track = river.swell.track(arm.coil(river))
+  edit pile = stock.pile(arm.remark, arm.ink())
+  spare = last_resort(quarrel.script, arm)
+  Print.from_seed(arm, track, footnote(quarrel, arm), edit pile, spare, river)
 }
 
 pub fn small_print(quarrel: Quarrel, river: Course, edit rng: Rng) -> List<Print> {
@@ -117,39 +137,15 @@ pub fn small_print(quarrel: Quarrel, river: Course, edit rng: Rng) -> List<Print
     every print in result { print.is_clear_of(river.boundary) }
   }
 
+  // Each arm has one print, and they're in order downstream.
+  claim if succeeds { result.map(print => print.arm) == arms }
+
   // Each line that the script has for an arm is there, in the right ink.
   claim if succeeds {
-    result.size == 2 * river.lobes.size and every index, lobe in river.lobes {
-      keeps_to(quarrel.script, Place { part: :excuse, index }, lobe.round.ink, result[2 * index])
-        and keeps_to(
-          quarrel.script,
-          Place { part: :heckle, index },
-          lobe.round.ink.rival(),
-          result[2 * index + 1],
-        )
-    }
+    every print in result { print.keeps_to(quarrel.script) and print.has_right_ink() }
   }
 
-  var excuses = deal_excuses(edit rng, quarrel), heckles = deal_heckles(edit rng, quarrel)
-  var prints = List<Print>()
-  for index, lobe in river.lobes {
-    for part in [Part.excuse, Part.heckle] {
-      place = Place { part, index }
-      is_own = part == :excuse
-      ink = if is_own { lobe.round.ink } else { lobe.round.ink.rival() }
-      side: Side = if is_own { :outer } else { :inner }
-      if quarrel.script.line_for(place) is some(line) {
-        track = track_for_line(line, quarrel, ink, lobe, side, river.swell)
-        prints.push(Print.from_script(ink, track, line, river))
-      } else {
-        track = river.swell.track(lobe.eddy().coil(side))
-        opening = if is_own { footnote(quarrel, index) } else { none }
-        edit stocks = if is_own { excuses } else { heckles }
-        spare = last_resort(quarrel.script, place)
-        prints.push(Print.from_seed(ink, track, opening, edit stocks.of(ink), spare, river))
-      }
-    }
-  }
-
+  var stock = Stock.deal(edit rng, quarrel), prints = List<Print>()
+  for arm in arms { prints.push(fill(arm, quarrel, edit stock, river)) }
   prints
 }

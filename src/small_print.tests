@@ -6,6 +6,8 @@ import ./bragging { Wish }
 import ./course { Swell }
 import ./geometry { whole }
 import ./layout { Layout }
+import ./place { Place }
+import ./plot { Ink }
 import ./script { BadLine, Script }
 
 fn printed(seed: Int, black: Wish, file: Str = "") -> (Course, List<Print>) {
@@ -15,9 +17,14 @@ fn printed(seed: Int, black: Wish, file: Str = "") -> (Course, List<Print>) {
   (river, small_print(quarrel, river, edit rng))
 }
 
+// The print in the arm that a script calls by this key.
+fn print_at(prints: [Print], key: Str) -> Print {
+  prints.first_where(print => Place.arm(print.arm).key() == key) else panic("an arm has no print")
+}
+
 test "a boast's footnote opens its own arm of its eddy" {
-  prints = printed(1, Wish { goods: "fish" }).1
-  expect prints[4].ink == :black and prints[4].text.starts_with("IN BUTTER")
+  print = print_at(printed(1, Wish { goods: "fish" }).1, "excuse 3")
+  expect print.arm.ink() == :black and print.text.starts_with("IN BUTTER")
 }
 
 test "both arms of every eddy have words that fit, clear of the shore, and none twice" (seed: Int) {
@@ -49,16 +56,14 @@ test "every arm finds something to say in the strongest swell" (seed: Int) {
   usual = Swell.choose(edit rng)
   swell = Swell { ..usual, height: 7.5, wavelength: 165.0, tilt: 0.07.copysign(usual.tilt) }
   river = Layout.of(quarrel, swell).course
-  for lobe in river.lobes {
-    for side in eddy.Side.all {
-      // Each phrase nearly fills the arm, so that its letters are tried all the way along.
-      track = swell.track(lobe.eddy().coil(side))
-      var stock =
-        ["Ç", "W"].map(letter => { letter.repeat(whole(room_along(track) / text_width(letter))) })
+  for arm in arms {
+    // Each phrase nearly fills the arm, so that its letters are tried all the way along.
+    track = swell.track(arm.coil(river))
+    var stock =
+      ["Ç", "W"].map(letter => { letter.repeat(whole(room_along(track) / text_width(letter))) })
 
-      expect Print.from_seed(:black, track, none, edit stock, "", river).text.char_count() > 8
-      expect stock.size == 1
-    }
+    expect Print.from_seed(arm, track, none, edit stock, "", river).text.char_count() > 8
+    expect stock.size == 1
   }
 }
 
@@ -67,9 +72,10 @@ expect ["OH, DRY UP", "LIQUID", "THÉ", "ÇA"].all(phrase => has_tail_or_accent(
 
 test "an arm that I write has my words in its ink, and then only diamonds" {
   (river, prints) = printed(14, Wish {}, "heckle 6: Says who?\nexcuse 2: 5*  * ça *")
-  expect prints[11].ink == :black and prints[11].words == "SAYS WHO?"
-  expect prints[2].ink == :brown and prints[2].words == "5* * ÇA *"
-  for print in [prints[11], prints[2]] {
+  (heckle, excuse) = (print_at(prints, "heckle 6"), print_at(prints, "excuse 2"))
+  expect heckle.arm.ink() == :black and heckle.words == "SAYS WHO?"
+  expect excuse.arm.ink() == :brown and excuse.words == "5* * ÇA *"
+  for print in [heckle, excuse] {
     expect print.text == print.words + " *".repeat((print.text.size - print.words.size) / 2)
     room = room_along(print.track)
     expect text_width(print.text) <= room < text_width(print.text + " *")
@@ -79,11 +85,11 @@ test "an arm that I write has my words in its ink, and then only diamonds" {
 }
 
 test "an arm takes as much as fits a twentieth tighter, and refuses a letter more" {
-  (key, index) = each(("heckle 1", 1), ("heckle 2", 3), ("excuse 6", 10))
+  key = each("heckle 1", "heckle 2", "excuse 6")
   letter = each("H", "I")
-  room = room_along(printed(14, Wish {}).1[index].track)
+  room = room_along(print_at(printed(14, Wish {}).1, key).track)
   most = letter.repeat(whole(room / (0.95 * text_width(letter))))
-  expect printed(14, Wish {}, "{key}: {most}").1[index].text == most
+  expect print_at(printed(14, Wish {}, "{key}: {most}").1, key).text == most
   expect printed(14, Wish {}, "\n{key}: {most}{letter}") fails BadLine {
     number: 2,
     problem: :too_long(_),
@@ -97,11 +103,11 @@ test "my accents are refused, and not dropped, in an arm that's too narrow for t
   swell = Swell { ..usual, height: 7.5, wavelength: 165.0, tilt: 0.07.copysign(usual.tilt) }
   river = Layout.of(quarrel, swell).course
   var refused = 0
-  for lobe in river.lobes {
-    track = swell.track(lobe.eddy().coil(:outer))
+  for arm in arms.filter(arm => arm.remark == :excuse) {
+    track = swell.track(arm.coil(river))
     words = "ÅÇ".repeat(whole(room_along(track) / text_width("ÅÇ")))
     line = Script.parse("excuse 1: {words}").lines[0]
-    print = Print.from_script(:black, track, line, river) catch BadLine(bad) {
+    print = Print.from_script(arm, track, line, river) catch BadLine(bad) {
       expect bad == line.too_tall()
       refused += 1
       continue
@@ -138,14 +144,15 @@ test "a phrase is the same however it's typed, and even if a name puts a diamond
     var rng = random.new(7)
     script = Script.parse("excuse 5: {said} owes us money")
     quarrel = Quarrel.choose(edit rng, Wish { name }, Wish { name }, script)
-    stock = deal_heckles(edit rng, quarrel)
-    expect (stock.black + stock.brown).count(phrase => phrase.ends_with("OWES US MONEY")) == left
+    var stock = Stock.deal(edit rng, quarrel)
+    heckles = Ink.all.flat_map(ink => copy stock.pile(:heckle, ink))
+    expect heckles.count(phrase => phrase.ends_with("OWES US MONEY")) == left
   }
 }
 
 test "the seed finds something new to say when I've used all of its short phrases" {
   (river, prints) = printed(14, Wish {}, fibs_script)
-  expect prints[1].words == "FIB NO. 7"
+  expect print_at(prints, "heckle 1").words == "FIB NO. 7"
   expect check_small_print(river, prints) succeeds
 }
 
@@ -185,18 +192,18 @@ fn expect_taken_after_move(seed: Int, is_raised: Bool) {
   usual = Swell.choose(edit rng)
   swell = Swell { ..usual, height: 7.5, wavelength: 165.0, tilt: 0.07.copysign(usual.tilt) }
   (before, after) = if is_raised { (0, 5) } else { (5, 0) }
-  saved = small_print(quarrel, lopsided(before, swell), edit rng).map(print => print.words)
-  var lines = List.filled_by(12, i => "{["excuse", "heckle"][i % 2]} {i / 2 + 1}: {saved[i]}")
+  saved = small_print(quarrel, lopsided(before, swell), edit rng)
+  var lines = saved.map(print => "{Place.arm(print.arm).key()}: {print.words}")
   river = lopsided(after, swell)
   loop {
     script = Script.parse(lines.join("\n"))
     prints = small_print(Quarrel { ..quarrel, script }, river, edit rng) catch BadLine(bad) {
-      expect bad.problem is :too_tall(_) and has_tail_or_accent(saved[bad.number - 1])
+      expect bad.problem is :too_tall(_) and has_tail_or_accent(saved[bad.number - 1].words)
       lines[bad.number - 1] = ""
       continue
     }
 
-    for i, line in lines { expect line.is_empty() or prints[i].words == saved[i] }
+    for i, line in lines { expect line.is_empty() or prints[i].words == saved[i].words }
     expect check_small_print(river, prints, script) succeeds
     return
   }

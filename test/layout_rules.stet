@@ -141,14 +141,11 @@ pub fn check_layout(laid_out: Layout) {
 
 fn phrases(text: Str) -> List<Text> { text.split('*').map(phrase => "{phrase.trim()}") }
 
-// Whether a script has a line for an arm, counting from 0 downstream.
-fn is_written(script: Script, arm: Int) -> Bool {
-  key = "{if arm % 2 == 0 { "excuse" } else { "heckle" }} {arm / 2 + 1}"
-  script.lines.any(line => line.place.key() == key)
-}
-
 pub fn check_small_print(river: Course, prints: [Print], script: Script = Script {}) {
-  demand(prints.size == 12, :eddy_without_words)
+  demand(
+    prints.size == 12 and Set.of(prints.map(print => print.arm)).size == 12,
+    :eddy_without_words,
+  )
   for print in prints {
     demand(print.squash > 0.7, :small_print_too_short)
     shore =
@@ -163,9 +160,9 @@ pub fn check_small_print(river: Course, prints: [Print], script: Script = Script
 
   // A script may repeat itself, but the seed may not repeat anything.
   said = prints.flat_map(print => phrases(print.text))
-    + script.lines.filter(line => line.place.part == :boast).flat_map(line => phrases(line.words))
-  for i, print in prints {
-    if is_written(script, i) { continue }
+    + script.lines.filter(line => line.place is :boast(_)).flat_map(line => phrases(line.words))
+  for print in prints {
+    if script.lines.any(line => line.place == :arm(print.arm)) { continue }
     demand(print.text.bytes.any(byte => byte.is_letter()), :eddy_without_words)
     for phrase in phrases(print.text) {
       demand(phrase.is_empty() or said.count(other => other == phrase) == 1, :phrase_said_twice)

@@ -1,8 +1,9 @@
 // Orders for drawings, and what the program should make of each.
 import random
 import /src/bragging { Quarrel, Wish }
+import /src/place { places }
 import /src/plan { Plan }
-import /src/script { Script, places }
+import /src/script { Script }
 
 // The options for one drawing.
 pub data Order {
@@ -66,7 +67,7 @@ pub fn Order.scripted(seed: Int) -> Order {
   var script = ""
   for place in places {
     if not rng.chance(share) { continue }
-    most = if place.part == :boast and place.index < 6 { wordiness } else { 1 + wordiness / 5 }
+    most = if place is :boast(_) and not place.is_cry() { wordiness } else { 1 + wordiness / 5 }
     said = rng.sample(words, 1 + rng.below(most)).join(" ")
     script.add("{place.key()}: {if said == "*" { "I *" } else { said }}\n")
   }

@@ -1,16 +1,14 @@
 // Scripts for the tests to give the program, and the words that it should print for some sheets.
-import /src/script { places }
+import /src/place { places }
 
 // The script that any seed has to have room for.
 pub const hill_script = places
-  .filter(place => place.part != :address)
-  .map(place => {
-    words = if place.part != :boast {
-      "Downhill only"
-    } else if place.index < 6 {
-      "No hill too steep for us"
-    } else {
-      "All mine"
+  .filter_map(place => {
+    words = match place {
+      :boast(0..=5) => "No hill too steep for us"
+      :boast(_) => "All mine"
+      :arm(_) => "Downhill only"
+      :address(_) => return none
     }
 
     "{place.key()}: {words}\n"

@@ -34,7 +34,7 @@ fn is_shown(plan: Plan, line: Str) -> Bool {
 
   track = river.swell.carry(arm)
   plan.prints.any(print => {
-    print.ink == ink
+    print.arm.ink() == ink
       and print.track == track
       and print.text.strip_prefix(words) is some(rest)
       and rest.replace(" *", "") == ""
@@ -74,7 +74,7 @@ pub fn check_edits(seed: Int) {
   edited = first.edited(saved.transcript(), edit rng)
   again = edited.plan() catch BadLine(bad) {
     :too_tall(place) = bad.problem else fail Fault.saved_words_refused
-    words = saved.prints[2 * place.index + Int(place.part == :heckle)].words
+    words = saved.words_at(place) else fail Fault.saved_words_refused
     demand(words.bytes.any(byte => byte is ',' | 'Q'), :saved_words_refused)
     return
   }

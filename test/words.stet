@@ -5,7 +5,6 @@ import /src/geometry { at }
 import /src/last_mark
 import /src/plan { Plan }
 import /src/plot { Ink }
-import /src/script { Place }
 import /src/sign { Sign }
 import ./holes { hole_faults }
 import ./order { Order }
@@ -97,11 +96,11 @@ pub fn faults_in(svg: Str, plan: Plan) -> List<Text> {
 
   if not papers.all(paper => holds_last_mark(paper)) { faults.push("the last mark isn't shared") }
   for print in plan.prints {
-    faults += misread(print.text, read_small_print(papers[Int(print.ink)], print, print.text))
+    faults += misread(print.text, read_small_print(papers[Int(print.arm.ink())], print, print.text))
   }
 
   for ink in Ink.all {
-    meant: Text = plan.quarrel.script.line_for(Place.of_address(ink))?.words else ""
+    meant: Text = plan.quarrel.script.line_for(:address(ink))?.words else ""
     faults += misread(meant, read_address(papers[Int(ink)], meant))
   }
 
