@@ -1,13 +1,12 @@
-import ./bragging { Quarrel }
+import /test/order { Order }
+import /test/samples { oxford_order }
 import ./geometry { at, resampled }
 
 fn runs_the_whole_way(line: Stroke) -> Bool { (line[0].y - line[line.size - 1].y).abs() == 40_000 }
 
 test "every current line of both rivers runs unbroken from the source to the mouth" {
   set_time_limit(300s)
-  var rng = random.new(1)
-  quarrel = Quarrel.choose(edit rng, bragging.Wish {}, bragging.Wish {})
-  drawn = draw(Plan.of(quarrel, edit rng), edit rng)
+  drawn = Order { seed: 1 }.drawing()
 
   // Each ink also draws three lines along its rival's bank.
   expect drawn.black.count(runs_the_whole_way) == currents.line_count + 3
@@ -16,17 +15,7 @@ test "every current line of both rivers runs unbroken from the source to the mou
 
 test "no current slashes the second O of OXFORD, or stops short to miss it" {
   set_time_limit(300s)
-  var rng = random.new(3)
-  quarrel = Quarrel.choose(
-    edit rng,
-    bragging.Wish {
-      name: "Good Food Co-op of Old Oxford Road",
-      goods: "cocoa, coffee and chocolate croissants",
-    },
-    bragging.Wish { name: "Collocott & O'Connor Chocolate Co." },
-  )
-
-  drawn = draw(Plan.of(quarrel, edit rng), edit rng)
+  drawn = oxford_order.drawing()
 
   // The hole is about 2 mm wide, and a letter this small has no shadow.
   centre = at(82.9, 26.3)

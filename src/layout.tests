@@ -1,20 +1,12 @@
-import random
 import /test/layout_rules { check_layout }
 import /test/order { Order }
-import ./bragging { Wish }
-import ./script { BadLine, Script }
-
-fn lay_out(seed: Int, black: Wish, brown: Wish, file: Str = "") -> Layout {
-  var rng = random.new(seed)
-  quarrel = Quarrel.choose(edit rng, black, brown, Script.parse(file))
-  Layout.of(quarrel, Swell.choose(edit rng))
-}
+import ./script { BadLine }
 
 fn expect_rules(laid_out: Layout) { expect check_layout(laid_out) succeeds }
 
 test "any seed's quarrel is laid out by the rules" (seed: Int) {
   set_time_limit(120s)
-  expect_rules(lay_out(seed, Wish {}, Wish {}))
+  expect_rules(Order { seed }.layout())
 }
 
 test "any words are laid out by the rules, or are refused only when they're long" (
@@ -25,11 +17,15 @@ test "any words are laid out by the rules, or are refused only when they're long
   set_time_limit(120s)
   word = ["W", "I", "WM ", "I ", "QUEUE "][Int(letter) % 5].repeat(70)
   texts = sizes.map(size => word[..1 + Int(size) % 70])
-  laid_out = lay_out(
+  order = Order {
     seed,
-    Wish { name: texts[0], goods: texts[1] },
-    Wish { name: texts[2], goods: texts[3] },
-  ) catch Refusal(refusal) {
+    black: texts[0],
+    black_sells: texts[1],
+    brown: texts[2],
+    brown_sells: texts[3],
+  }
+
+  laid_out = order.layout() catch Refusal(refusal) {
     blamed = match refusal {
       :name_too_long(ink) => texts[2 * Int(ink)]
       :goods_too_long(ink) => texts[2 * Int(ink) + 1]
@@ -63,38 +59,37 @@ test "a name that fits on two lines isn't refused" {
 }
 
 test "long names and goods take two lines" {
-  laid_out = lay_out(
-    1,
-    Wish {
-      name: "The Worshipful Company of Wheelwrights",
-      goods: "second-hand penny farthing bicycles",
-    },
-    Wish { name: "X", goods: "x" },
-  )
+  laid_out = Order {
+    black: "The Worshipful Company of Wheelwrights",
+    black_sells: "second-hand penny farthing bicycles",
+    brown: "X",
+    brown_sells: "x",
+  }.layout()
+
   expect laid_out.names[0].lines.size == 2 and laid_out.boasts[0].lines.size == 2
   expect_rules(laid_out)
 }
 
 test "seeds whose swell once pushed lettering toward the boundary, or a swash off the mouth" {
-  expect_rules(lay_out(each(246, 496, 1166, 1642, 2008, 2884, 3052, 3576, 3882), Wish {}, Wish {}))
+  expect_rules(Order { seed: each(246, 496, 1166, 1642, 2008, 2884, 3052, 3576, 3882) }.layout())
 }
 
 test "a boast that's too long is blamed, and not the long one beside it that fits" (seed: Int) {
   index = each(0..8)
   file =
     "boast {(index + 1) % 6 + 1}: No hill too steep for us\nboast {index + 1}: {"M".repeat(30)}"
-  expect lay_out(seed, Wish {}, Wish {}, file) fails BadLine { number: 2, problem: :too_long(_) }
+  expect Order { seed, script: file }.layout() fails BadLine { number: 2, problem: :too_long(_) }
 }
 
 test "long goods are blamed only while a boast has them" {
-  long = Wish { goods: "M".repeat(40) }
-  expect lay_out(1, long, Wish {}, "boast 1: Hi") fails Refusal.goods_too_long(:brown)
-  expect lay_out(1, long, Wish {}, "boast 2: Ho") fails Refusal.goods_too_long(:black)
-  expect_rules(lay_out(1, long, Wish {}, "boast 1: Hi\nboast 2: Ho"))
+  long = Order { black_sells: "M".repeat(40) }
+  expect Order { ..long, script: "boast 1: Hi" }.layout() fails Refusal.goods_too_long(:brown)
+  expect Order { ..long, script: "boast 2: Ho" }.layout() fails Refusal.goods_too_long(:black)
+  expect_rules(Order { ..long, script: "boast 1: Hi\nboast 2: Ho" }.layout())
 }
 
 test "a cry stays on one line" {
-  laid_out = lay_out(1, Wish {}, Wish {}, "boast 7: All of it mine\nboast 8: All of it")
+  laid_out = Order { script: "boast 7: All of it mine\nboast 8: All of it" }.layout()
   expect laid_out.boasts[6..].all(cry => cry.lines.size == 1)
   expect_rules(laid_out)
 }
@@ -111,7 +106,7 @@ test "the accents and tails of the biggest boasts keep off the shore" {
 test "any seed keeps accents and tails off the shore, in every boast" (seed: Int, pick: u8) {
   set_time_limit(120s)
   boast = ["ÅÇ", "ÅÅÅÅÅÅÅ", "ÇÇÇÇÇÇÇ", "ÅÅÅÅÅÅ ÇÇÇÇÇÇ"][Int(pick) % 4]
-  expect_rules(lay_out(seed, Wish {}, Wish {}, chorus(boast, "ÅÇ")))
+  expect_rules(Order { seed, script: chorus(boast, "ÅÇ") }.layout())
 }
 
 test "boasts that each fit alone also fit together, even on two lines with accents between" (
@@ -121,5 +116,5 @@ test "boasts that each fit alone also fit together, even on two lines with accen
   set_time_limit(120s)
   long = "{"ÅÇ".repeat(8)} {"ÇÅ".repeat(8)}"
   lines = List.filled_by(6, i => if is_long[i] { "boast {i + 1}: {long}" } else { "" })
-  expect_rules(lay_out(seed, Wish {}, Wish {}, lines.join("\n")))
+  expect_rules(Order { seed, script: lines.join("\n") }.layout())
 }

@@ -2,59 +2,63 @@ import math
 import /test/layout_rules { check_small_print }
 import /test/order { Order }
 import /test/samples { fibs_script }
-import ./bragging { Wish }
 import ./course { Swell }
 import ./geometry { whole }
 import ./layout { Layout }
 import ./place { Place }
+import ./plan { Plan }
 import ./plot { Ink }
 import ./script { BadLine, Script }
 
-fn printed(seed: Int, black: Wish, file: Str = "") -> (Course, List<Print>) {
-  var rng = random.new(seed)
-  quarrel = Quarrel.choose(edit rng, black, Wish {}, Script.parse(file))
-  river = Layout.of(quarrel, Swell.choose(edit rng)).course
-  (river, small_print(quarrel, river, edit rng))
+// The print in the arm that a script calls by this key.
+fn print_at(plan: Plan, key: Str) -> Print {
+  plan.prints.first_where(print => Place.arm(print.arm).key() == key)
+    else panic("an arm has no print")
 }
 
-// The print in the arm that a script calls by this key.
-fn print_at(prints: [Print], key: Str) -> Print {
-  prints.first_where(print => Place.arm(print.arm).key() == key) else panic("an arm has no print")
+fn expect_rules(plan: Plan) {
+  expect check_small_print(plan.layout.course, plan.prints) succeeds
+}
+
+// The same swell, as high, short and tilted as a seed can make it.
+fn strongest(swell: Swell) -> Swell {
+  Swell { ..swell, height: 7.5, wavelength: 165.0, tilt: 0.07.copysign(swell.tilt) }
+}
+
+// A seed's quarrel, its swell at its strongest, and the generator for the choices that follow.
+fn storm(seed: Int) -> (Quarrel, Swell, Rng) {
+  var (quarrel, rng) = Order { seed }.begin()
+  swell = strongest(Swell.choose(edit rng))
+  (quarrel, swell, rng)
 }
 
 test "a boast's footnote opens its own arm of its eddy" {
-  print = print_at(printed(1, Wish { goods: "fish" }).1, "excuse 3")
+  print = print_at(Order { black_sells: "fish" }.plan(), "excuse 3")
   expect print.arm.ink() == :black and print.text.starts_with("IN BUTTER")
 }
 
 test "both arms of every eddy have words that fit, clear of the shore, and none twice" (seed: Int) {
   set_time_limit(120s)
-  (river, prints) = printed(seed, Wish {})
-  expect check_small_print(river, prints) succeeds
-  expect prints.all(print => text_width(print.text) <= room_along(print.track))
+  plan = Order { seed }.plan()
+  expect_rules(plan)
+  expect plan.prints.all(print => text_width(print.text) <= room_along(print.track))
 }
 
 test "commas and last letters keep off the shore where the swell narrows an arm" {
-  (river, prints) = printed(each(146, 278, 405, 1712, 2996), Wish {})
-  expect check_small_print(river, prints) succeeds
+  expect_rules(Order { seed: each(146, 278, 405, 1712, 2996) }.plan())
 }
 
 test "the accents in a shop's own words keep off the shore" {
-  plan = Order.invented(each(23, 1466, 1588)).plan()
-  expect check_small_print(plan.layout.course, plan.prints) succeeds
+  expect_rules(Order.invented(each(23, 1466, 1588)).plan())
 }
 
 test "accents keep off the shore in an arm that's too narrow for the shortest letters" {
-  plan = Order { seed: 1297, black: "ÅÇÅÇ", black_sells: "ÅÅÅÅ", brown: "ÇÅÇÅ" }.plan()
-  expect check_small_print(plan.layout.course, plan.prints) succeeds
+  expect_rules(Order { seed: 1297, black: "ÅÇÅÇ", black_sells: "ÅÅÅÅ", brown: "ÇÅÇÅ" }.plan())
 }
 
 test "every arm finds something to say in the strongest swell" (seed: Int) {
   set_time_limit(120s)
-  var rng = random.new(seed)
-  quarrel = Quarrel.choose(edit rng, Wish {}, Wish {})
-  usual = Swell.choose(edit rng)
-  swell = Swell { ..usual, height: 7.5, wavelength: 165.0, tilt: 0.07.copysign(usual.tilt) }
+  (quarrel, swell, _) = storm(seed)
   river = Layout.of(quarrel, swell).course
   for arm in arms {
     // Each phrase nearly fills the arm, so that its letters are tried all the way along.
@@ -71,8 +75,8 @@ expect not has_tail_or_accent("ABCDEFGHIJKLMNOPRSTUVWXYZ 0123456789 &!?.:'-+/%£
 expect ["OH, DRY UP", "LIQUID", "THÉ", "ÇA"].all(phrase => has_tail_or_accent(phrase))
 
 test "an arm that I write has my words in its ink, and then only diamonds" {
-  (river, prints) = printed(14, Wish {}, "heckle 6: Says who?\nexcuse 2: 5*  * ça *")
-  (heckle, excuse) = (print_at(prints, "heckle 6"), print_at(prints, "excuse 2"))
+  plan = Order { seed: 14, script: "heckle 6: Says who?\nexcuse 2: 5*  * ça *" }.plan()
+  (heckle, excuse) = (print_at(plan, "heckle 6"), print_at(plan, "excuse 2"))
   expect heckle.arm.ink() == :black and heckle.words == "SAYS WHO?"
   expect excuse.arm.ink() == :brown and excuse.words == "5* * ÇA *"
   for print in [heckle, excuse] {
@@ -81,26 +85,23 @@ test "an arm that I write has my words in its ink, and then only diamonds" {
     expect text_width(print.text) <= room < text_width(print.text + " *")
   }
 
-  expect check_small_print(river, prints) succeeds
+  expect_rules(plan)
 }
 
 test "an arm takes as much as fits a twentieth tighter, and refuses a letter more" {
   key = each("heckle 1", "heckle 2", "excuse 6")
   letter = each("H", "I")
-  room = room_along(print_at(printed(14, Wish {}).1, key).track)
+  room = room_along(print_at(Order { seed: 14 }.plan(), key).track)
   most = letter.repeat(whole(room / (0.95 * text_width(letter))))
-  expect print_at(printed(14, Wish {}, "{key}: {most}").1, key).text == most
-  expect printed(14, Wish {}, "\n{key}: {most}{letter}") fails BadLine {
+  expect print_at(Order { seed: 14, script: "{key}: {most}" }.plan(), key).text == most
+  expect Order { seed: 14, script: "\n{key}: {most}{letter}" }.plan() fails BadLine {
     number: 2,
     problem: :too_long(_),
   }
 }
 
 test "my accents are refused, and not dropped, in an arm that's too narrow for them" {
-  var rng = random.new(1297)
-  quarrel = Quarrel.choose(edit rng, Wish {}, Wish {})
-  usual = Swell.choose(edit rng)
-  swell = Swell { ..usual, height: 7.5, wavelength: 165.0, tilt: 0.07.copysign(usual.tilt) }
+  (quarrel, swell, _) = storm(1297)
   river = Layout.of(quarrel, swell).course
   var refused = 0
   for arm in arms.filter(arm => arm.remark == :excuse) {
@@ -121,7 +122,7 @@ test "my accents are refused, and not dropped, in an arm that's too narrow for t
 
 // How many arms of a sheet have some words in them.
 fn mentions(words: Str, seed: Int, file: Str) -> Int {
-  printed(seed, Wish {}, file).1.count(print => print.words.contains(words))
+  Order { seed, script: file }.plan().prints.count(print => print.words.contains(words))
 }
 
 test "the seed drops its footnote to a boast that I replace, and writes none for mine" {
@@ -141,9 +142,8 @@ test "the seed doesn't repeat a phrase or a footnote that I use, upstream or dow
 test "a phrase is the same however it's typed, and even if a name puts a diamond in it" {
   (name, typed) = each(("René's", "rene\u{301}’s"), ("Rene\u{301}’s", "rené's"), ("A*B", "b"))
   for (said, left) in [("nobody", 1), (typed, 0)] {
-    var rng = random.new(7)
-    script = Script.parse("excuse 5: {said} owes us money")
-    quarrel = Quarrel.choose(edit rng, Wish { name }, Wish { name }, script)
+    order = Order { seed: 7, black: name, brown: name, script: "excuse 5: {said} owes us money" }
+    var (quarrel, rng) = order.begin()
     var stock = Stock.deal(edit rng, quarrel)
     heckles = Ink.all.flat_map(ink => copy stock.pile(:heckle, ink))
     expect heckles.count(phrase => phrase.ends_with("OWES US MONEY")) == left
@@ -151,18 +151,18 @@ test "a phrase is the same however it's typed, and even if a name puts a diamond
 }
 
 test "the seed finds something new to say when I've used all of its short phrases" {
-  (river, prints) = printed(14, Wish {}, fibs_script)
-  expect print_at(prints, "heckle 1").words == "FIB NO. 7"
-  expect check_small_print(river, prints) succeeds
+  plan = Order { seed: 14, script: fibs_script }.plan()
+  expect print_at(plan, "heckle 1").words == "FIB NO. 7"
+  expect_rules(plan)
 }
 
 test "the smallest arm has room for DOWNHILL ONLY in the strongest swell, wherever that falls" {
   lobe = course.Lobe { round: :first, top: course.first_lobe_top, bottom: 80.0 }
   for step in 0..64 {
     phase = math.tau * F64(step) / 64.0
-    swell = Swell { height: 7.5, wavelength: 165.0, phase, drift: 0.011, tilt: 0.0 }
-    for tilt in [-0.07, 0.07] {
-      track = Swell { ..swell, tilt }.track(lobe.eddy().coil(:inner))
+    for tilt in [-1.0, 1.0] {
+      swell = strongest(Swell { ..course.still_water, phase, drift: 0.011, tilt })
+      track = swell.track(lobe.eddy().coil(:inner))
       expect text_width("DOWNHILL ONLY") + 1.0 < room_along(track)
     }
   }
@@ -187,10 +187,7 @@ fn lopsided(roomy: Int, swell: Swell) -> Course {
 // Saves the seed's small print with every eddy at one end of its range, in the strongest swell, and
 // gives it back with them at the other.
 fn expect_taken_after_move(seed: Int, is_raised: Bool) {
-  var rng = random.new(seed)
-  quarrel = Quarrel.choose(edit rng, Wish {}, Wish {})
-  usual = Swell.choose(edit rng)
-  swell = Swell { ..usual, height: 7.5, wavelength: 165.0, tilt: 0.07.copysign(usual.tilt) }
+  var (quarrel, swell, rng) = storm(seed)
   (before, after) = if is_raised { (0, 5) } else { (5, 0) }
   saved = small_print(quarrel, lopsided(before, swell), edit rng)
   var lines = saved.map(print => "{Place.arm(print.arm).key()}: {print.words}")

@@ -1,8 +1,12 @@
 // Orders for drawings, and what the program should make of each.
-import random
+import random { Rng }
 import /src/bragging { Quarrel, Wish }
+import /src/course { Swell }
+import /src/drawing { draw }
+import /src/layout { Layout }
 import /src/place { places }
 import /src/plan { Plan }
+import /src/plot { Plot }
 import /src/script { Script }
 
 // The options for one drawing.
@@ -26,8 +30,9 @@ pub fn Order.arguments(self) -> List<Text> {
   arguments
 }
 
-// Makes the program's random choices again, in the same order.
-pub fn Order.plan(self) -> Plan {
+// Makes the program's first random choices again. It returns the generator too, since the program
+// makes its later choices with the same one.
+pub fn Order.begin(self) -> (Quarrel, Rng) {
   var rng = random.new(@seed)
   quarrel = Quarrel.choose(
     edit rng,
@@ -35,7 +40,23 @@ pub fn Order.plan(self) -> Plan {
     Wish { name: @brown, goods: @brown_sells },
     Script.parse(@script),
   )
+  (quarrel, rng)
+}
+
+// This stops short of the small print, which takes longer.
+pub fn Order.layout(self) -> Layout {
+  var (quarrel, rng) = @begin()
+  Layout.of(quarrel, Swell.choose(edit rng))
+}
+
+pub fn Order.plan(self) -> Plan {
+  var (quarrel, rng) = @begin()
   Plan.of(quarrel, edit rng)
+}
+
+pub fn Order.drawing(self) -> Plot {
+  var (quarrel, rng) = @begin()
+  draw(Plan.of(quarrel, edit rng), edit rng)
 }
 
 // Wide and narrow words, with tails, accents, digits and punctuation.
@@ -89,7 +110,7 @@ const cries: List<Text> = ["I", "Us", "All mine"]
 
 // The same order, with a script that has new words for some of the boasts and cries, and `saved`'s
 // lines for the rest.
-pub fn Order.edited(self, saved: Str, edit rng: random.Rng) -> Order {
+pub fn Order.edited(self, saved: Str, edit rng: Rng) -> Order {
   var lines = saved.lines().map(line => "{line}")
   for index in rng.sample(List.filled_by(8, i => i), 1 + rng.below(8)) {
     key = "boast {index + 1}:"

@@ -1,5 +1,14 @@
-// Scripts for the tests to give the program, and the words that it should print for some sheets.
+// What the tests give the program, and the words that it should print for some sheets.
 import /src/place { places }
+import ./order { Order }
+
+// Its signs have many holes, and currents that head straight for them.
+pub const oxford_order = Order {
+  seed: 3,
+  black: "Good Food Co-op of Old Oxford Road",
+  black_sells: "cocoa, coffee and chocolate croissants",
+  brown: "Collocott & O'Connor Chocolate Co.",
+}
 
 // The script that any seed has to have room for.
 pub const hill_script = places

@@ -10,6 +10,7 @@ import ./holes { hole_faults }
 import ./order { Order }
 import ./paper { Paper }
 import ./reader { read_address, read_sign, read_small_print }
+import ./samples { oxford_order }
 
 // The share by which the reader may misjudge a height.
 const reading_error = 0.04
@@ -28,12 +29,7 @@ const orders: List<Order> = [
   },
 
   // These have many holes, and currents that head straight for them.
-  Order {
-    seed: 3,
-    black: "Good Food Co-op of Old Oxford Road",
-    black_sells: "cocoa, coffee and chocolate croissants",
-    brown: "Collocott & O'Connor Chocolate Co.",
-  },
+  oxford_order,
   Order { seed: 14 },
   Order { seed: 5, black: "Böhm & Röder", black_sells: "books", brown: "Côte d'Or" },
   Order {
