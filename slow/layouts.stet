@@ -9,7 +9,7 @@ import /src/script { BadLine }
 import /test/layout_rules { Fault }
 import /test/order { Order }
 import /test/samples { hill_script }
-import /test/script_rules { check_edits, check_plan }
+import /test/script_rules { check_edits, check_plan, may_refuse }
 
 // Sweeps a range of seeds for layouts that break a rule.
 data Options {
@@ -33,18 +33,12 @@ fn is_fair(refusal: Refusal, order: Order) -> Bool {
   blamed is some(words) and words.char_count() > 30
 }
 
-// A line may be refused only if it's long, and has no promise of room.
-fn is_long(bad: BadLine, order: Order) -> Bool {
-  words = order.script.lines()[bad.number - 1].cut(':').1
-  order.script != hill_script and words is some(said) and said.char_count() > 10
-}
-
 fn judge(order: Order) -> Verdict {
   check_plan(order, order.plan()) catch e {
     return match e {
       Refusal(refusal) if is_fair(refusal, order) => :refused
       Refusal(refusal) => :faulty("{order}: {refusal}")
-      BadLine(bad) if is_long(bad, order) => :refused
+      BadLine(bad) if may_refuse(order, bad) => :refused
       BadLine(bad) => :faulty("{order}: {bad.message()}")
       Fault(fault) => :faulty("{order}: {fault}")
       Unpaintable(missing) => :faulty("{order}: no letter for {missing.character}")

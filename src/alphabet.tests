@@ -1,4 +1,4 @@
-const repertoire = "ABCDEFGHIJKLMNOPQRSTUVWXYZ0123456789&!?.,:'-+/%$£*"
+import /test/samples { repertoire }
 
 test "every character has a skeleton of its own, which stays near its line" {
   all = glyphs(repertoire)

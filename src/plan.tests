@@ -1,14 +1,13 @@
 import /test/order { Order }
 import /test/samples { hill_script }
-import /test/script_rules { check_edits, check_plan, check_words }
+import /test/script_rules { check_edits, check_plan, check_words, may_refuse }
 import ./script { BadLine }
 
 test "any script is shown, reported and drawn again from its words, or is blamed" (seed: Int) {
   set_time_limit(300s)
   order = Order.scripted(seed)
   plan = order.plan() catch BadLine(bad) {
-    expect order.script.lines()[bad.number - 1].cut(':').1 is some(words)
-      and words.char_count() > 10
+    expect may_refuse(order, bad)
     return
   }
 

@@ -1,6 +1,7 @@
 import math { tau }
 import /test/holes { are_holes_clear }
 import /test/paper { Paper }
+import /test/samples { repertoire }
 import ./alphabet { spell }
 import ./contour { contours }
 import ./course { still_water }
@@ -8,7 +9,7 @@ import ./geometry { heading, length }
 import ./plot { Ink }
 import ./sign { Sign, least_stretch, most_stretch }
 
-const characters = "ABCDEFGHIJKLMNOPQRSTUVWXYZ0123456789&!?.,:'-+/%$£*ÀÉÔÑÜÅÇ".char_list()
+const characters = "{repertoire}ÀÉÔÑÜÅÇ".char_list()
 
 fn lone(character: Char, ink: Ink, cap_height: F64, stretch: F64) -> Sign {
   lines: List<List<alphabet.Word>> = [spell("{character}")]

@@ -1,3 +1,4 @@
+import /test/samples { repertoire }
 import ./alphabet { spell }
 import ./contour { contours }
 
@@ -98,7 +99,7 @@ fn cramped(texts: [Text], ink: Ink) -> Sign {
   Sign { ..sample("I", ink), lines, cap_height: 5.0, stretch: least_stretch, right: width }
 }
 
-const characters = "ABCDEFGHIJKLMNOPQRSTUVWXYZ0123456789&!?.,:'-+/%$£*ÀÉÎÏÑÜÅÇ".char_list()
+const characters = "{repertoire}ÀÉÎÏÑÜÅÇ".char_list()
 
 test "no character touches the next, whichever two they are" {
   set_time_limit(300s)

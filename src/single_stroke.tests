@@ -1,3 +1,4 @@
+import /test/samples { repertoire }
 import ./course
 
 test "a straight line has the small print's own gaps, in proportion to its height" {
@@ -29,7 +30,7 @@ fn distance_between(first: [Curve], second: [Curve]) -> F64 {
 
 test "at their tightest, in the tightest curl, letters don't touch and words stay distinct" {
   set_time_limit(300s)
-  characters = "ABCDEFGHIJKLMNOPQRSTUVWXYZ0123456789&!?.,:'-+/%$£*ÅÇÏÑ".char_list()
+  characters = "{repertoire}ÅÇÏÑ".char_list()
   first = each(characters)
   arm = course.Lobe { round: :first, top: 0.0, bottom: 40.0 }.eddy().coil(:inner).middle()
   curl = resampled(arm[200..], 0.02)

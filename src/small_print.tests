@@ -1,7 +1,7 @@
 import math
 import /test/layout_rules { check_small_print }
 import /test/order { Order }
-import /test/samples { fibs_script }
+import /test/samples { fibs_script, repertoire }
 import ./course { Swell }
 import ./geometry { whole }
 import ./layout { Layout }
@@ -71,7 +71,7 @@ test "every arm finds something to say in the strongest swell" (seed: Int) {
   }
 }
 
-expect not has_tail_or_accent("ABCDEFGHIJKLMNOPRSTUVWXYZ 0123456789 &!?.:'-+/%£*")
+expect repertoire.char_list().filter(c => has_tail_or_accent("{c}")) == ['Q', ',', '$']
 expect ["OH, DRY UP", "LIQUID", "THÉ", "ÇA"].all(phrase => has_tail_or_accent(phrase))
 
 test "an arm that I write has my words in its ink, and then only diamonds" {

@@ -11,6 +11,7 @@ import /src/grid { Frame, Grid }
 import /src/sign { Sign, line_width }
 import /src/small_print { Print }
 import ./paper { Paper }
+import ./samples { repertoire }
 
 // A character's shape, in capital heights. A stroke should run through each of `spots`, which are a
 // thin letter's lines or a fat letter's outline, and near each spot of a fat letter's `filling`.
@@ -117,7 +118,7 @@ fn wording(finds: [Find], word_gap: F64) -> Text {
 // The whole alphabet, and any accented letters that `text` has.
 fn characters(text: Str) -> List<Text> {
   var found = List<Text>()
-  for character in unicode.graphemes("ABCDEFGHIJKLMNOPQRSTUVWXYZ0123456789&!?.,:'-+/%$£*{text}") {
+  for character in unicode.graphemes("{repertoire}{text}") {
     if character != " " { found.push_unique(character) }
   }
 

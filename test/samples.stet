@@ -2,6 +2,9 @@
 import /src/place { places }
 import ./order { Order }
 
+// Every character that can be painted, without accents. It's typed out so as to check the alphabet.
+pub const repertoire = "ABCDEFGHIJKLMNOPQRSTUVWXYZ0123456789&!?.,:'-+/%$£*"
+
 // Its signs have many holes, and currents that head straight for them.
 pub const oxford_order = Order {
   seed: 3,

@@ -7,6 +7,7 @@ import /src/plot { Ink }
 import /src/script { BadLine }
 import ./layout_rules { Fault, check_layout, check_small_print, demand }
 import ./order { Order }
+import ./samples { hill_script }
 
 // Whether the place that a line names has just its words, in the right ink. This goes by the signs,
 // the arms and the addresses themselves, and not by how the plan lists them.
@@ -63,6 +64,12 @@ pub fn check_plan(order: Order, plan: Plan) {
   check_layout(plan.layout)
   check_small_print(plan.layout.course, plan.prints, plan.quarrel.script)
   check_words(order, plan)
+}
+
+// A line may be refused only if it's long, and has no promise of room.
+pub fn may_refuse(order: Order, bad: BadLine) -> Bool {
+  words = order.script.lines()[bad.number - 1].cut(':').1
+  order.script != hill_script and words is some(said) and said.char_count() > 10
 }
 
 // Saves the small print that the seed chooses, with its own boasts or with others, and gives it
