@@ -6,6 +6,7 @@ import parallel
 import /src/alphabet { Unpaintable }
 import /src/layout { Refusal }
 import /src/script { BadLine }
+import /test/invent
 import /test/layout_rules { Fault }
 import /test/order { Order }
 import /test/samples { hill_script }
@@ -61,7 +62,7 @@ fn main() -> u8 {
   options = cli.read<Options>("layouts") catch e { return cli.report(e) }
   var orders = List<Order>()
   for seed in options.first..options.first + options.count {
-    orders += [Order { seed }, Order.invented(seed), Order.scripted(seed)]
+    orders += [Order { seed }, invent.shops(seed), invent.script(seed)]
     if seed % 50 == 0 { orders.push(Order { seed, script: hill_script }) }
   }
 

@@ -5,8 +5,9 @@ import cli
 import exec
 import io
 import /src/plan { Plan }
+import /test/invent
 import /test/order { Order }
-import /test/words { faults_in, run }
+import /test/proofreader { faults_in, run }
 
 // Sweeps a range of seeds for finished drawings that break a rule.
 data Options {
@@ -32,7 +33,7 @@ fn main() -> u8 {
   program = Env.get("PROGRAM") else return io.report(2, "sheets: PROGRAM isn't set")
   var drawn = 0, faulty = 0
   for seed in options.first..options.first + options.count {
-    order = [Order { seed }, Order.invented(seed), Order.scripted(seed)][seed.floor_mod(3)]
+    order = [Order { seed }, invent.shops(seed), invent.script(seed)][seed.floor_mod(3)]
     plan = order.plan() catch _ { continue }  // slow/layouts.stet judges the refusals.
     faults = sheet_faults(program, order, plan)
     for fault in faults { Console.print("{order}: {fault}") }

@@ -1,3 +1,4 @@
+import /test/invent
 import /test/layout_rules { check_layout }
 import /test/order { Order }
 import ./script { BadLine }
@@ -100,7 +101,7 @@ fn chorus(boast: Str, cry: Str) -> Text {
 }
 
 test "the accents and tails of the biggest boasts keep off the shore" {
-  expect_rules(Order.scripted(each(356, 372, 554, 725, 1858, 2822, 3288)).plan().layout)
+  expect_rules(invent.script(each(356, 372, 554, 725, 1858, 2822, 3288)).plan().layout)
 }
 
 test "any seed keeps accents and tails off the shore, in every boast" (seed: Int, pick: u8) {

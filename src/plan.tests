@@ -1,3 +1,4 @@
+import /test/invent
 import /test/order { Order }
 import /test/samples { hill_script }
 import /test/script_rules { check_edits, check_plan, check_words, may_refuse }
@@ -5,7 +6,7 @@ import ./script { BadLine }
 
 test "any script is shown, reported and drawn again from its words, or is blamed" (seed: Int) {
   set_time_limit(300s)
-  order = Order.scripted(seed)
+  order = invent.script(seed)
   plan = order.plan() catch BadLine(bad) {
     expect may_refuse(order, bad)
     return

@@ -1,4 +1,5 @@
 import math
+import /test/invent
 import /test/layout_rules { check_small_print }
 import /test/order { Order }
 import /test/samples { fibs_script, repertoire }
@@ -49,7 +50,7 @@ test "commas and last letters keep off the shore where the swell narrows an arm"
 }
 
 test "the accents in a shop's own words keep off the shore" {
-  expect_rules(Order.invented(each(23, 1466, 1588)).plan())
+  expect_rules(invent.shops(each(23, 1466, 1588)).plan())
 }
 
 test "accents keep off the shore in an arm that's too narrow for the shortest letters" {

@@ -1,7 +1,7 @@
 // Reads a script's words off finished drawings from the built program, $PROGRAM.
 import ./order { Order }
+import ./proofreader { proofread }
 import ./samples { bikes_script, ford_words, hill_script, mill_script, mother_script, shops_script }
-import ./words { proofread }
 
 // The biggest letters, with accents and tails toward the shore, and holes in the cries.
 const tall_script = """

@@ -5,6 +5,7 @@ import /src/alphabet { spell }
 import /src/plan { Plan }
 import /src/plot { Ink }
 import /src/script { BadLine }
+import ./invent
 import ./layout_rules { Fault, check_layout, check_small_print, demand }
 import ./order { Order }
 import ./samples { hill_script }
@@ -76,9 +77,9 @@ pub fn may_refuse(order: Order, bad: BadLine) -> Bool {
 // back with some boasts edited. Every arm has to say the same, unless it's too narrow for a tail.
 pub fn check_edits(seed: Int) {
   var rng = random.new(seed ^ 0xed17)
-  first = if rng.chance(0.5) { Order { seed } } else { Order { seed }.edited("", edit rng) }
+  first = if rng.chance(0.5) { Order { seed } } else { invent.edits(Order { seed }, "", edit rng) }
   saved = first.plan()
-  edited = first.edited(saved.transcript(), edit rng)
+  edited = invent.edits(first, saved.transcript(), edit rng)
   again = edited.plan() catch BadLine(bad) {
     :too_tall(place) = bad.problem else fail Fault.saved_words_refused
     words = saved.words_at(place) else fail Fault.saved_words_refused
