@@ -7,10 +7,10 @@ import /src/alphabet { Unpaintable }
 import /src/layout { Refusal }
 import /src/script { BadLine }
 import /test/invent
-import /test/layout_rules { Fault }
+import /test/layout_rules { LayoutFault }
 import /test/order { Order }
 import /test/samples { hill_script }
-import /test/script_rules { check_edits, check_plan, may_refuse }
+import /test/script_rules { ScriptFault, check_edits, check_plan, may_refuse }
 
 // Sweeps a range of seeds for layouts that break a rule.
 data Options {
@@ -41,7 +41,8 @@ fn judge(order: Order) -> Verdict {
       Refusal(refusal) => :faulty("{order}: {refusal}")
       BadLine(bad) if may_refuse(order, bad) => :refused
       BadLine(bad) => :faulty("{order}: {bad.message()}")
-      Fault(fault) => :faulty("{order}: {fault}")
+      LayoutFault(fault) => :faulty("{order}: {fault}")
+      ScriptFault(fault) => :faulty("{order}: {fault}")
       Unpaintable(missing) => :faulty("{order}: no letter for {missing.character}")
     }
   }
@@ -51,7 +52,12 @@ fn judge(order: Order) -> Verdict {
 
 fn judge_edits(seed: Int) -> Verdict {
   check_edits(seed) catch e {
-    reason: Text = if e is Fault(fault) { "{fault}" } else { "the boasts were refused" }
+    reason: Text = match e {
+      LayoutFault(fault) => "{fault}"
+      ScriptFault(fault) => "{fault}"
+      else => "the boasts were refused"
+    }
+
     return :faulty("seed {seed}, with its boasts edited: {reason}")
   }
 

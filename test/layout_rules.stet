@@ -9,7 +9,7 @@ import /src/script { Script }
 import /src/sign { Sign, line_width }
 import /src/small_print { Print }
 
-pub type Fault =
+pub type LayoutFault =
   | out_of_turn
   | boast_too_small
   | boast_no_taller
@@ -24,13 +24,8 @@ pub type Fault =
   | small_print_too_short
   | small_print_near_shore
   | phrase_said_twice
-  | words_misreported
-  | line_not_shown
-  | words_draw_another_sheet
-  | saved_words_refused
-  | saved_words_changed
 
-pub fn demand(holds: Bool, fault: Fault) {
+fn demand(holds: Bool, fault: LayoutFault) {
   if not holds { fail fault }
 }
 

@@ -6,9 +6,20 @@ import /src/plan { Plan }
 import /src/plot { Ink }
 import /src/script { BadLine }
 import ./invent
-import ./layout_rules { Fault, check_layout, check_small_print, demand }
+import ./layout_rules { check_layout, check_small_print }
 import ./order { Order }
 import ./samples { hill_script }
+
+pub type ScriptFault =
+  | words_misreported
+  | line_not_shown
+  | words_draw_another_sheet
+  | saved_words_refused
+  | saved_words_changed
+
+fn demand(holds: Bool, fault: ScriptFault) {
+  if not holds { fail fault }
+}
 
 // Whether the place that a line names has just its words, in the right ink. This goes by the signs,
 // the arms and the addresses themselves, and not by how the plan lists them.
@@ -81,8 +92,8 @@ pub fn check_edits(seed: Int) {
   saved = first.plan()
   edited = invent.edits(first, saved.transcript(), edit rng)
   again = edited.plan() catch BadLine(bad) {
-    :too_tall(place) = bad.problem else fail Fault.saved_words_refused
-    words = saved.words_at(place) else fail Fault.saved_words_refused
+    :too_tall(place) = bad.problem else fail ScriptFault.saved_words_refused
+    words = saved.words_at(place) else fail ScriptFault.saved_words_refused
     demand(words.bytes.any(byte => byte is ',' | 'Q'), :saved_words_refused)
     return
   }
