@@ -1,7 +1,8 @@
 import /test/invent
 import /test/order { Order }
-import /test/samples { hill_script }
-import /test/script_rules { check_edits, check_plan, check_words, may_refuse }
+import /test/samples { hill_script, mother_script }
+import /test/script_rules { ScriptFault, check_edits, check_plan, check_words, may_refuse }
+import ./place { Arm }
 import ./script { BadLine }
 
 test "any script is shown, reported and drawn again from its words, or is blamed" (seed: Int) {
@@ -41,4 +42,19 @@ test "a line end in a name or the goods doesn't break a line of the words" {
   odd = "a{each("\n", "\r", "\u{b}", "\u{c}", "\u{85}", "\u{2028}", "\u{2029}")}b"
   order = Order { black: odd, brown: "{odd} 2", black_sells: odd }
   expect check_words(order, order.plan()) succeeds
+}
+
+test "an arm that starts sooner for the seed's saved line keeps the rules" {
+  order = Order { seed: 10613, script: mother_script }
+  expect check_plan(order, order.plan()) succeeds
+}
+
+test "the rules let no other arm start sooner" {
+  // The first is the seed's phrase, but has room, and the second lacks room, but isn't the seed's.
+  words = each("HA", "HERE THEIR MOTHER SHOPS")
+  var plan = Order { seed: 10613, script: mother_script }.plan()
+  heckle = Arm { round: :second, remark: :heckle }
+  edit print = plan.prints.first_where(found => found.arm == heckle) else panic("it has a print")
+  (print.words, print.text) = (words, words)
+  expect check_words(Order { seed: 10613 }, plan) fails ScriptFault.words_misreported
 }

@@ -134,7 +134,7 @@ pub fn check_layout(laid_out: Layout) {
   demand((black - brown).abs() * 1000.0 < black + brown, :water_uneven)
 }
 
-fn phrases(text: Str) -> List<Text> { text.split('*').map(phrase => "{phrase.trim()}") }
+pub fn phrases(text: Str) -> List<Text> { text.split('*').map(phrase => "{phrase.trim()}") }
 
 pub fn check_small_print(river: Course, prints: [Print], script: Script = Script {}) {
   demand(

@@ -2,11 +2,15 @@
 import random
 import unicode
 import /src/alphabet { spell }
+import /src/disclaimers { stock_phrases }
+import /src/eddy { Coil }
+import /src/geometry { Vec, at, length }
+import /src/place { Remark }
 import /src/plan { Plan }
 import /src/plot { Ink }
 import /src/script { BadLine }
 import ./invent
-import ./layout_rules { check_layout, check_small_print }
+import ./layout_rules { check_layout, check_small_print, phrases }
 import ./order { Order }
 import ./samples { hill_script }
 
@@ -19,6 +23,20 @@ pub type ScriptFault =
 
 fn demand(holds: Bool, fault: ScriptFault) {
   if not holds { fail fault }
+}
+
+// Whether some small print is too long for a track, even a twentieth tighter. Its capitals are
+// 2.35 mm tall, with 0.65 mm after each and 1.1 mm more between words, measured along their feet.
+fn lacks_room(track: [Vec], words: Str) -> Bool {
+  width = spell(words).sum(word => {
+    1.1 + word.sum(glyph => 0.65 + 0.0235 * (glyph.span().1 - glyph.span().0))
+  })
+
+  feet = List.filled_by(track.size - 1, i => {
+    track[i] + at(0.0, 2.35 / 2.0).rotate((track[i + 1] - track[i]).normalize_or_zero())
+  })
+
+  0.95 * (width - 1.1) > length(feet)
 }
 
 // Whether the place that a line names has just its words, in the right ink. This goes by the signs,
@@ -37,15 +55,25 @@ fn is_shown(plan: Plan, line: Str) -> Bool {
     return shown.ink == boaster and shown.lines.flat_map(row => row) == spell(words)
   }
 
+  remark = Remark.from_name(part) else return false
   river = plan.layout.course
   eddy = river.lobes[number - 1].eddy()
-  (ink, arm) = if part == "excuse" {
-    (boaster, eddy.coil(:outer).middle())
+  (ink, coil) = if part == "excuse" {
+    (boaster, eddy.coil(:outer))
   } else {
-    (boaster.rival(), eddy.coil(:inner).middle())
+    (boaster.rival(), eddy.coil(:inner))
   }
 
-  track = river.swell.carry(arm)
+  // Only the seed's own phrases get an arm that starts sooner, and only if they need it.
+  usual = river.swell.track(coil)
+  stock = stock_phrases(plan.quarrel, remark, ink).flat_map(entry => phrases(entry))
+  starts_sooner = lacks_room(usual, words) and phrases(words).all(phrase => stock.has(phrase))
+  track = if starts_sooner {
+    river.swell.track(Coil { ..coil, start: coil.start + 0.3 })
+  } else {
+    usual
+  }
+
   plan.prints.any(print => {
     print.arm.ink() == ink
       and print.track == track
