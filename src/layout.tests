@@ -71,7 +71,7 @@ test "long names and goods take two lines" {
   expect_rules(laid_out)
 }
 
-test "seeds whose swell once pushed lettering toward the boundary, or a swash off the mouth" {
+test "lettering and swashes keep clear where the swell pushes them toward the shore or the mouth" {
   expect_rules(Order { seed: each(246, 496, 1166, 1642, 2008, 2884, 3052, 3576, 3882) }.layout())
 }
 

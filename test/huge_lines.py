@@ -11,7 +11,7 @@ import subprocess
 import sys
 import tempfile
 
-MOST_SECONDS = 2.0  # of processor time: the ticket's second, on a machine half as fast
+MOST_SECONDS = 2.0  # of processor time: one second, on a machine half as fast
 MOST_MEGABYTES = 100
 MEASURES_MEMORY = sys.argv[1:] == ["--memory"]
 

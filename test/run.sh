@@ -44,7 +44,7 @@ expect_exit 2 --black-sells "$long" --out saved.svg
 grep -q 'too long' err
 cmp printed.svg saved.svg
 
-# Seed 14 is drawn as it was before there were scripts: with none, an empty one, or its own words.
+# Seed 14 is always the same drawing: with no script, an empty one, or its own words.
 "$PROGRAM" --seed 14 -o brook.svg
 sha256sum brook.svg | grep -q 064ad69929d33e715bd0ddcb78956f19518fb1965c2ef95b3fa7b093041a7a1d
 : > empty.txt
