@@ -80,16 +80,16 @@ table recipe(letter: Char) -> Str? {
   else => none
 }
 
-// An accent is centred over its letter.
-table accent_recipe(accent: Char) -> Str? {
-  '\u{300}' => "thin -12,126 8,114"
-  '\u{301}' => "thin -8,114 12,126"
-  '\u{302}' => "thin -16,114 0,126 16,114"
-  '\u{303}' => "thin -20,115 c-8,136,8,104,20,125"
-  '\u{308}' => "thin -16,117 -16,122 | thin 16,117 16,122"
-  '\u{30a}' => "thin 0,128 h-11,118 v0,108 h11,118 v0,128"
-  '\u{327}' => "thin 2,0 0,-10 h12,-18 v-8,-26"
-  else      => none
+// `mark` is the combining character that stands for an accent. Its recipe is centred over a letter.
+pub table Accent | mark: Char? | recipe: Str {
+  plain          | none        | ""
+  grave          | '\u{300}'   | "thin -12,126 8,114"
+  acute          | '\u{301}'   | "thin -8,114 12,126"
+  circumflex     | '\u{302}'   | "thin -16,114 0,126 16,114"
+  tilde          | '\u{303}'   | "thin -20,115 c-8,136,8,104,20,125"
+  diaeresis      | '\u{308}'   | "thin -16,117 -16,122 | thin 16,117 16,122"
+  ring           | '\u{30a}'   | "thin 0,128 h-11,118 v0,108 h11,118 v0,128"
+  cedilla        | '\u{327}'   | "thin 2,0 0,-10 h12,-18 v-8,-26"
 }
 
 fn spots(code: Str) -> List<Vec> {
@@ -135,7 +135,7 @@ fn Shape.follow(edit self, steps: Str, shift: Vec) {
 // How far left and right the skeleton goes.
 fn Shape.span(self) -> (F64, F64) {
   xs = @lines.flat_map(line => line.curve.map(spot => spot.x)) + @serifs.map(serif => serif.spot.x)
-  (xs.min() else panic("a glyph is blank"), xs.max() else panic("a glyph is blank"))
+  (xs.min() else panic("a shape is blank"), xs.max() else panic("a shape is blank"))
 }
 
 // How far an accent rises above the capitals, and how far a tail hangs below the baseline.
@@ -150,43 +150,49 @@ fn Shape.overhang(self) -> (F64, F64) {
   (above, below)
 }
 
-// A letter alone, and then with each accent.
-fn variants(steps: Str) -> List<Shape> {
-  var plain = Shape { lines: [], serifs: [] }
-  plain.follow(steps, at(0.0, 0.0))
-  (left, right) = plain.span()
-  [plain] + accents.map(accent => {
-    var shape = plain
-    shape.follow(
-      accent_recipe(accent) else panic("an accent has a recipe"),
-      at((left + right) / 2.0, 0.0),
-    )
-    shape
-  })
+fn Shape.of(letter: Char, accent: Accent) -> Shape {
+  var shape = Shape { lines: [], serifs: [] }
+  shape.follow(recipe(letter) else panic("a letter has a recipe"), at(0.0, 0.0))
+  (left, right) = shape.span()
+  shape.follow(accent.recipe, at((left + right) / 2.0, 0.0))
+  shape
 }
 
-// All that have a recipe are among these.
-const characters: List<Char> =
-  List.filled_by(0x400, code => code).filter_map(code => Char.of(u32(code)))
+// Every character that has a recipe. They all come before U+0400.
+const letters: List<Char> = List
+  .filled_by(0x400, code => code)
+  .filter_map(code => Char.of(u32(code)))
+  .filter(character => recipe(character) is not none)
 
-const letters: List<Char> = characters.filter(character => recipe(character) is not none)
-const accents: List<Char> = characters.filter(character => accent_recipe(character) is not none)
+// A character that can be painted, with `letter` as its position in `letters`. A glyph only names
+// its shape, so that even a huge text is cheap to spell.
+pub type Glyph { letter: u8, accent: Accent }
 
-// Every shape is made and measured once, so that even a huge text is cheap to spell and to measure.
-pub const shapes: List<Shape> =
-  letters.filter_map(letter => recipe(letter)).flat_map(steps => variants(steps))
+// A value for every glyph, in a row for each letter. Kept in a constant, they're all worked out
+// when the program is built.
+pub type GlyphTable<T> { rows: List<List<T>> }
 
-const spans: List<(F64, F64)> = shapes.map(shape => shape.span())
-const overhangs: List<(F64, F64)> = shapes.map(shape => shape.overhang())
+pub fn GlyphTable.of<T>(value_for: fn(Glyph) -> T) -> GlyphTable<T> {
+  rows = List.filled_by(letters.size, letter => {
+    Accent.all.map(accent => value_for(Glyph { letter: u8(letter), accent }))
+  })
 
-// A letter and any accent, as a position in `shapes`.
-pub data Glyph { index: u16 }
+  GlyphTable { rows }
+}
 
-pub fn Glyph.shape(self) -> read Shape { shapes[@index] }
+pub fn GlyphTable.get(self, glyph: Glyph) -> read T { @rows[glyph.letter][Int(glyph.accent)] }
 
-pub fn Glyph.span(self) -> (F64, F64) { spans[@index] }
+const shapes: GlyphTable<Shape> =
+  GlyphTable.of(glyph => Shape.of(letters[glyph.letter], glyph.accent))
 
-pub fn Glyph.overhang(self) -> (F64, F64) { overhangs[@index] }
+const spans: GlyphTable<(F64, F64)> = GlyphTable.of(glyph => glyph.shape().span())
+const overhangs: GlyphTable<(F64, F64)> = GlyphTable.of(glyph => glyph.shape().overhang())
+
+pub fn Glyph.shape(self) -> read Shape { shapes.get(self) }
+
+pub fn Glyph.span(self) -> (F64, F64) { spans.get(self) }
+
+pub fn Glyph.overhang(self) -> (F64, F64) { overhangs.get(self) }
 
 pub type Word = List<Glyph>
 pub type Unpaintable { pub character: Char }
@@ -201,17 +207,17 @@ pub fn tidy(text: Str) -> Text { unicode.upper(unicode.words(text).join(" ")) }
 // Texts that are painted alike come out the same, however their accents and apostrophes were typed.
 pub fn as_painted(text: Str) -> Text { unicode.nfc(unicode.upper(text)).replace("’", "'") }
 
-// A word's letters, as capitals.
+// A word's letters, as capitals. Each has room for one accent.
 fn glyphs(word: Str) -> Word {
-  var found = List<Glyph>(), has_room_for_accent = false
+  var found = List<Glyph>()
   for character in as_painted(word).chars {
     for piece in unicode.nfd("{character}").chars {
       if letters.find(piece) is some(letter) {
-        found.push(Glyph { index: u16(letter * (1 + accents.size)) })
-        has_room_for_accent = true
-      } else if accents.find(piece) is some(accent) and has_room_for_accent {
-        has_room_for_accent = false
-        found[found.size - 1].index += u16(1 + accent)
+        found.push(Glyph { letter: u8(letter), accent: :plain })
+      } else if Accent.all.first_where(known => known.mark == piece) is some(accent)
+          and edit found.last() is some(glyph)
+          and glyph.accent == :plain {
+        glyph.accent = accent
       } else {
         fail Unpaintable { character }
       }

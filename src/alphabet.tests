@@ -48,14 +48,12 @@ test "every recipe is in the alphabet, and each letter takes each accent" {
   for code in 0..0x3000 {
     character = Char.of(u32(code)) else panic("these are all characters")
     expect letters.has(character) == (recipe(character) is not none)
-    expect accents.has(character) == (accent_recipe(character) is not none)
   }
 
   for letter in letters {
-    expect glyphs("{letter}")[0].shape() == variants(try recipe(letter))[0]
-    for i, accent in accents {
-      expect glyphs("{letter}{accent}").map(glyph => glyph.shape())
-        == [variants(try recipe(letter))[1 + i]]
+    for accent in Accent.all {
+      typed: Text = if accent.mark is some(mark) { "{letter}{mark}" } else { "{letter}" }
+      expect glyphs(typed).map(glyph => glyph.shape()) == [Shape.of(letter, accent)]
     }
   }
 }

@@ -1,6 +1,6 @@
 // Fleshes out the skeletons with a sign painter's brush. Nothing is inked here. The result is a
 // grid of depths: how far inside the paint each spot lies, or if it's negative, how far outside.
-import ./alphabet { Glyph, Line, Serif, Shape, Weight, shapes }
+import ./alphabet { Glyph, GlyphTable, Line, Serif, Shape, Weight }
 import ./geometry { Vec, at, mix, nearest_share }
 import ./grid { Grid }
 import ./plot { Ink }
@@ -50,7 +50,7 @@ fn serif_box(serif: Serif) -> (Vec, Vec) {
   }
 }
 
-// The boxes that a glyph's paint is made of, each as its middle and how far it reaches from there.
+// The boxes that a shape's paint is made of, each as its middle and how far it reaches from there.
 fn patches(shape: Shape) -> List<(Vec, Vec)> {
   var found = shape.serifs.map(serif => serif_box(serif))
   for line in shape.lines {
@@ -70,7 +70,7 @@ const band_count = 5
 
 fn band_at(y: F64) -> Int { (y / 20.0).to_int_clamped(0, band_count - 1) }
 
-// How far left and right a glyph's paint goes: overall, and in each of some bands from its foot to
+// How far left and right a shape's paint goes: overall, and in each of some bands from its foot to
 // its head. In a band with no paint, left is beyond right.
 pub data Outline { left: F64, right: F64, lefts: [F64; band_count], rights: [F64; band_count] }
 
@@ -88,9 +88,9 @@ fn Outline.around(shape: Shape) -> Outline {
   Outline { left, right: rights.max() else panic("there are bands"), lefts, rights }
 }
 
-const outlines: List<Outline> = shapes.map(shape => Outline.around(shape))
+const outlines: GlyphTable<Outline> = GlyphTable.of(glyph => Outline.around(glyph.shape()))
 
-pub fn Outline.of(glyph: Glyph) -> Outline { outlines[glyph.index] }
+pub fn Outline.of(glyph: Glyph) -> Outline { outlines.get(glyph) }
 
 // How far the next letter can tuck in under or over this one, as the A does after a W.
 pub fn Outline.kern(self, next: Outline) -> F64 {
@@ -164,7 +164,7 @@ fn bracketed(a: F64, b: F64, size: F64) -> F64 {
   max(a, b) + overlap * overlap / (4.0 * size)
 }
 
-// How far a spot is inside the room that a glyph's outline sets aside for it.
+// How far a spot is inside the room that a shape's outline sets aside for it.
 fn Setting.depth_in(self, outline: Outline, spot: Vec) -> F64 {
   rise = @origin.y - spot.y
   band = band_at(100.0 * rise / @cap_height)
@@ -174,7 +174,7 @@ fn Setting.depth_in(self, outline: Outline, spot: Vec) -> F64 {
   min(across, min(rise, @cap_height - rise))
 }
 
-// A serif's fillet stays inside the glyph's outline, since that's what letters are spaced by.
+// A serif's fillet stays inside its shape's outline, since that's what letters are spaced by.
 fn paint_serif(edit depths: Grid, serif: Serif, outline: Outline, setting: Setting) {
   unit = setting.cap_height / 100.0
   (middle, size) = serif_box(serif)

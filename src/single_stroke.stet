@@ -1,5 +1,5 @@
 // Lettering in single strokes of the pen, for the small print and the addresses.
-import ./alphabet { Glyph, spell }
+import ./alphabet { Glyph, Shape, spell }
 import ./geometry { Curve, Vec, at, length, mix, resampled, whole }
 
 // These are the small print's sizes, in millimetres. A straight line enlarges them all alike.
@@ -34,11 +34,11 @@ fn spaced(text: Str) -> List<(Glyph, F64)> {
   letters
 }
 
-// A glyph's strokes, in its own units. Lines that meet end to end are drawn without lifting the
-// pen.
-fn skeleton(glyph: Glyph) -> List<Curve> {
+// A shape's strokes, in the alphabet's units. Lines that meet end to end are drawn without lifting
+// the pen.
+fn skeleton(shape: Shape) -> List<Curve> {
   var strokes = List<Curve>()
-  for line in glyph.shape().lines {
+  for line in shape.lines {
     if edit strokes.last() is some(stroke) and stroke.last() == line.curve.first() {
       stroke += line.curve[1..]
     } else {
@@ -46,7 +46,7 @@ fn skeleton(glyph: Glyph) -> List<Curve> {
     }
   }
 
-  for serif in glyph.shape().serifs {
+  for serif in shape.serifs {
     if serif.ending == :dot {
       strokes.push(
         [at(-3.0, 0.0), at(0.0, 3.0), at(3.0, 0.0), at(0.0, -3.0), at(-3.0, 0.0)].map(
@@ -66,7 +66,7 @@ fn tucked(y: F64) -> F64 { mix(y.clamp(0.0, 100.0), y, 0.65) }
 pub fn straight_line(text: Str, height: F64) -> List<Curve> {
   spaced(text).flat_map(((glyph, start)) => {
     left = glyph.span().0
-    skeleton(glyph).map(stroke => stroke.map(spot => {
+    skeleton(glyph.shape()).map(stroke => stroke.map(spot => {
       at(start / cap_height + (spot.x - left) / 100.0, -tucked(spot.y) / 100.0) * height
     }))
   })
@@ -103,7 +103,7 @@ pub fn curved_line(text: Str, track: [Vec], squash: F64) -> List<Curve> {
     index = whole(middle * spread / room * F64(feet.size - 1))
     forward = (feet[index + 1] - feet[index - 1]).normalize_or_zero()
     centre = (glyph.span().0 + glyph.span().1) / 2.0
-    skeleton(glyph).map(stroke => stroke.map(spot => {
+    skeleton(glyph.shape()).map(stroke => stroke.map(spot => {
       upright = at(spot.x - centre, -mix(50.0, tucked(spot.y), squash))
       feet[index] + upright.rotate(forward) * (cap_height / 100.0)
     }))

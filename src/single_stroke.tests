@@ -34,7 +34,7 @@ test "at their tightest, in the tightest curl, letters don't touch and words sta
   first = each(characters)
   arm = course.Lobe { round: :first, top: 0.0, bottom: 40.0 }.eddy().coil(:inner).middle()
   curl = resampled(arm[200..], 0.02)
-  count = skeleton(spell("{first}")[0][0]).size
+  count = skeleton(spell("{first}")[0][0].shape()).size
   for second in characters {
     // The pen is 0.25 mm wide, and a space has to be over twice the usual gap between letters.
     for (text, least) in [("{first}{second}", 0.3), ("{first} {second}", 2.0 * letter_gap)] {
