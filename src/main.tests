@@ -150,6 +150,33 @@ test "goods that can't be painted are refused, though the script hides them" wit
   )
 }
 
+test "of several faults, I'm told of the first in a fixed order" with scenarios {
+  long = "M".repeat(130)
+  too_long = "is too long to paint readably"
+
+  // Each has its option, its line and its message. A run has one fault and all that follow it, with
+  // their lines in the opposite order.
+  faults: List<(Text, Text, Text)> = [
+    ("", "boast 5", "line 7: there's no colon between a key and its words"),
+    ("--black {long}", "", "the black shop's name {too_long}"),
+    ("--brown Dvořák", "", "the sign painter has no letter for 'Ř' (U+0158)"),
+    ("--black-sells Việt", "", "the sign painter has no letter for 'Ệ' (U+1EC6)"),
+    ("", "boast 8: {long}", "line 6: boast 8 {too_long}"),
+    ("--brown-sells 魚", "boast 2: Ho", "the sign painter has no letter for '魚' (U+9B5A)"),
+    ("", "heckle 1: {long}", "line 4: heckle 1 {too_long}"),
+    ("", "excuse 2: {long}", "line 3: excuse 2 {too_long}"),
+    ("", "black address: {long}", "line 2: black address {too_long}"),
+    ("", "brown address: {long}", "line 1: brown address {too_long}"),
+  ]
+  left = faults[each(0..faults.size)..]
+  options = left.map(fault => fault.0).filter(option => not option.is_empty())
+  lines = left.map(fault => fault.1).filter(line => not line.is_empty()).reversed()
+
+  // Black needs goods of its own, or its first boast would have brown's.
+  goods = if options.has("--black-sells Việt") { "" } else { "--black-sells pies " }
+  expect_refusal("{goods}{options.join(" ")} --script bad.txt", left[0].2, lines.join("\n"))
+}
+
 // What --words prints for some options and a script.
 fn words_for(arguments: Str, file: Str) -> Text {
   write_file("mine.txt", file)
