@@ -27,8 +27,8 @@ fn is_fair(refusal: Refusal, order: Order) -> Bool {
   blamed = match refusal {
     :name_too_long(:black) => order.black
     :name_too_long(:brown) => order.brown
-    :goods_too_long(:black) => order.black_sells else order.brown_sells
-    :goods_too_long(:brown) => order.brown_sells else order.black_sells
+    :goods_too_long(:black) => order.black_sells
+    :goods_too_long(:brown) => order.brown_sells
   }
 
   blamed is some(words) and words.char_count() > 30
@@ -38,7 +38,7 @@ fn judge(order: Order) -> Verdict {
   check_plan(order, order.plan()) catch e {
     return match e {
       Refusal(refusal) if is_fair(refusal, order) => :refused
-      Refusal(refusal) => :faulty("{order}: {refusal}")
+      Refusal(refusal) => :faulty("{order}: {refusal.message()}")
       BadLine(bad) if may_refuse(order, bad) => :refused
       BadLine(bad) => :faulty("{order}: {bad.message()}")
       LayoutFault(fault) => :faulty("{order}: {fault}")

@@ -87,7 +87,8 @@ const shop_forms: List<(Text, Text)> = [
 // What the user said about a shop. The seed chooses whatever is missing.
 pub data Wish { name: Text? = none, goods: Text? = none }
 
-pub data Shop { name: Text, goods: Text }
+// A shop that was given no goods sells the same as its rival, which is then `goods_from`.
+pub data Shop { name: Text, goods: Text, goods_from: Ink }
 
 // The boasts are in order downstream, black's first, and the last two are the cries at the mouth.
 pub data Quarrel { black: Shop, brown: Shop, boasts: List<Text>, script: Script }
@@ -116,8 +117,12 @@ fn choose_names(edit rng: Rng, black_wish: Wish, brown_wish: Wish) -> List<Text>
   if is_taken { names.reversed() } else { names }
 }
 
-fn choose_shop(wish: Wish, usual_name: Str, usual_goods: Str) -> Shop {
-  Shop { name: tidy(wish.name else usual_name), goods: tidy(wish.goods else usual_goods) }
+fn choose_shop(ink: Ink, wish: Wish, usual_name: Str, usual_goods: Str) -> Shop {
+  Shop {
+    name: tidy(wish.name else usual_name),
+    goods: tidy(wish.goods else usual_goods),
+    goods_from: if wish.goods is none { ink.rival() } else { ink },
+  }
 }
 
 // The seed chooses every boast before the script replaces any, so a script can't change the others.
@@ -135,8 +140,8 @@ pub fn Quarrel.choose(
 
   usual_goods = pick(edit rng, Trade.all).goods
   names = choose_names(edit rng, black_wish, brown_wish)
-  black = choose_shop(black_wish, names[0], brown_wish.goods else usual_goods)
-  brown = choose_shop(brown_wish, names[1], black.goods)
+  black = choose_shop(:black, black_wish, names[0], brown_wish.goods else usual_goods)
+  brown = choose_shop(:brown, brown_wish, names[1], black.goods)
 
   var opening = pick(edit rng, openings), comeback = pick(edit rng, comebacks)
   if black.goods == brown.goods

@@ -27,7 +27,15 @@ const name_height = 8.5
 const two_line_name_height = 6.0
 const least_name_height = 5.0
 
+// The ink is that of the shop whose option is to blame.
 pub type Refusal = name_too_long(Ink) | goods_too_long(Ink)
+
+pub fn Refusal.message(self) -> Text {
+  match self {
+    :name_too_long(ink) => "the {ink.name} shop's name is too long to paint readably"
+    :goods_too_long(ink) => "what the {ink.name} shop sells is too long to paint readably"
+  }
+}
 
 pub data Layout { course: Course, names: List<Sign>, boasts: List<Sign> }
 
@@ -315,5 +323,5 @@ pub fn Layout.of(quarrel: Quarrel, swell: Swell) -> Layout {
 
   culprit = most_cramped(quarrel, options)
   if quarrel.line_for_boast(culprit) is some(line) { fail line.too_long() }
-  fail Refusal.goods_too_long(Ink.all[culprit])
+  fail Refusal.goods_too_long(quarrel.shop(Ink.all[culprit]).goods_from)
 }

@@ -83,10 +83,18 @@ test "a boast that's too long is blamed, and not the long one beside it that fit
 }
 
 test "long goods are blamed only while a boast has them" {
-  long = Order { black_sells: "M".repeat(40) }
+  long = Order { black_sells: "M".repeat(40), brown_sells: "M".repeat(40) }
   expect Order { ..long, script: "boast 1: Hi" }.layout() fails Refusal.goods_too_long(:brown)
   expect Order { ..long, script: "boast 2: Ho" }.layout() fails Refusal.goods_too_long(:black)
   expect_rules(Order { ..long, script: "boast 1: Hi\nboast 2: Ho" }.layout())
+}
+
+test "goods that a shop takes from its rival are blamed on the rival" {
+  long = "M".repeat(40)
+  from_black = Order { black_sells: long, script: "boast 1: Hi" }
+  from_brown = Order { brown_sells: long, script: "boast 2: Ho" }
+  expect from_black.layout() fails Refusal.goods_too_long(:black)
+  expect from_brown.layout() fails Refusal.goods_too_long(:brown)
 }
 
 test "a cry stays on one line" {

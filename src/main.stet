@@ -38,12 +38,6 @@ Options is cli.Cli {
   out as "-o --out FILE"
 }
 
-// The shop whose option set an ink's goods. One that was given none sells the same as its rival.
-fn Options.source_of_goods(self, ink: Ink) -> Ink {
-  goods = if ink == :black { @black_sells } else { @brown_sells }
-  if goods is none { ink.rival() } else { ink }
-}
-
 // Having no script is the same as having an empty one.
 fn Options.read_script(self) -> List<u8> {
   if @script is some(file) { io.read(file.path()) } else { [] }
@@ -57,7 +51,7 @@ fn Options.would_draw_over_script(self) -> Bool {
     and io.is_same_file(script_file.path(), out.path())
 }
 
-// These two use no ports, so nothing but the options and the script can change the drawing.
+// This uses no ports, so nothing but the options and the script can change the plan.
 fn plan_for(options: Options, script_file: [u8], edit rng: Rng) -> Plan uses nothing {
   quarrel = Quarrel.choose(
     edit rng,
@@ -68,43 +62,38 @@ fn plan_for(options: Options, script_file: [u8], edit rng: Rng) -> Plan uses not
   Plan.of(quarrel, edit rng)
 }
 
-fn page(options: Options, planned: Plan, edit rng: Rng) -> Text uses nothing {
+// This uses no ports, so the same plan and options always give the same output.
+fn drawing_or_words(options: Options, planned: Plan, edit rng: Rng) -> Text uses nothing {
   if options.words { return planned.transcript() }
   inks: List<Ink> = if options.layer is some(ink) { [ink] } else { [:black, :brown] }
   svg.document(drawing.draw(planned, edit rng), inks, planned.title())
 }
 
+// Tells the user what went wrong, and returns the exit code.
+fn report(code: u8, message: LogLine) -> u8 { io.report(code, "two-rivers: {message}") }
+
 fn main() -> u8 {
   options = cli.read<Options>("two-rivers") catch e { return cli.report(e) }
-  script_file = options.read_script() catch e {
-    return io.report(2, "two-rivers: the script can't be read: {e}")
-  }
+  script_file = options.read_script() catch e { return report(2, "the script can't be read: {e}") }
 
   var rng = random.new(options.seed)
   planned = plan_for(options, script_file, edit rng) catch e {
     message = match e {
-      Unpaintable(missing) => missing.message()
       BadLine(bad) => bad.message()
-      Refusal(:name_too_long(ink)) => "the {ink.name} shop's name is too long to paint readably"
-      Refusal(:goods_too_long(ink)) =>
-        "what the {options.source_of_goods(ink).name} shop sells is too long to paint readably"
+      Unpaintable(missing) => missing.message()
+      Refusal(refusal) => refusal.message()
     }
 
-    return io.report(2, "two-rivers: {system.unquoted_line(message)}")
+    return report(2, system.unquoted_line(message))
   }
 
-  is_clash = options.would_draw_over_script() catch e { return io.report(3, "two-rivers: {e}") }
+  // This comes after the plan, so that a fault in the words is reported first.
+  is_clash = options.would_draw_over_script() catch e { return report(3, "{e}") }
   if is_clash {
-    return io.report(
-      2,
-      "two-rivers: the drawing would overwrite the script, so save it to another file",
-    )
+    return report(2, "the drawing would overwrite the script, so save it to another file")
   }
 
-  text = page(options, planned, edit rng)
-  io.save_or_print(options.out?.path(), add => add(text)) catch e {
-    return io.report(3, "two-rivers: {e}")
-  }
-
+  text = drawing_or_words(options, planned, edit rng)
+  io.save_or_print(options.out?.path(), add => add(text)) catch e { return report(3, "{e}") }
   0
 }

@@ -10,11 +10,17 @@ import ./small_print { Print, small_print }
 
 pub data Plan { quarrel: Quarrel, layout: Layout, prints: List<Print>, addresses: List<Address> }
 
+// The goods must be paintable even if a script leaves them off the sheet.
+fn check_goods(quarrel: Quarrel) {
+  for shop in [quarrel.black, quarrel.brown] { _ = spell(shop.goods) }
+}
+
+// Each of these steps can refuse, and the user is told of only the first fault. So their order is
+// part of the behaviour: the names and boasts, any goods that those leave out, the arms going
+// downstream, and then the addresses. Badly written lines come first, as the script is parsed.
 pub fn Plan.of(take quarrel: Quarrel, edit rng: Rng) -> Plan {
   laid_out = Layout.of(quarrel, Swell.choose(edit rng))
-
-  // The goods must be paintable even if a script leaves them off the sheet.
-  for shop in [quarrel.black, quarrel.brown] { _ = spell(shop.goods) }
+  check_goods(quarrel)
   prints = small_print(quarrel, laid_out.course, edit rng)
   at_foot = addresses(quarrel.script)
   Plan { quarrel, layout: laid_out, prints, addresses: at_foot }
