@@ -1,5 +1,6 @@
 // The skeletons of the letters. The signs flesh them out with a brush, and the small print draws
 // them as they are. A capital is 100 units tall, and here y runs up from the baseline.
+import arrays
 import unicode
 import ./geometry { Curve, Vec, at, bend }
 
@@ -170,11 +171,11 @@ pub type Glyph { letter: u8, accent: Accent }
 
 // A value for every glyph, in a row for each letter. Kept in a constant, they're all worked out
 // when the program is built.
-pub type GlyphTable<T> { rows: List<List<T>> }
+pub type GlyphTable<T> { rows: List<[T; Accent.all.size]> }
 
-pub fn GlyphTable.of<T>(value_for: fn(Glyph) -> T) -> GlyphTable<T> {
+pub fn GlyphTable.of<T: Copy>(value_for: fn(Glyph) -> T) -> GlyphTable<T> {
   rows = List.filled_by(letters.size, letter => {
-    Accent.all.map(accent => value_for(Glyph { letter: u8(letter), accent }))
+    arrays.map(Accent.all, accent => value_for(Glyph { letter: u8(letter), accent }))
   })
 
   GlyphTable { rows }
