@@ -18,6 +18,7 @@
 ### Shops and signs
 - Black has the left bank. Each shop's name is painted at its source, and is never under 5 mm tall. A blank one is refused.
 - If only one shop's goods are given, the other sells the same. If only one shop's name is given, the other gets a different one.
+- Two shops that both sell one of these get that trade's own boasts: fish, bread, eggs, pies, cheese, coffee, hats, beds, ices, clocks, boots, knives, honey, books, soap or pickles.
 - Letters under 8 mm have no drop shadow, and a sign has flourishes only where there's room.
 - A sign's letters don't touch each other, though a shadow or a current may run from one to the next. Its two lines move apart if a tail could meet an accent, and its swash runs below any tails.
 - For whatever my script leaves out, the seed chooses the same names, goods and boasts as without it, even if I've used those words too. A boast that I write gets no footnote from the seed.
@@ -29,11 +30,12 @@
 - Any seed has room for six boasts of NO HILL TOO STEEP FOR US, two cries of ALL MINE, and DOWNHILL ONLY in every arm.
 
 ### Addresses
-- An address is measured to the middle of the pen's line. Its capitals stand 5 mm above the edge, so a comma or a tail hangs up to about half a millimetre lower. Each pen draws its address last.
-- Two addresses must leave a word's space (2.2 mm). If they fit alone but not together, the refusal blames the later line and names the earlier.
+- An address is a straight line of 3 mm capitals, with no diamonds added. Black's begins 10 mm from the left edge, and brown's ends 10 mm from the right. It stands 5 mm above the bottom edge, so a comma or a tail hangs up to about half a millimetre lower. All of these are measured to the middle of the pen's line.
+- One address may fill the 277 mm between the margins. Two must leave a word's space (2.2 mm). If they fit alone but not together, the refusal blames the later line and names the earlier.
 
-### Refusals
-- I'm told of one fault. The first badly written line comes before anything that doesn't fit, and any fault in the words comes before an `-o` that leads to the script.
+### Scripts and refusals
+- A script's line ends at a line feed, a carriage return, the pair CR LF, a vertical tab, a form feed, U+0085, U+2028 or U+2029, and one file may mix them.
+- I'm told of only the first fault, in this order: a script that can't be read, its first badly written line, black's name, brown's name, the boasts, goods that the boasts leave out, the arms going downstream, the addresses, and an `-o` that leads to the script. Each gives exit code 2.
 - A refusal blames a line, a name or the goods. It never blames words that the seed chose, unless I saved them and they have a tail or an accent that no longer fits.
 - An arm or an address of nothing but diamonds is refused as having no words.
 - Goods with a character that can't be painted are refused, even if my script leaves them off the sheet.
@@ -41,4 +43,6 @@
 
 ### The output
 - `--words` and the SVG's title keep a curly apostrophe or a separate accent as I typed it. It's painted the same either way, and counts as the same phrase.
+- `--words` prints any addresses last, and each pen draws its address last.
+- A layer has nothing but unfilled paths, in an order that keeps the pen's travel short.
 - The SVG's title lists the shops and the boasts. Its cream background is only a style, and isn't plotted.

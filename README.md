@@ -1,59 +1,95 @@
 # Two Rivers, Rival Signs
 
-Two-pen plotter drawings in which a black river and a brown river share one channel and try to
-out-advertise each other all the way downstream. Six boasts, each bigger than the last, shove the
-boundary from bank to bank, where it rolls up into eddies of small print. At the mouth, both shout
-for the last exclamation mark.
+This program makes drawings for a two-pen plotter. A black river and a brown river share one channel,
+and each advertises a rival shop in letters that are made of its own currents. Every boast is bigger
+than the last, and shoves the boundary toward the other bank, where it rolls up into an eddy of small
+print. At the mouth, both rivers shout for the last exclamation mark.
 
-## Running it
+## Making a drawing
 
-    stet release -o out/two-rivers
+Run these commands in the project's folder. The first builds the program, and the second draws two
+fishmongers in a few seconds.
 
-    out/two-rivers --seed 14 > river.svg
-    out/two-rivers --black "Pike & Sons" --brown "Mrs Tench's" --black-sells fish -o fish.svg
-    out/two-rivers --black-sells tyres --brown-sells "crème brûlée" --layer brown -o brown.svg
+    stet build -o tmp/two-rivers
+    tmp/two-rivers --black "Pike & Sons" --brown "Mrs Tench's" --black-sells fish -o tmp/fish.svg
 
-The seed, which is 1 unless you give one, chooses the course, the boasts and whatever you leave out.
-Two shops that both sell one of these get that trade's own boasts: fish, bread, eggs, pies, cheese,
-coffee, hats, beds, ices, clocks, boots, knives, honey, books, soap or pickles.
+The drawing is an SVG of an upright A3 sheet, with a numbered layer for each of two 0.25 mm pens.
+Without `-o` it's printed, and `--layer brown` or `--layer black` gives one pen's layer alone.
+`--seed`, which is 1 unless you give one, chooses the river's course, the boasts and any names or
+goods that you leave out. `--help` lists all the options.
 
-The SVG is an upright A3 sheet for two 0.25 mm pens. It has a numbered layer for each pen, and
-nothing in those but unfilled paths, in an order that keeps the pen's travel short. `--layer` gives
-one pen's layer alone.
+You can also write the words yourself. `--words` gives all that a sheet says instead of drawing it,
+and `--script` takes words in the same form. So you can save the seed's words, edit them and give
+them back:
 
-Names and goods are painted in capitals. They may use A to Z, digits, `& ! ? . , : ' - + / % $ £ *`
-and one accent on a letter, like those of `à é ô ñ ü å ç`. They can run to about 45 characters on two
-lines, but break only at a space, so one word can have about 25. Any other character, or words too
-long to read, is refused with exit code 2. The code is 3 if the drawing can't be written.
+    tmp/two-rivers --seed 14 --words -o tmp/words.txt
+    tmp/two-rivers --seed 14 --script tmp/words.txt -o tmp/river.svg
 
-## Writing and proofreading the quarrel
+A script doesn't hold the seed, the names or the goods, so give the same options again. The heading
+that `--words` prints is only a comment.
 
-`--words` prints all that a sheet says instead of drawing it, and `--script` takes your own words in
-the same form. So you can save the seed's words, edit them and give them back:
+**Never send the output to your script with the shell's `>`, `>>` or `1<>`.** The program can't
+protect it from those, and `>` empties the file before the program starts. Use `-o`, which refuses
+to save a drawing over its script, though it lets `--words` replace it.
 
-    out/two-rivers --seed 14 --words -o words.txt
-    out/two-rivers --seed 14 --script words.txt -o river.svg
+## What's proved, and what's only tested
 
-The heading that `--words` prints, with the shops' names, is only a comment, and editing it changes
-nothing. A script doesn't hold the seed, the names or the goods, so give the same ones again as options.
+These things are proved about the plan of a sheet, which settles its words and where they go:
 
-A script is UTF-8 text. Its lines can be in any order, and the seed fills in any that you leave out.
-A line ends at a line feed, a carriage return, the pair CR LF, a vertical tab, a form feed, U+0085,
-U+2028 or U+2029, and one file may mix them.
+- Each name and boast gets a sign that has all of its words in order, marked for its own river's ink.
+- Each boast's capitals are about a tenth taller than the last's, or more, and none is under 6.5 mm.
+- Each boast in your script replaces the seed's. Each of your excuses and heckles stands whole at the
+  start of a text that's marked for its own arm of an eddy, and for the right ink.
+- A shop gets just the address that your script gives it, marked for its own ink, or else gets none.
+
+It's also proved that drawing a plan refuses nothing, so `--words` is a fair way to try a script, and
+that putting the strokes in order for the pen loses none and repeats none. The compiler checks that
+drawing uses no clock, file or other outside input, so the same options and script give the same sheet.
+
+Three rules are checked on every run, before anything is written. That drawings pass these checks is
+only tested, and one that couldn't would stop the program.
+
+- The inks never touch or cross. It's proved that strokes which pass this check keep the middles of
+  the two pens at least 0.55 mm apart, all along every move.
+- Small print keeps off the shore, at the ends of each move of the pen. It's proved that no arm skips
+  this check, but not that it measures rightly.
+- Every stroke is on the sheet.
+
+Everything else is only tested. That includes reading your options and script, matching each key to
+its place, turning words into letters, and refusing just the words that don't fit. It includes that
+`--words` says what the sheet says, and that the SVG holds the strokes that were checked. It also
+includes all that the plan becomes on paper. Tests read the words back from the strokes of finished
+sheets, and check their places, sizes and inks. They measure that each river has half the water, that
+each layer alone outlines its rival, and that no current crosses the hole in a letter.
+
+The tests' reader knows the program's own letter shapes, so it shows that the right letters are there.
+That a person finds them easy to read was judged by eye, on a screen. No drawing has been put through
+a real plotter.
+
+## Writing a script
+
+A script is UTF-8 text, with a key and its words on each line. The lines can be in any order, and the
+seed fills in any that you leave out, except for the addresses.
 
     # For the cycle fair
     boast 1: Fast bikes
     excuse 1: Downhill only
     heckle 1: Ha
-    boast 3: No hill too steep
     excuse 3: Pushing allowed * Gradient 1:50
-    boast 7: Ride
     boast 8: Fly
+    black address: 12 Towpath Lane * 01865 123456
 
-The boasts run downstream, and the odd ones are black's. 7 and 8 are the cries, which can't have a
-`!`. Each of the other six has an eddy, with an `excuse` in the boaster's arm and a `heckle` in its
-rival's. In an arm, `*` is a diamond between phrases, and more diamonds fill whatever room you leave.
-Words take the same characters as names. Each place holds roughly this many:
+The boasts run downstream, and the odd ones are black's. Boasts 7 and 8 are the cries at the mouth,
+which can't have a `!`. Each of the other six has an eddy, with an `excuse` in the boaster's arm and a
+`heckle` in its rival's. A `*` is a diamond between phrases, and more diamonds fill any room that you
+leave in an arm. A `black address` or a `brown address` goes in one line at the foot of the sheet.
+
+## Limits
+
+All words are painted in capitals. They may use A to Z, digits, `& ! ? . , : ' - + / % $ £ *` and one
+accent on a letter, like those of `à é ô ñ ü å ç`. A name or a shop's goods can have about 45
+characters, and one word of them about 25. The two addresses share about 115. The other places hold
+roughly this many:
 
 | | 1 | 2 | 3 | 4 | 5 | 6 | 7 | 8 |
 |-|-|-|-|-|-|-|-|-|
@@ -61,122 +97,32 @@ Words take the same characters as names. Each place holds roughly this many:
 | excuse | 28 | 34 | 42 | 49 | 58 | 67 | | |
 | heckle | 17 | 21 | 29 | 33 | 41 | 49 | | |
 
-Those boasts take two lines, so one word can have about half as many. A cry stays on one line. Since
-each boast is bigger than the last, a long one shrinks all those before it, and short cries give the
-boldest sheet. An excuse or a heckle that's a little too long is set up to a twentieth tighter.
+A boast that long takes two lines and breaks only at a space, so one word can have about half as many.
+A cry stays on one line. A long boast shrinks all those before it, so short cries give the boldest sheet.
 
-Editing a boast moves the eddies, which changes their arms a little. With the same seed and shops,
-small print that you saved and left alone is never refused as too long. But once in a while the swell
-leaves an arm too narrow for a tail or an accent, and editing a boast can cause this, even in a line
-that you didn't touch. Reword that line, or delete it to let the seed choose again.
+Once in a while an arm is too narrow for a tail or an accent, as on a Q or an É. Editing a boast moves
+the eddies, so this can happen to a line that you didn't touch. Reword that line, or delete it to let
+the seed choose again.
 
-A script can also say where to find either shop, or both. The seed never invents an address.
+Words that can't be painted or don't fit are refused, and so is a badly written line. The message
+gives the number of any line at fault, nothing is printed or saved, and the exit code is 2. The code
+is 3 if the output can't be written.
 
-    black address: 12 Towpath Lane * 01865 123456
-    brown address: 3 Café Row, Oxford
+## Working on the program
 
-Each is a straight line of 3 mm capitals in its shop's ink, 5 mm above the bottom edge. Black's begins
-10 mm from the left edge, and brown's ends 10 mm from the right. An address takes the same characters
-as an arm, and no diamonds are added. The 277 mm between those margins hold roughly 115 characters.
-One address may have them all, but two have to share them, and leave a word's space between. The
-rest of the drawing stays as it was, and `--words` prints any addresses last.
+SPEC.md is the brief, and NOTES.md has the rules in full. src/plan.stet settles the words and where
+they go, and src/drawing.stet draws them. The water is a height map, and the current lines are its
+contours (src/currents.stet). Each letter is a steep ridge on that map, so the lines bunch along it
+until they look solid (src/relief.stet). The small print and the addresses are drawn apart from the
+map, in single strokes (src/single_stroke.stet).
 
-A line that's badly written or doesn't fit is refused by its number, with exit code 2, and nothing is
-printed or saved. `--words` refuses the same, and is a quick way to try a script.
+A change has to pass `stet prove --thorough` and `stet test --thorough --scripts`. Some faults show in
+only one seed of a thousand, so after changing the swell, the layout or the lettering, run the two
+sweeps as well. On four cores, the first checks 10,000 seeds' layouts in about 11 minutes, and the
+second reads 200 finished sheets in about half an hour. Each prints any order that breaks a rule, and
+takes `--first` and `--count` to choose other seeds.
 
-A drawing is refused in the same way if `-o` leads to its script, by any path or link. `--words` may
-save over the script that it read. Use `-o` and not the shell's `>` for that, and never send a drawing
-to the script with `>`: the shell empties the file before the program starts.
-
-## How it's drawn
-
-The water is a height map, and the current lines are its contours (src/currents.stet). Each letter
-is a steep ridge on that map, so the lines that meet it swerve along it and bunch until they look
-solid, and its drop shadow is a gentler slope (src/relief.stet). The water in each hole of a letter
-is a level pool, which has no contours, so the currents go round it (src/pool.stet). Only the small
-print, the addresses, and the band with which each pen outlines its rival's bank, are drawn apart
-from the map.
-src/plan.stet settles the words and where they go, and src/drawing.stet draws them.
-
-## What's proved, checked and tested
-
-- **The inks never touch or cross.** This is checked on every run, before anything is written, and
-  a drawing that failed would stop the program. The check is proved: strokes that pass it keep the
-  middles of the two pens at least 0.55 mm apart, at every spot along every move. That drawings do
-  pass it, and that the SVG holds the same strokes, is only tested.
-- **No sign loses a word.** It's proved that each name and each boast gets a sign that's marked for
-  its own river's ink, and has all of its words in order.
-- **Every boast is bigger than the last.** It's proved that each boast's capitals are planned to be
-  at least a tenth taller than the last's (over 1.099 times), and that none is under 6.5 mm. That the
-  letters also get wider is only tested.
-- **A script's words reach their places.** It's proved that each of your boasts replaces the seed's.
-  It's also proved that an eddy's two texts start with your whole excuse and your whole heckle, marked
-  for the boaster's ink and the rival's. That each boast has its eddy, and that only diamonds follow
-  your words, is only tested.
-- **An address goes to its own shop.** It's proved that a shop with an address in the script gets
-  just that one, marked for its own ink, and that a shop without one gets none. That the rest of the
-  drawing stays as it was is only tested.
-- **`--words` refuses what drawing would.** Both start from the same plan of the sheet, and it's
-  proved that drawing a plan refuses nothing. It could still stop at one of the checks that are made
-  on every run.
-- **Putting the strokes in order for the pen loses none and repeats none.** This is proved.
-- **Small print keeps off the shore.** This is checked on every run, at the ends of each move of the
-  pen, and it's proved that no arm skips the check. That the check measures rightly, and that each
-  arm finds words that pass it, is only tested.
-- **Every stroke is on the sheet.** This is checked on every run.
-- **The same options and script give the same drawing.** The compiler checks that drawing uses no
-  clock, file or other outside input, and a test compares two runs.
-
-The four proofs about signs, boasts, scripts and addresses are about the plan, and not the paper. They
-share three gaps, which are only tested:
-
-- **Before the plan:** reading the options and the script, matching each key to its place, and
-  turning words into letters.
-- **Refusals:** that words which fit are accepted, and that those which don't are refused.
-- **After the plan:** that the words are drawn whole and uncrowded, in the right place, at the
-  planned size and by the pen that they're marked for, and that `--words` prints them and gives the
-  same drawing again.
-
-The rest is only tested:
-
-| Where | What |
-|-|-|
-| test/words.stet, on nine finished sheets | The names, the boasts and the small print can be read back from their own pen's strokes, letter for letter. The signs' heights are right to 4%, and the boasts grow. The flourishes are there, and the inks share the last mark. |
-| test/own_words.stet, on nine sheets with scripts | The same, for a script's words, even in arms that are set tighter or start sooner. On all eighteen, `--words` says what was read, and the foot of each layer reads as its shop's address, or as nothing. |
-| test/holes.stet, on the same eighteen | No current, stub or speck is in a hole of any name or boast. No hole is filled in, or has lost its shadow. |
-| src/pool.tests, on every character | The same, for one character in straight currents: at its smallest in both inks, and at generated sizes and angles. The water away from a hole is left as it was. |
-| src/drawing.tests, on two sheets | Every current runs unbroken from the source to the mouth. |
-| test/sheet.py, on seven finished sheets | Each layer has only pen strokes, in its own colour, and alone outlines its rival. The inks are apart. Each river has half the water, to 0.1% of the whole. The six lobes take turns, each reaches further and leaves less room than the last, and each has an eddy. |
-| test/layout_rules.stet, on generated layouts | The sizes, the shoves and the water again. Lettering, accents, tails, flourishes and small print keep clear of the shore. The seed repeats no phrase. |
-| test/script_rules.stet, on generated scripts | Each line is in its place and its ink. `--words` matches the signs and the arms, and gives the same plan when it's the script. Saved small print is taken word for word after boasts are edited. |
-| src/small_print.tests | The seed's small print is never too long for its arm, however far the eddy moves in the strongest swell. At their tightest, no two characters touch, and words stay distinct. |
-| src/script.tests | Any mix of line ends gives each line its own words and number. |
-| test/keeps_script.sh | A drawing isn't saved over its script, by any pair of paths or links. |
-| test/huge_lines.py | A 1 MB line of any shape is refused quickly, with the right message. Run by hand with `--memory`, it also checks that this takes under 100 MB. |
-| test/run.sh | Seed 14 is byte for byte as it was before scripts, with an empty one or with its own words. Addresses only add strokes at its foot. |
-| src/address.tests | An address's size, spacing and margins, and the widest one and the closest pair that are taken. Generated pairs keep clear of each other, the river and the edge. |
-| src/sign.tests, on every pair of characters | A sign's letters don't touch, even at their smallest and most squeezed. |
-| src/specimen.txt | The shape of every character, which was checked by eye. |
-
-The reader in test/reader.stet is told where each line runs and how big it is, and knows the
-program's own letter shapes. So it shows that the right letters are on the paper, and not that a
-person finds them easy to read. That was judged by eye, on a screen. No drawing has been put through
-a real plotter.
-
-That the holes are clear isn't proved, or checked on every run. test/holes.stet paints each character
-alone, and floods the paper to find its holes, which isn't how the program finds them. In each hole,
-the strokes on the sheet must match those that the character would have in still water, to about
-0.2 mm. It uses the program's own brush and relief for that, so it doesn't judge the shape of an
-outline or a shadow.
-
-## Sweeps
-
-Some faults show in only one seed of a thousand. After changing the swell, the layout or the
-lettering, run the sweeps in slow/, which are too long for the gate. Each prints the options of any
-drawing that breaks a rule, and then exits with 1. `--first` and `--count` choose other seeds.
-
-    # 10,000 seeds' layouts, each also with invented shops, a script and edits: about 11 minutes on four cores
     stet build slow/layouts.stet -o tmp/layouts && tmp/layouts
-
-    # 200 finished sheets, read and measured as above: about half an hour
     stet build && stet build slow/sheets.stet -o tmp/sheets && PROGRAM=$PWD/tmp/main tmp/sheets
+
+To check that a huge line is refused in little memory, run `PROGRAM=tmp/main test/huge_lines.py --memory`.
