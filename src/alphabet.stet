@@ -1,6 +1,5 @@
 // The skeletons of the letters. The signs flesh them out with a brush, and the small print draws
 // them as they are. A capital is 100 units tall, and here y runs up from the baseline.
-import arrays
 import unicode
 import ./geometry { Curve, Vec, at, bend }
 
@@ -175,7 +174,10 @@ pub type GlyphTable<T> { rows: List<[T; Accent.all.size]> }
 
 pub fn GlyphTable.of<T: Copy>(value_for: fn(Glyph) -> T) -> GlyphTable<T> {
   rows = List.filled_by(letters.size, letter => {
-    arrays.map(Accent.all, accent => value_for(Glyph { letter: u8(letter), accent }))
+    plain = Glyph { letter: u8(letter), accent: :plain }
+    var row = [value_for(plain); Accent.all.size]
+    for accent in Accent.all { row[Int(accent)] = value_for(Glyph { ..plain, accent }) }
+    row
   })
 
   GlyphTable { rows }
